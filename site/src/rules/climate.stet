@@ -1,0 +1,69 @@
+// What a month is like inside a log, given the weather and how the logs are stacked.
+import ./calendar { Percent, Weather }
+import ./timber { Timber }
+import ./wood { Fungus }
+
+// The nearer the ground, the damper the logs stay, and the more wild spores reach them.
+pub table Stacking | label: Str | extra_moisture: Int | spores: F64 {
+  crib             | "Crib"     | -16                 | 0.4
+  lean_to          | "Lean-to"  | 0                   | 1.0
+  low              | "Low"      | 14                  | 2.2
+}
+
+pub type Dampness = parched | dry | damp | sodden
+
+pub table dampness_of(moisture: Percent) -> Dampness {
+  0..=29  => :parched
+  30..=47 => :dry
+  48..=74 => :damp
+  else    => :sodden
+}
+
+// Each wild fungus has weather in which it outgrows the shiitake, or nearly does.
+pub table vigor(fungus: Fungus, dampness: Dampness) -> F64 {
+  :shiitake    | :parched => 0.35
+  :shiitake    | :dry     => 0.75
+  :shiitake    | :damp    => 1.0
+  :shiitake    | :sodden  => 0.75
+  :turkey_tail | :parched => 0.35
+  :turkey_tail | _        => 0.9
+  :split_gill  | :parched => 1.1
+  :split_gill  | :dry     => 1.0
+  :split_gill  | _        => 0.45
+  :green_mold  | :sodden  => 1.5
+  :green_mold  | :damp    => 0.7
+  :green_mold  | _        => 0.2
+}
+
+pub data Climate { pace: F64, dampness: Dampness, spores: F64 }
+
+pub fn Climate.new(
+  timber: Timber,
+  moisture: Percent,
+  weather: Weather,
+  stacking: Stacking,
+) -> Climate {
+  Climate {
+    pace: timber.pace * weather.warmth(),
+    dampness: dampness_of(moisture),
+    spores: stacking.spores * weather.warmth(),
+  }
+}
+
+pub fn Climate.pace_of(self, fungus: Fungus) -> F64 { @pace * vigor(fungus, @dampness) }
+
+pub fn moisture_after(
+  moisture: Percent,
+  timber: Timber,
+  weather: Weather,
+  stacking: Stacking,
+) -> Percent {
+  outside = weather.time.moisture + weather.sky.extra_moisture + stacking.extra_moisture
+  (moisture + (outside - moisture) * timber.leakiness / 100).clamp(0, 100)
+}
+
+// A misty August is 32% wet, so birch goes 70% of the way there, and oak only 35%.
+expect moisture_after(72, :birch, Weather { time: :august, sky: :mild }, :lean_to) == 44
+expect moisture_after(72, :oak, Weather { time: :august, sky: :mild }, :lean_to) == 58
+expect moisture_after(72, :beech, Weather { time: :august, sky: :clear }, :crib) == 35
+expect moisture_after(50, :beech, Weather { time: :april, sky: :wet }, :low) == 73
