@@ -71,6 +71,7 @@ fn sample(wood: Wood, spot: Spot) -> List<Bit> {
   var bits = List<Bit>()
   for cell in 0..cell_count {
     invariant bits == bits_beneath(wood, spot, cell)
+
     if spot_over(cell) == spot { bits.push(wood.bits[cell]) }
   }
 

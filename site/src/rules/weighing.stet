@@ -1,0 +1,30 @@
+// Weighing a log. It gets lighter as it dries, and as any fungus eats it.
+import ./calendar { Month, Percent }
+import ./climate { Dampness, dampness_of }
+import ./grid { cell_count }
+import ./timber { Timber }
+import ./wood { Bit, Wood }
+
+// `uneaten_grams` is what the log would weigh, as damp as it is, if nothing had eaten any of it.
+pub data Weighing { month: Month, grams: Int, uneaten_grams: Int, dampness: Dampness }
+
+// The percent of its dry weight that a bit still has.
+table substance(bit: Bit) -> Percent {
+  :held(_, :stocked) => 60
+  :held(_, :spent)   => 30
+  else               => 100
+}
+
+pub fn weigh_wood(wood: Wood, timber: Timber, moisture: Percent, month: Month) -> Weighing {
+  dry_when_cut = cell_count * Int(timber.density)
+  water = dry_when_cut * moisture / 125
+  dry_now = wood.bits.sum(bit => Int(substance(bit))) * timber.density / 100
+  Weighing {
+    month,
+    grams: dry_now + water,
+    uneaten_grams: dry_when_cut + water,
+    dampness: dampness_of(moisture),
+  }
+}
+
+pub fn Weighing.grams_eaten(self) -> Int { @uneaten_grams - @grams }
