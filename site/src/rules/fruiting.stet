@@ -1,5 +1,6 @@
 // What happens when a log is startled. Every colony spends food, and only some get mushrooms for
 // it.
+import ./calendar { Percent }
 import ./colony { colonies, food_in, is_connected_shiitake }
 import ./grid { Cell, is_at_bark }
 import ./luck { Luck }
@@ -15,7 +16,7 @@ pub data Mushroom { cell: Cell, grams: Size }
 
 // How hard a log is startled. Each colony spends `share` percent of its food, and a ready one gets
 // `grams_per_hundred` grams of mushrooms for every hundred bits of it.
-pub data Shock { share: Int where 1 <= it <= 100, grams_per_hundred: Int where 0 <= it <= 25500 }
+pub data Shock { share: Percent, grams_per_hundred: Int where 0 <= it <= 25500 }
 
 // What one colony made of a shock.
 pub data Flush { colony: List<Cell>, food_spent: Size, mushrooms: List<Mushroom> }
@@ -34,6 +35,17 @@ pub spec fn may_bear(wood: Wood, colony: [Cell], mushroom: Mushroom) -> Bool {
     and colony.count(cell => wood.bits[cell] == :held(:shiitake, :stocked)) >= enough_food
     and colony.has(mushroom.cell)
     and is_at_bark(mushroom.cell)
+}
+
+pub fn crop_of(flushes: [Flush]) -> List<Mushroom> {
+  claim total_grams(result) == flushes.sum(flush => total_grams(flush.mushrooms))
+  claim every mushroom in result {
+    any flush in flushes { flush.mushrooms.has(mushroom) }
+  }
+
+  var crop = List<Mushroom>()
+  for flush in flushes { crop.extend(flush.mushrooms) }
+  crop
 }
 
 pub fn startle(edit wood: Wood, shock: Shock, luck: Luck) -> List<Flush> {

@@ -4,14 +4,12 @@ import ./samples { fill, put }
 const full_shock = Shock { share: 100, grams_per_hundred: 400 }
 const some_luck = Luck { seed: 1 }
 
-fn crop(flushes: [Flush]) -> List<Mushroom> { flushes.flat_map(flush => flush.mushrooms) }
-
 fn food_left(wood: Wood) -> Size { wood.bits.count(bit => bit.is_shiitake_food()) }
 
 test "150 bits of food are enough, and give 4 grams each" {
   var wood = Wood()
   fill(edit wood, (0, 15), (0, 10), :shiitake, :stocked)
-  expect weight_of(crop(startle(edit wood, full_shock, some_luck))) == 600
+  expect weight_of(crop_of(startle(edit wood, full_shock, some_luck))) == 600
   expect food_left(wood) == 0
 }
 
@@ -20,14 +18,14 @@ test "149 bits are too few, and are wasted" {
   put(edit wood, 0, :shiitake, :threaded)
   fill(edit wood, (0, 15), (0, 10), :shiitake, :stocked)
   flushes = startle(edit wood, full_shock, some_luck)
-  expect crop(flushes).is_empty()
+  expect crop_of(flushes).is_empty()
   expect (flushes[0].food_spent, food_left(wood)) == (149, 0)
 }
 
 test "a gentler shock spends only its share" {
   var wood = Wood()
   fill(edit wood, (0, 20), (0, 10), :shiitake, :stocked)
-  expect weight_of(crop(startle(edit wood, Shock { ..full_shock, share: 60 }, some_luck))) == 480
+  expect weight_of(crop_of(startle(edit wood, Shock { ..full_shock, share: 60 }, some_luck))) == 480
   expect food_left(wood) == 80
 }
 
@@ -35,7 +33,7 @@ test "two colonies can't pool their food" {
   var wood = Wood()
   fill(edit wood, (0, 10), (0, 10), :shiitake, :stocked)
   fill(edit wood, (11, 21), (0, 10), :shiitake, :stocked)
-  expect crop(startle(edit wood, full_shock, some_luck)).is_empty()
+  expect crop_of(startle(edit wood, full_shock, some_luck)).is_empty()
 }
 
 test "only the ready colony fruits, and a wild fungus keeps its food" {
@@ -43,7 +41,7 @@ test "only the ready colony fruits, and a wild fungus keeps its food" {
   fill(edit wood, (0, 10), (0, 10), :shiitake, :stocked)
   fill(edit wood, (10, 30), (0, 16), :turkey_tail, :stocked)
   fill(edit wood, (30, 40), (0, 16), :shiitake, :stocked)
-  mushrooms = crop(startle(edit wood, full_shock, some_luck))
+  mushrooms = crop_of(startle(edit wood, full_shock, some_luck))
   expect weight_of(mushrooms) == 640
   expect mushrooms.all(mushroom => 30 <= column_of(mushroom.cell) < 40)
   expect wood.bits.count(bit => bit == :held(:turkey_tail, :stocked)) == 320
@@ -55,7 +53,7 @@ test "a rich colony bears nothing until it reaches the bark, and then only there
   var surfaced = copy buried
   put(edit surfaced, cell_at(9, 15), :shiitake, :threaded)
 
-  expect crop(startle(edit buried, full_shock, some_luck)).is_empty()
-  expect crop(startle(edit surfaced, full_shock, some_luck))
+  expect crop_of(startle(edit buried, full_shock, some_luck)).is_empty()
+  expect crop_of(startle(edit surfaced, full_shock, some_luck))
     == [Mushroom { cell: cell_at(9, 15), grams: 1680 }]
 }

@@ -1,0 +1,132 @@
+// One log, from drilling to splitting. Growers call a log that has been plugged a bed log.
+import ./calendar { Month, Percent, Weather, is_frozen, last_month }
+import ./climate { Climate, Stacking, dampness_of, moisture_after }
+import ./drilling { Holes, plugged_wood }
+import ./forcing { Force, Forcing, shock_of }
+import ./fruiting { Flush, Mushroom, crop_of, may_bear, startle, total_grams, weight_of }
+import ./growth { grow_for_a_month }
+import ./knock { Knock, Spot, is_honest, knock_on }
+import ./luck { Luck }
+import ./timber { Timber }
+import ./weighing { Weighing, weigh_wood }
+import ./wood { Wood, only_ages }
+
+pub const knocks_per_month = 5
+const moisture_when_cut = 66
+const moisture_when_soaked = 100
+
+// A knock, chalked on the bark.
+pub data Mark { spot: Spot, month: Month, knock: Knock }
+
+pub type Refusal = no_knocks_left | frozen | resting
+
+pub type BedLog {
+  pub readonly timber: Timber,
+  pub readonly holes: Holes,
+  pub readonly luck: Luck,
+  pub readonly drilled_in: Month,
+  pub readonly month: Month,
+  pub readonly wood: Wood,
+  pub readonly moisture: Percent = moisture_when_cut,
+  pub readonly knocks_left: Size = knocks_per_month,
+  pub readonly chalk: List<Mark> = [],
+  pub readonly weighings: List<Weighing> = [],
+  pub readonly forcings: List<Forcing> = [],
+  pub readonly mushrooms: List<Mushroom> = [],
+  pub readonly grams_picked: Size = 0,
+}
+  claim every method { only_ages(old @wood, @wood) }
+
+  // Mushrooms appear only when a log is forced.
+  claim every method except [force] {
+    every mushroom in @mushrooms { (old @mushrooms).has(mushroom) }
+  }
+
+  // However it's treated, a log never gives more than the wood that its shiitake has used up.
+  claim @grams_picked + total_grams(@mushrooms) <= @wood.food_spent() * @timber.richness
+
+  // This month's chalk is true of the wood as it is now.
+  claim every mark in @chalk {
+    mark.month < @month or (mark.month == @month and is_honest(mark.knock, @wood, mark.spot))
+  }
+
+pub fn BedLog.new(timber: Timber, holes: Holes, month: Month, luck: Luck) -> BedLog {
+  BedLog { timber, holes, luck, drilled_in: month, month, wood: plugged_wood(holes) }
+}
+
+// Each part of a log's life draws on its own luck.
+type Topic = grain | growth | fruiting
+
+fn BedLog.luck_for(self, topic: Topic) -> Luck { @luck.about(Int(topic)) }
+
+pub fn BedLog.pass_month(edit self, weather: Weather, stacking: Stacking) {
+  require @month < last_month
+
+  @pick_all()
+  climate = Climate(@timber, @moisture, weather, stacking)
+  (grain, luck) = (@luck_for(:grain), @luck_for(:growth).about(@month))
+  grow_for_a_month(edit @wood, climate, grain, luck)
+  @moisture = moisture_after(@moisture, @timber, weather, stacking)
+  @knocks_left = knocks_per_month
+  @month += 1
+}
+
+pub fn BedLog.mark_at(self, spot: Spot) -> Mark? { @chalk.first_where(mark => mark.spot == spot) }
+
+pub fn BedLog.fresh_marks(self) -> List<Mark> { @chalk.filter(mark => mark.month == @month) }
+
+// A spot that has this month's chalk on it can be knocked again for nothing.
+pub fn BedLog.knock(edit self, spot: Spot) -> Knock {
+  claim if succeeds { is_honest(result, @wood, spot) }
+  claim if succeeds { @chalk.has(Mark { spot, month: @month, knock: result }) }
+  claim if old @knocks_left > 0 { succeeds }
+  claim identical(@wood, old @wood)
+
+  if @mark_at(spot) is some(mark) and mark.month == @month { return mark.knock }
+  if @knocks_left == 0 { fail Refusal.no_knocks_left }
+  heard = knock_on(@wood, spot)
+  @chalk.retain(mark => mark.spot != spot)
+  @chalk.push(Mark { spot, month: @month, knock: heard })
+  @knocks_left -= 1
+  heard
+}
+
+// The notebook keeps one weight for each month.
+pub fn BedLog.weigh(edit self) -> Weighing {
+  (month, reading) = (@month, weigh_wood(@wood, @timber, @moisture, @month))
+  @weighings.retain(earlier => earlier.month != month)
+  @weighings.push(reading)
+  reading
+}
+
+pub fn BedLog.is_resting(self) -> Bool { @forcings.last()?.month == @month }
+
+pub fn BedLog.force(edit self, how: Force) -> List<Flush> {
+  claim if fails { identical(self, old self) }
+  claim if succeeds {
+    every mushroom in @mushrooms {
+      any flush in result { may_bear(old @wood, flush.colony, mushroom) }
+    }
+  }
+
+  if is_frozen(@month) { fail Refusal.frozen }
+  if @is_resting() { fail Refusal.resting }
+  @pick_all()
+  shock = shock_of(how, @timber, dampness_of(@moisture), @month)
+  luck = @luck_for(:fruiting).about(@month)
+  flushes = startle(edit @wood, shock, luck)
+  @mushrooms = crop_of(flushes)
+  @forcings.push(Forcing(@month, how, flushes))
+  if how == :soak { @moisture = moisture_when_soaked }
+
+  // The food has changed, so the old marks would mislead.
+  @chalk.clear()
+  flushes
+}
+
+pub fn BedLog.pick_all(edit self) {
+  claim @grams_picked == old @grams_picked + total_grams(old @mushrooms) and @mushrooms.is_empty()
+
+  @grams_picked += weight_of(@mushrooms)
+  @mushrooms.clear()
+}

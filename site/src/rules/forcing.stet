@@ -1,0 +1,47 @@
+// The two ways to startle a log.
+import ./calendar { Month, Percent, month_of_year }
+import ./climate { Dampness }
+import ./fruiting { Flush, Shock, crop_of, weight_of }
+import ./timber { Timber }
+
+// The share is how much of its food each colony spends.
+pub table Force | share: Percent {
+  thump         | 60
+  soak          | 100
+}
+
+// Mushrooms are mostly water. A soak brings its own, and a thump relies on what's in the log.
+pub table plumpness(force: Force, dampness: Dampness) -> Percent {
+  :soak  | _        => 85
+  :thump | :parched => 30
+  :thump | :dry     => 60
+  :thump | _        => 100
+}
+
+pub fn shock_of(force: Force, timber: Timber, dampness: Dampness, month: Month) -> Shock {
+  claim result.grams_per_hundred <= timber.richness * 100
+
+  quality: Percent = plumpness(force, dampness) * month_of_year(month).fruiting / 100
+  Shock { share: force.share, grams_per_hundred: quality * timber.richness }
+}
+
+// What came of startling a log. The player only learns `food_wasted` when the log is split.
+pub data Forcing { month: Month, force: Force, grams: Int, food_wasted: Int }
+
+pub fn Forcing.new(month: Month, force: Force, flushes: [Flush]) -> Forcing {
+  Forcing {
+    month,
+    force,
+    grams: weight_of(crop_of(flushes)),
+    food_wasted: flushes.sum(flush => if flush.mushrooms.is_empty() {
+      flush.food_spent
+    } else {
+      0
+    }),
+  }
+}
+
+// Month 27 is an April, and month 30 is a July.
+expect shock_of(:thump, :oak, :damp, 27) == Shock { share: 60, grams_per_hundred: 600 }
+expect shock_of(:thump, :oak, :dry, 27) == Shock { share: 60, grams_per_hundred: 360 }
+expect shock_of(:soak, :birch, :parched, 30) == Shock { share: 100, grams_per_hundred: 153 }
