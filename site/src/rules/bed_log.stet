@@ -18,7 +18,7 @@ const moisture_when_soaked = 100
 // A knock, chalked on the bark.
 pub data Mark { spot: Spot, month: Month, knock: Knock }
 
-pub type Refusal = no_knocks_left | frozen | resting
+pub type Refusal = no_knocks_left | frozen | resting | no_log | place_taken | game_over
 
 pub type BedLog {
   pub readonly timber: Timber,

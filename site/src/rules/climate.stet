@@ -19,20 +19,20 @@ pub table dampness_of(moisture: Percent) -> Dampness {
   else    => :sodden
 }
 
-// Each wild fungus has weather in which it outgrows the shiitake, or nearly does.
+// Each wild fungus has weather in which it outgrows the shiitake.
 pub table vigor(fungus: Fungus, dampness: Dampness) -> F64 {
   :shiitake    | :parched => 0.35
   :shiitake    | :dry     => 0.75
   :shiitake    | :damp    => 1.0
   :shiitake    | :sodden  => 0.75
-  :turkey_tail | :parched => 0.35
-  :turkey_tail | _        => 0.9
-  :split_gill  | :parched => 1.1
-  :split_gill  | :dry     => 1.0
-  :split_gill  | _        => 0.45
-  :green_mold  | :sodden  => 1.5
-  :green_mold  | :damp    => 0.7
-  :green_mold  | _        => 0.2
+  :turkey_tail | :parched => 0.5
+  :turkey_tail | _        => 1.9
+  :split_gill  | :parched => 2.6
+  :split_gill  | :dry     => 2.3
+  :split_gill  | _        => 1.3
+  :green_mold  | :sodden  => 3.0
+  :green_mold  | :damp    => 1.6
+  :green_mold  | _        => 0.3
 }
 
 pub data Climate { pace: F64, dampness: Dampness, spores: F64 }

@@ -21,8 +21,8 @@ pub table Pattern | label: Str {
 pub fn Pattern.holes(self) -> List<Hole> {
   match self {
     :diamond => [1, 5, 9, 13, 18, 22, 26, 30]
-    :end_guard => [0, 5, 10, 15, 16, 21, 26, 31]
-    :cluster => [5, 7, 9, 11, 20, 22, 24, 26]
+    :end_guard => [0, 4, 11, 15, 16, 20, 27, 31]
+    :cluster => [4, 6, 8, 10, 21, 23, 25, 27]
   }
 }
 

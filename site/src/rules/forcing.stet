@@ -42,6 +42,6 @@ pub fn Forcing.new(month: Month, force: Force, flushes: [Flush]) -> Forcing {
 }
 
 // Month 27 is an April, and month 30 is a July.
-expect shock_of(:thump, :oak, :damp, 27) == Shock { share: 60, grams_per_hundred: 600 }
-expect shock_of(:thump, :oak, :dry, 27) == Shock { share: 60, grams_per_hundred: 360 }
+expect shock_of(:thump, :oak, :damp, 27) == Shock { share: 60, grams_per_hundred: 700 }
+expect shock_of(:thump, :oak, :dry, 27) == Shock { share: 60, grams_per_hundred: 420 }
 expect shock_of(:soak, :birch, :parched, 30) == Shock { share: 100, grams_per_hundred: 153 }

@@ -7,11 +7,11 @@ import ./wood { Fungus, Wood, only_ages }
 const weeks_in_a_month = 4
 
 // These are the chances, for one bit in one week, at a pace of 1.
-const spore_chance = 0.02
-const chance_along_grain = 0.62
-const chance_across_grain = 0.17
-const digestion_chance = 0.021
-const upkeep_chance = 0.012
+const spore_chance = 0.03
+const chance_along_grain = 0.42
+const chance_across_grain = 0.12
+const digestion_chance = 0.032
+const upkeep_chance = 0.015
 
 // Rot spreads in pockets, so each digested neighbor adds this much to a bit's chance of digestion.
 const pocket_bonus = 0.55

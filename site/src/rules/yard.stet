@@ -1,0 +1,103 @@
+// A whole game: a stack of logs, the calendar, and the moves that the player can make.
+import ./bed_log { BedLog, Refusal }
+import ./calendar { Month, Weather, first_month, last_month, weather_in }
+import ./climate { Stacking }
+import ./drilling { Holes, Pattern }
+import ./forcing { Force }
+import ./knock { Spot }
+import ./luck { Luck }
+import ./timber { Timber }
+
+pub const place_count = 4
+
+// The player inherits a log that was drilled in this month, so there's one to thump at once.
+const heirloom_month = 7
+
+pub type Place = Int where 0 <= it < place_count
+
+pub type Move =
+  | drill(place: Place, timber: Timber, holes: Holes)
+  | knock(place: Place, spot: Spot)
+  | weigh(place: Place)
+  | force(place: Place, how: Force)
+  | pick(place: Place)
+  | split(place: Place)
+  | restack(stacking: Stacking)
+  | wait
+
+pub type Yard {
+  pub readonly luck: Luck,
+  pub readonly month: Month,
+  pub readonly stacking: Stacking = :lean_to,
+  pub readonly places: [BedLog?; place_count] = [none; place_count],
+  pub readonly split_logs: List<BedLog> = [],
+}
+  // Every log in the stack keeps the yard's time.
+  claim every place in @places {
+    if place is some(log) { log.month == @month }
+  }
+
+pub fn Yard.new(seed: u32) -> Yard {
+  var yard = Yard { luck: Luck { seed }, month: heirloom_month }
+  yard.plant(0, :oak, Pattern.diamond.holes())
+  while yard.month < first_month { yard.pass_month() }
+  yard
+}
+
+pub fn Yard.weather(self) -> Weather { weather_in(@month, @luck.about(-1)) }
+
+pub fn Yard.is_over(self) -> Bool { @month == last_month }
+
+// The logs that are in the stack, and then those that have been split.
+pub fn Yard.all_logs(self) -> List<BedLog> { @places.filter_map(place => place) + @split_logs }
+
+pub fn Yard.grams_picked(self) -> Int {
+  @places.sum(place => place?.grams_picked else 0) + @split_logs.sum(log => log.grams_picked)
+}
+
+pub fn Yard.play(edit self, move: Move) {
+  match move {
+    :drill(place, timber, holes) => {
+      if @is_over() { fail Refusal.game_over }
+      if @places[place] is not none { fail Refusal.place_taken }
+      @plant(place, timber, holes)
+    }
+    :knock(place, spot) => _ = @log_at(place).knock(spot)
+    :weigh(place) => _ = @log_at(place).weigh()
+    :force(place, how) => _ = @log_at(place).force(how)
+    :pick(place) => @log_at(place).pick_all()
+    :split(place) => @split(place)
+    :restack(stacking) => @stacking = stacking
+    :wait => {
+      if @is_over() { fail Refusal.game_over }
+      @pass_month()
+    }
+  }
+}
+
+fn Yard.log_at(self, place: Place) -> edit BedLog fails Refusal {
+  @places[place] else fail Refusal.no_log
+}
+
+fn Yard.plant(edit self, place: Place, timber: Timber, holes: Holes) {
+  // No two logs share their luck, even if one replaces another in the same month.
+  luck = @luck.about(place).about(@split_logs.size)
+  @places[place] = BedLog(timber, holes, @month, luck)
+}
+
+fn Yard.split(edit self, place: Place) {
+  var log = @places[place].take() else fail Refusal.no_log
+  log.pick_all()
+  @split_logs.push(log)
+}
+
+fn Yard.pass_month(edit self) {
+  require @month < last_month
+
+  (weather, stacking) = (@weather(), @stacking)
+  for edit place in @places {
+    if edit place is some(log) { log.pass_month(weather, stacking) }
+  }
+
+  @month += 1
+}
