@@ -1,0 +1,29 @@
+// The picture of the yard.
+import browser
+import ../art/brush { Pen }
+import ../art/forest { draw_forest }
+import ../art/layout { scene_height, scene_width }
+import ../state/game
+
+pub view Stage() {
+  task paint_yard {
+    restart on game.current.month
+
+    await next_draw()
+    pen = blank_pen("canvas#yard") else return
+    draw_forest(pen, game.current.weather())
+  }
+
+  <div class="stage">
+    <canvas id="yard" width="1920" height="1200" role="img" aria-label="The wood"></canvas>
+  </div>
+}
+
+// Wipes a canvas, and returns a pen that draws on it in the picture's units.
+fn blank_pen(selector: Literal) -> Pen? {
+  canvas = try (try document.query_selector(selector)).as<HTMLCanvasElement>()
+  pen = try canvas.get_context("2d")
+  pen.reset()
+  pen.scale(F64(canvas.width) / scene_width, F64(canvas.height) / scene_height)
+  pen
+}

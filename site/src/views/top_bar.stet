@@ -1,0 +1,40 @@
+// The date, the harvest so far, and the buttons that let time pass.
+import ../rules/calendar { first_month, last_month, month_of_year }
+import ../state/game
+import ../words
+
+pub view TopBar() {
+  live months_left = last_month - game.current.month
+
+  <header class="top-bar">
+    <h1>"Thump the " <span>"Mushroom Logs"</span></h1>
+    <div class="calendar">
+      <p>
+        <strong id="date">{words.date(game.current.month)}</strong>
+        <span id="weather">{words.weather(game.current.weather())}</span>
+      </p>
+      <div
+        class="months"
+        role="img"
+        aria-label={@months_left.with_noun("month left", "months left")}
+      >
+        for month in first_month..=last_month {
+          <i
+            class={month_of_year(month).season.name}
+            class.past={month < game.current.month}
+            class.now={month == game.current.month}
+          ></i>
+        }
+      </div>
+    </div>
+    <p class="basket">
+      <span>"Harvest"</span>
+      <strong id="harvest">{words.weight(game.current.grams_picked())}</strong>
+    </p>
+    <div class="waiting">
+      <button class="primary" disabled={game.current.is_over()} on.click={_ = game.play(:wait)}>
+        "Wait a month"
+      </button>
+    </div>
+  </header>
+}
