@@ -10,7 +10,7 @@
   --gold: #e9b45e;
 }
 
-body { background: #171511 }
+html, body { background: #171511 }
 
 .game {
   display: grid;
@@ -32,6 +32,37 @@ body { background: #171511 }
 }
 
 .scene { display: grid; gap: 10px; min-width: 0 }
+
+.scene > [role=tabpanel] { padding: 0 }
+
+.notice { min-height: 2.7em; font: 18px/1.35 var(--font-heading); text-align: center; text-wrap: balance }
+
+.game aside { display: grid; gap: 10px }
+
+.panel { display: grid; gap: 12px; padding: 14px 16px; border-radius: 14px; background: var(--panel) }
+.panel h2 { font-size: 22px; line-height: 1.15 }
+.panel h3 { font-size: 16px; color: var(--gold) }
+.panel .heading { display: flex; align-items: center; justify-content: space-between; gap: 10px }
+.panel .hint { font-size: 13px; line-height: 1.4; color: #bdb29d }
+
+.places[role=tablist] { display: grid; grid-template-columns: repeat(4, minmax(0, 1fr)); gap: 8px; border: 0; box-shadow: none }
+.places [role=tab] {
+  justify-content: start;
+  gap: 10px;
+  height: auto;
+  margin: 0;
+  padding: 6px 12px;
+  border: 1.5px solid transparent;
+  border-radius: 12px;
+  background: var(--panel);
+  box-shadow: none;
+  color: var(--paper);
+  text-align: start;
+}
+.places [role=tab][aria-selected=true] { border-color: var(--gold); background: #382d1c }
+.place-number { font: 700 24px var(--font-heading); color: var(--gold) }
+.place-name { min-width: 0; overflow: hidden; line-height: 1.25; text-overflow: ellipsis }
+.place-name small { display: block; font-size: 12px; font-weight: 400; color: #bdb29d }
 
 @media (max-width: 900px) {
   .game { padding: 10px 10px 24px }

@@ -9,3 +9,21 @@ test "waiting moves the calendar on" {
   expect tab.texts(css("#date")) == ["May, year 1"]
   expect tab.attribute(css(".months"), "aria-label") == "31 months left"
 }
+
+test "waiting three months stops at the end of the game" {
+  tab = open_tab("/")
+  tab.click("Wait three")
+  expect tab.texts(css("#date")) == ["July, year 1"]
+  expect tab.texts(css(".place-name small"))[0] == "23 months old"
+  for _ in 0..10 { tab.click("Wait three") }
+  expect tab.texts(css("#date")) == ["December, year 3"]
+  expect tab.is_disabled("Wait a month") and tab.is_disabled("Wait three")
+}
+
+test "the logs can be restacked" {
+  tab = open_tab("/")
+  expect tab.attribute("Lean-to", "aria-pressed") == "true"
+  tab.click("Crib")
+  expect tab.attribute("Crib", "aria-pressed") == "true"
+  expect tab.attribute("Lean-to", "aria-pressed") == "false"
+}

@@ -1,5 +1,7 @@
 // How the page puts the game's facts into words.
-import ./rules/calendar { Month, Weather, month_of_year, year_of }
+import ./rules/bed_log { BedLog, Refusal }
+import ./rules/climate { Stacking }
+import ./rules/calendar { Month, Weather, first_month, month_of_year, year_of }
 
 pub fn date(month: Month) -> Text {
   name = month_of_year(month).label
@@ -13,6 +15,30 @@ pub fn weight(grams: Int) -> Text {
 pub fn weather(now: Weather) -> Text {
   sky = if now.sky == :wet and now.time.season == :winter { "snowy" } else { now.sky.label }
   "{now.time.celsius} °C and {sky}"
+}
+
+pub fn log_name(log: BedLog) -> Text {
+  if log.drilled_in < first_month { "Grandmother’s oak" } else { log.timber.label }
+}
+
+pub fn age(log: BedLog) -> Text {
+  months = log.month - log.drilled_in
+  if months == 0 { "Just drilled" } else { months.with_noun("month old", "months old") }
+}
+
+pub table refusal(reason: Refusal) -> Str {
+  :no_knocks_left => "You’ve used this month’s knocks on this log."
+  :frozen         => "The log is frozen. Nothing will startle it until March."
+  :resting        => "This log has had its fright for the month."
+  :no_log         => "There’s no log there."
+  :place_taken    => "There’s a log there already."
+  :game_over      => "Your three years are up."
+}
+
+pub table about_stacking(stacking: Stacking) -> Str {
+  :crib    => "Airy. Few wild spores get in, but the logs dry out in summer."
+  :lean_to => "The middle way, for both damp and spores."
+  :low     => "On the ground. The logs stay damp through a drought, but catch many wild spores."
 }
 
 expect date(27) == "April, year 1" and date(48) == "January, year 3"

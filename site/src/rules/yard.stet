@@ -46,6 +46,8 @@ pub fn Yard.new(seed: u32) -> Yard {
 
 pub fn Yard.weather(self) -> Weather { weather_in(@month, @luck.about(-1)) }
 
+pub fn Yard.months_left(self) -> Int { last_month - @month }
+
 pub fn Yard.is_over(self) -> Bool { @month == last_month }
 
 // The logs that are in the stack, and then those that have been split.

@@ -3,19 +3,38 @@ import browser
 import ../art/brush { Pen }
 import ../art/forest { draw_forest }
 import ../art/layout { scene_height, scene_width }
+import ../art/stack { draw_stack }
+import ../art/workbench { draw_log_on_bench }
+import ../state/bench
 import ../state/game
 
 pub view Stage() {
   task paint_yard {
-    restart on game.current.month
+    restart on game.revision
 
     await next_draw()
     pen = blank_pen("canvas#yard") else return
     draw_forest(pen, game.current.weather())
+    draw_stack(pen, game.current)
+  }
+
+  task paint_bench {
+    restart on game.revision, bench.place
+
+    await next_draw()
+    pen = blank_pen("canvas#bench") else return
+    if bench.log is some(log) { draw_log_on_bench(pen, log) }
   }
 
   <div class="stage">
-    <canvas id="yard" width="1920" height="1200" role="img" aria-label="The wood"></canvas>
+    <canvas id="yard" width="1920" height="1200" aria-hidden="true"></canvas>
+    <canvas
+      id="bench"
+      width="1920"
+      height="1200"
+      role="img"
+      aria-label="Log {bench.place + 1}, on the bench"
+    ></canvas>
   </div>
 }
 

@@ -1,10 +1,11 @@
 // The date, the harvest so far, and the buttons that let time pass.
 import ../rules/calendar { first_month, last_month, month_of_year }
+import ../state/bench
 import ../state/game
 import ../words
 
 pub view TopBar() {
-  live months_left = last_month - game.current.month
+  live months_left = game.current.months_left()
 
   <header class="top-bar">
     <h1>"Thump the " <span>"Mushroom Logs"</span></h1>
@@ -32,9 +33,10 @@ pub view TopBar() {
       <strong id="harvest">{words.weight(game.current.grams_picked())}</strong>
     </p>
     <div class="waiting">
-      <button class="primary" disabled={game.current.is_over()} on.click={_ = game.play(:wait)}>
+      <button class="primary" disabled={game.current.is_over()} on.click={bench.wait(1)}>
         "Wait a month"
       </button>
+      <button disabled={game.current.is_over()} on.click={bench.wait(3)}>"Wait three"</button>
     </div>
   </header>
 }
