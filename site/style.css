@@ -15,7 +15,9 @@ html, body { background: #171511 }
 .game {
   display: grid;
   gap: 14px;
-  max-width: 1400px;
+
+  /* The picture is as large as will fit the window's height. */
+  max-width: clamp(1040px, (100vh - 150px) * 1.6 + 408px, 1640px);
   margin: 0 auto;
   padding: 14px 20px 28px;
   background: none;
@@ -33,9 +35,24 @@ html, body { background: #171511 }
 
 .scene { display: grid; gap: 10px; min-width: 0 }
 
-.scene > [role=tabpanel] { padding: 0 }
+.scene > [role=tabpanel] { position: relative; padding: 0 }
 
-.notice { min-height: 2.7em; font: 18px/1.35 var(--font-heading); text-align: center; text-wrap: balance }
+.game .notice {
+  position: absolute;
+  inset: 18px 0 auto;
+  width: fit-content;
+  max-width: min(86%, 620px);
+  margin: 0 auto;
+  padding: 10px 20px;
+  border-radius: 12px;
+  background: #f6ecd6f2;
+  box-shadow: 0 4px 18px #0006;
+  color: #33261a;
+  font: 18px/1.3 var(--font-heading);
+  text-align: center;
+  text-wrap: balance;
+}
+.game .notice:empty { opacity: 0 }
 
 .game aside { display: grid; gap: 10px }
 
@@ -43,6 +60,8 @@ html, body { background: #171511 }
 .panel h2 { font-size: 22px; line-height: 1.15 }
 .panel h3 { font-size: 16px; color: var(--gold) }
 .panel .heading { display: flex; align-items: center; justify-content: space-between; gap: 10px }
+.panel .step { display: grid; gap: 8px; padding-top: 12px; border-top: 1px solid #ffffff14 }
+.panel .step .segmented { display: grid; grid-auto-columns: 1fr; grid-auto-flow: column; width: auto }
 .panel .hint { font-size: 13px; line-height: 1.4; color: #bdb29d }
 
 .places[role=tablist] { display: grid; grid-template-columns: repeat(4, minmax(0, 1fr)); gap: 8px; border: 0; box-shadow: none }

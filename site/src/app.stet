@@ -1,5 +1,6 @@
 import widgets/tabs
 import ./state/bench
+import ./views/drill_panel { DrillPanel }
 import ./views/places { PlaceTabs, StackingPanel }
 import ./views/stage { Stage }
 import ./views/top_bar { TopBar }
@@ -10,10 +11,15 @@ view Page() {
     <main>
       <div class="scene">
         <PlaceTabs/>
-        <tabs.Panel id="places"><Stage/></tabs.Panel>
-        <p class="notice" role="status">{bench.notice}</p>
+        <tabs.Panel id="places">
+          <Stage/>
+          <p class="notice" role="status">{bench.notice}</p>
+        </tabs.Panel>
       </div>
-      <aside><StackingPanel/></aside>
+      <aside>
+        if bench.log is none { <DrillPanel/> }
+        <StackingPanel/>
+      </aside>
     </main>
   </div>
 }

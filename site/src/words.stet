@@ -1,7 +1,9 @@
 // How the page puts the game's facts into words.
 import ./rules/bed_log { BedLog, Refusal }
-import ./rules/climate { Stacking }
 import ./rules/calendar { Month, Weather, first_month, month_of_year, year_of }
+import ./rules/climate { Stacking }
+import ./rules/drilling { Pattern }
+import ./rules/timber { Timber }
 
 pub fn date(month: Month) -> Text {
   name = month_of_year(month).label
@@ -39,6 +41,24 @@ pub table about_stacking(stacking: Stacking) -> Str {
   :crib    => "Airy. Few wild spores get in, but the logs dry out in summer."
   :lean_to => "The middle way, for both damp and spores."
   :low     => "On the ground. The logs stay damp through a drought, but catch many wild spores."
+}
+
+pub table about_timber(timber: Timber) -> Str {
+  :oak   => "Slow, but the richest by far. It holds its water, and can crop for all three years."
+  :beech => "A fair crop at a fair pace. It’s spent in about two years."
+  :birch => "Quick and lean. It dries fast, and is spent in about a year."
+}
+
+pub table about_pattern(pattern: Pattern?) -> Str {
+  some(:diamond)   => "Evenly spaced. It fills the log soonest, but leaves a way in at each end."
+  some(:end_guard) => "Races the wild fungi to the cut ends. Its colonies are slower to join up."
+  some(:cluster)   => "Soon one colony, so its food is all in one place. It gives up both ends."
+  none             => "Your own pattern. Fungus runs faster along the grain than across it."
+}
+
+// Names one of the places on a log's bark, which are numbered along the top and then the bottom.
+pub fn position(index: Int, in_a_row: Int) -> Text {
+  "{if index < in_a_row { "top" } else { "bottom" }} {index % in_a_row + 1}"
 }
 
 expect date(27) == "April, year 1" and date(48) == "January, year 3"

@@ -57,8 +57,9 @@ fn draw_supports(pen: Pen, stacking: Stacking) {
 
       line(pen, (320.0, ground - 146.0), (672.0, ground - 143.0), 8.0, pole_color.mixed(white, 0.1))
     }
-    :crib => for layer in 0..place_count {
-      for x in [416.0, 548.0] {
+    :crib => for x in [416.0, 548.0] {
+      line(pen, (x, ground), (x, ground - 196.0), 6.0, pole_color)
+      for layer in 0..place_count {
         oval(pen, x, ground - 13.0 - F64(layer) * 46.0, 9.0, 9.0, hex(0xc39a62))
         stroke(pen, 3.0, pole_color)
       }

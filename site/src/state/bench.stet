@@ -1,8 +1,10 @@
 // Which log the player is working on, and what they do to it.
 import ../rules/bed_log { BedLog }
 import ../rules/climate { Stacking }
+import ../rules/drilling { Hole, Holes }
 import ../rules/yard { Move, Place }
 import ../words
+import ./draft
 import ./game
 
 pub var place: Place = 0
@@ -29,3 +31,14 @@ pub fn wait(months: Int) {
 }
 
 pub fn restack(stacking: Stacking) { _ = attempt(:restack(stacking)) }
+
+pub fn toggle_hole(hole: Hole) {
+  @notice = if draft.toggle(hole) { "" } else { "All eight plugs are in. Take one out to move it." }
+}
+
+pub fn drill() {
+  holes = Holes.of(draft.holes) else return
+  if attempt(:drill(@place, draft.timber, holes)) {
+    @notice = "Plugged and waxed. Now the fungus needs some warm months to spread."
+  }
+}

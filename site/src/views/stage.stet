@@ -4,9 +4,11 @@ import ../art/brush { Pen }
 import ../art/forest { draw_forest }
 import ../art/layout { scene_height, scene_width }
 import ../art/stack { draw_stack }
-import ../art/workbench { draw_log_on_bench }
+import ../art/workbench { draw_log_on_bench, draw_log_to_drill }
 import ../state/bench
+import ../state/draft
 import ../state/game
+import ./hotspots { DrillSites }
 
 pub view Stage() {
   task paint_yard {
@@ -19,11 +21,14 @@ pub view Stage() {
   }
 
   task paint_bench {
-    restart on game.revision, bench.place
+    restart on game.revision, bench.place, draft.timber, draft.holes
 
     await next_draw()
     pen = blank_pen("canvas#bench") else return
-    if bench.log is some(log) { draw_log_on_bench(pen, log) }
+    match bench.log {
+      some(log) => draw_log_on_bench(pen, log)
+      none => draw_log_to_drill(pen, draft.timber, draft.holes)
+    }
   }
 
   <div class="stage">
@@ -35,6 +40,7 @@ pub view Stage() {
       role="img"
       aria-label="Log {bench.place + 1}, on the bench"
     ></canvas>
+    if bench.log is none { <DrillSites/> }
   </div>
 }
 

@@ -1,0 +1,20 @@
+// Steps that several page tests take.
+import test_tabs { BrowserTab, css }
+
+pub fn go_to_place(tab: BrowserTab, number: Int) {
+  tab.click(css("[role=tab]:nth-child({number})"))
+}
+
+pub fn text_of(tab: BrowserTab, selector: Str) -> Text { tab.texts(css(selector)).join("|") }
+
+// The brightness, from 0 to 255, of a point on the bench, given in the picture's own units.
+pub fn brightness_at(tab: BrowserTab, x: F64, y: F64) -> Int {
+  (red, green, blue) = color_at(tab, x, y)
+  (red + green + blue) / 3
+}
+
+pub fn color_at(tab: BrowserTab, x: F64, y: F64) -> (Int, Int, Int) {
+  scale = tab.bounding_box(css("#bench")).width / 960.0
+  color = tab.color_at(css("#bench"), x * scale, y * scale)
+  (Int(color.r), Int(color.g), Int(color.b))
+}

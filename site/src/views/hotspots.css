@@ -1,0 +1,17 @@
+button { position: absolute; min-height: 0; padding: 0; background: none; cursor: pointer }
+
+.site::after {
+  content: "";
+  position: absolute;
+  top: 50%;
+  left: 50%;
+  width: 36%;
+  aspect-ratio: 1;
+  translate: -50% -50%;
+  border: 1.5px dashed #fff;
+  border-radius: 50%;
+  background: #0006;
+  opacity: 0.65;
+}
+.site[aria-pressed=true]::after { opacity: 0 }
+.site:hover::after { width: 58%; border-style: solid; background: none; opacity: 1 }

@@ -1,0 +1,32 @@
+// Real buttons that lie over the log on the canvas, so that a keyboard and a screen reader can do
+// all that a pointer can.
+import ../art/layout { Area, bench_left, bench_top, plug_area, scene_height, scene_width }
+import ../rules/drilling { hole_count, holes_in_a_row }
+import ../state/bench
+import ../state/draft
+import ../words
+
+pub view DrillSites() {
+  for hole in 0..hole_count {
+    (x, y) = plug_area(hole).center()
+    <Hotspot
+      area={Area { x: x - 24.0, y: y - 36.0, width: 48.0, height: 72.0 }}
+      class="site"
+      aria-label="Hole at {words.position(hole, holes_in_a_row)}"
+      aria-pressed={draft.holes.has(hole)}
+      on.click={bench.toggle_hole(hole)}
+    />
+  }
+}
+
+// The area is measured from the log's top left corner.
+view Hotspot(area: Area, ...button) {
+  <button
+    class="plain"
+    style.left="{(bench_left + area.x) / scene_width * 100.0}%"
+    style.top="{(bench_top + area.y) / scene_height * 100.0}%"
+    style.width="{area.width / scene_width * 100.0}%"
+    style.height="{area.height / scene_height * 100.0}%"
+    ...
+  ></button>
+}
