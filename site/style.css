@@ -61,6 +61,7 @@ html, body { background: #171511 }
 .panel h3 { font-size: 16px; color: var(--gold) }
 .panel .heading { display: flex; align-items: center; justify-content: space-between; gap: 10px }
 .panel .step { display: grid; gap: 8px; padding-top: 12px; border-top: 1px solid #ffffff14 }
+.panel .step:first-child { padding-top: 0; border: 0 }
 .panel .step .segmented { display: grid; grid-auto-columns: 1fr; grid-auto-flow: column; width: auto }
 .panel .hint { font-size: 13px; line-height: 1.4; color: #bdb29d }
 

@@ -1,6 +1,8 @@
 import widgets/tabs
+import widgets/tooltips
 import ./state/bench
 import ./views/drill_panel { DrillPanel }
+import ./views/log_panel { LogPanel }
 import ./views/places { PlaceTabs, StackingPanel }
 import ./views/stage { Stage }
 import ./views/top_bar { TopBar }
@@ -17,9 +19,10 @@ view Page() {
         </tabs.Panel>
       </div>
       <aside>
-        if bench.log is none { <DrillPanel/> }
+        if bench.log is some(log) { <LogPanel log={log}/> } else { <DrillPanel/> }
         <StackingPanel/>
       </aside>
     </main>
+    <tooltips.Tooltips/>
   </div>
 }

@@ -3,6 +3,7 @@ import ./rules/bed_log { BedLog, Refusal }
 import ./rules/calendar { Month, Weather, first_month, month_of_year, year_of }
 import ./rules/climate { Stacking }
 import ./rules/drilling { Pattern }
+import ./rules/knock { Knock }
 import ./rules/timber { Timber }
 
 pub fn date(month: Month) -> Text {
@@ -26,6 +27,23 @@ pub fn log_name(log: BedLog) -> Text {
 pub fn age(log: BedLog) -> Text {
   months = log.month - log.drilled_in
   if months == 0 { "Just drilled" } else { months.with_noun("month old", "months old") }
+}
+
+pub fn knock(heard: Knock) -> Text {
+  noise = match heard.voice {
+    :ring => "A clear ring"
+    :thud => "A dull thud"
+    :hollow => "A hollow boom"
+    :rattle => "A dry rattle"
+  }
+
+  food = if heard.dots == 0 {
+    "no food to speak of"
+  } else {
+    heard.dots.with_noun("dot of food", "dots of food")
+  }
+
+  "{noise} of {heard.voice.meaning}, with {food}."
 }
 
 pub table refusal(reason: Refusal) -> Str {

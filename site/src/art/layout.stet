@@ -1,6 +1,7 @@
 // Where things are in the picture, in its own units.
 import ../rules/drilling { Hole, plug_corner, plug_depth, plug_width }
 import ../rules/grid { Cell, column_of, columns, row_of, rows }
+import ../rules/knock { Spot, corner_of, spot_size }
 
 pub const scene_width = 960.0
 pub const scene_height = 600.0
@@ -32,4 +33,8 @@ pub fn area_of(corner: Cell, across: Int = 1, down: Int = 1) -> Area {
 
 pub fn plug_area(hole: Hole) -> Area {
   area_of(plug_corner(hole), across: plug_width, down: plug_depth)
+}
+
+pub fn spot_area(spot: Spot) -> Area {
+  area_of(corner_of(spot), across: spot_size, down: spot_size)
 }

@@ -5,7 +5,7 @@ import ./drilling { Holes, plugged_wood }
 import ./forcing { Force, Forcing, shock_of }
 import ./fruiting { Flush, Mushroom, crop_of, may_bear, startle, total_grams, weight_of }
 import ./growth { grow_for_a_month }
-import ./knock { Knock, Spot, is_honest, knock_on }
+import ./knock { Knock, Spot, is_honest, knock_on, spot_count }
 import ./luck { Luck }
 import ./timber { Timber }
 import ./weighing { Weighing, weigh_wood }
@@ -74,6 +74,13 @@ pub fn BedLog.pass_month(edit self, weather: Weather, stacking: Stacking) {
 pub fn BedLog.mark_at(self, spot: Spot) -> Mark? { @chalk.first_where(mark => mark.spot == spot) }
 
 pub fn BedLog.fresh_marks(self) -> List<Mark> { @chalk.filter(mark => mark.month == @month) }
+
+// The dots of food in the whole log, if the spots that were knocked this month are typical of it.
+pub fn BedLog.estimated_dots(self) -> Int? {
+  marks = @fresh_marks()
+  if marks.is_empty() { return none }
+  marks.sum(mark => Int(mark.knock.dots)) * spot_count / marks.size
+}
 
 // A spot that has this month's chalk on it can be knocked again for nothing.
 pub fn BedLog.knock(edit self, spot: Spot) -> Knock {

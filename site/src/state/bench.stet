@@ -2,10 +2,13 @@
 import ../rules/bed_log { BedLog }
 import ../rules/climate { Stacking }
 import ../rules/drilling { Hole, Holes }
+import ../rules/knock { Spot }
 import ../rules/yard { Move, Place }
+import ../sound
 import ../words
 import ./draft
 import ./game
+import ./motion
 
 pub var place: Place = 0
 
@@ -17,6 +20,7 @@ pub live log: BedLog? = game.current.places[@place]
 pub fn choose(chosen: Place) {
   @place = chosen
   @notice = ""
+  motion.stop()
 }
 
 // Makes a move, or else says why it can't be made and returns false.
@@ -27,6 +31,7 @@ fn attempt(move: Move) -> Bool {
 }
 
 pub fn wait(months: Int) {
+  motion.stop()
   for _ in 0..min(months, game.current.months_left()) { _ = attempt(:wait) }
 }
 
@@ -41,4 +46,12 @@ pub fn drill() {
   if attempt(:drill(@place, draft.timber, holes)) {
     @notice = "Plugged and waxed. Now the fungus needs some warm months to spread."
   }
+}
+
+pub fn knock(spot: Spot) {
+  if not attempt(:knock(@place, spot)) { return }
+  mark = @log?.mark_at(spot) else return
+  @notice = words.knock(mark.knock)
+  sound.knock(mark.knock)
+  motion.perform(:knock(spot))
 }

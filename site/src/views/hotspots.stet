@@ -1,7 +1,11 @@
 // Real buttons that lie over the log on the canvas, so that a keyboard and a screen reader can do
 // all that a pointer can.
-import ../art/layout { Area, bench_left, bench_top, plug_area, scene_height, scene_width }
+import ../art/layout {
+  Area, bench_left, bench_top, plug_area, scene_height, scene_width, spot_area,
+}
+import ../rules/bed_log { BedLog }
 import ../rules/drilling { hole_count, holes_in_a_row }
+import ../rules/knock { spot_count, spots_in_a_row }
 import ../state/bench
 import ../state/draft
 import ../words
@@ -15,6 +19,19 @@ pub view DrillSites() {
       aria-label="Hole at {words.position(hole, holes_in_a_row)}"
       aria-pressed={draft.holes.has(hole)}
       on.click={bench.toggle_hole(hole)}
+    />
+  }
+}
+
+pub view KnockSpots(log: BedLog) {
+  for spot in 0..spot_count {
+    <Hotspot
+      area={spot_area(spot)}
+      class="spot"
+      aria-label="Knock at {words.position(spot, spots_in_a_row)}"
+      data-tip={log.mark_at(spot)
+        .map(mark => "{words.date(mark.month)}: {words.knock(mark.knock)}")}
+      on.click={bench.knock(spot)}
     />
   }
 }

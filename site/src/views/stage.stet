@@ -8,7 +8,8 @@ import ../art/workbench { draw_log_on_bench, draw_log_to_drill }
 import ../state/bench
 import ../state/draft
 import ../state/game
-import ./hotspots { DrillSites }
+import ../state/motion
+import ./hotspots { DrillSites, KnockSpots }
 
 pub view Stage() {
   task paint_yard {
@@ -21,12 +22,12 @@ pub view Stage() {
   }
 
   task paint_bench {
-    restart on game.revision, bench.place, draft.timber, draft.holes
+    restart on game.revision, bench.place, draft.timber, draft.holes, motion.current
 
     await next_draw()
     pen = blank_pen("canvas#bench") else return
     match bench.log {
-      some(log) => draw_log_on_bench(pen, log)
+      some(log) => draw_log_on_bench(pen, log, motion.current)
       none => draw_log_to_drill(pen, draft.timber, draft.holes)
     }
   }
@@ -40,7 +41,7 @@ pub view Stage() {
       role="img"
       aria-label="Log {bench.place + 1}, on the bench"
     ></canvas>
-    if bench.log is none { <DrillSites/> }
+    if bench.log is some(log) { <KnockSpots log={log}/> } else { <DrillSites/> }
   </div>
 }
 

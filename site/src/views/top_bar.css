@@ -21,4 +21,4 @@ p span { font-size: 13px; color: var(--muted-foreground) }
 .basket { display: grid; min-width: 84px }
 .basket strong { color: var(--gold) }
 
-.waiting { display: flex; gap: 6px }
+.waiting, .extras { display: flex; gap: 6px }

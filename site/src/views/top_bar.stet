@@ -1,5 +1,7 @@
 // The date, the harvest so far, and the buttons that let time pass.
+import icons { Icon }
 import ../rules/calendar { first_month, last_month, month_of_year }
+import ../sound
 import ../state/bench
 import ../state/game
 import ../words
@@ -37,6 +39,16 @@ pub view TopBar() {
         "Wait a month"
       </button>
       <button disabled={game.current.is_over()} on.click={bench.wait(3)}>"Wait three"</button>
+    </div>
+    <div class="extras">
+      <button
+        class="ghost icon"
+        aria-label="Mute"
+        aria-pressed={sound.is_muted}
+        on.click={sound.toggle()}
+      >
+        <Icon name={if sound.is_muted { icons.volume_x } else { icons.volume_2 }}/>
+      </button>
     </div>
   </header>
 }

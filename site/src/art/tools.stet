@@ -1,0 +1,33 @@
+// The grower's tools.
+import browser
+import ./brush { Pen, black, eased, hex, line, oval, shading, stroke, white }
+
+// Draws a mallet whose face is at (x, y) when `lift` is 0. It swings about the end of its handle.
+pub fn draw_mallet(pen: Pen, x: F64, y: F64, size: F64, lift: F64) {
+  pen.save()
+  pen.translate(x, y)
+  pen.scale(size, size)
+  pen.translate(130, -30)
+  pen.rotate(lift)
+  line(pen, (0.0, 0.0), (-130.0, 0.0), 11.0, hex(0x8a5a2b))
+  line(pen, (0.0, -2.0), (-130.0, -2.0), 3.0, hex(0xd0a168))
+  pen.begin_path()
+  pen.round_rect(-152, -30, 44, 60, 9)
+  pen.fill_style = shading(pen, -30.0, 30.0, [hex(0xedcb94), hex(0xb98447)])
+  pen.fill()
+  stroke(pen, 2.0, hex(0x4a2e14))
+  for band in [-19.0, 19.0] {
+    line(pen, (-151.0, band), (-109.0, band), 3.0, black.faded(0.4))
+  }
+
+  pen.restore()
+}
+
+// Rings that spread from a blow, as `progress` goes from 0 to 1.
+pub fn draw_ripples(pen: Pen, x: F64, y: F64, reach: F64, progress: F64) {
+  for ring in 0..3 {
+    spread = eased(progress, F64(ring) * 0.15, 0.7 + F64(ring) * 0.15)
+    oval(pen, x, y, reach * spread, reach * spread * 0.75, white.faded(0.0))
+    stroke(pen, 3.0, white.faded(0.8 * (1.0 - spread)))
+  }
+}

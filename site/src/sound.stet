@@ -1,0 +1,46 @@
+// The sounds of the yard, made from a few tones that die away.
+import browser
+import storage
+import ./rules/knock { Knock }
+
+live muted = storage.slot("muted", false)
+pub live is_muted = @muted.value
+
+// A browser allows sound only after a click or a key press, so this is made for the first one.
+var audio: AudioContext? = none
+
+pub fn toggle() { @muted.set(not @is_muted) }
+
+// Each voice sounds like its name, and the more food there is, the deeper the note.
+pub fn knock(heard: Knock) {
+  depth = 1.0 - F64(heard.dots) * 0.035
+  tone(1400.0, 0.02, loudness: 0.12)
+  match heard.voice {
+    :ring => for hertz in [784.0, 1245.0] { tone(hertz * depth, 0.45, loudness: 0.16) }
+    :thud => tone(220.0 * depth, 0.17, loudness: 0.7, slide: 0.6)
+    :hollow => for hertz in [330.0, 347.0] {
+      tone(hertz * depth, 0.34, loudness: 0.22, slide: 0.85)
+    }
+    :rattle => for beat in 0..5 {
+      tone((620.0 - F64(beat) * 45.0) * depth, 0.04, loudness: 0.25, delay: F64(beat) * 0.038)
+    }
+  }
+}
+
+// The pitch ends at `slide` times what it began at.
+fn tone(hertz: F64, seconds: F64, loudness: F64, delay: F64 = 0.0, slide: F64 = 1.0) {
+  if @is_muted { return }
+  if @audio is none and window.supports("AudioContext") { @audio = AudioContext() }
+  context = @audio else return
+  start = context.current_time + delay
+  source = OscillatorNode(context, type: :triangle)
+  source.frequency.set_value_at_time(hertz, start)
+  source.frequency.exponential_ramp_to_value_at_time(hertz * slide, start + seconds)
+  volume = GainNode(context)
+  volume.gain.set_value_at_time(loudness, start)
+  volume.gain.exponential_ramp_to_value_at_time(0.001, start + seconds)
+  source.connect(volume)
+  volume.connect(context.destination)
+  source.start(start)
+  source.stop(start + seconds)
+}

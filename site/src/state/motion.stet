@@ -1,0 +1,26 @@
+// The gesture that's playing, if there is one.
+import ../art/gesture { Gesture, Motion, length_in_seconds }
+
+pub var current: Motion? = none
+
+pub fn is_welcome() -> Bool { not Window.matches_media("(prefers-reduced-motion: reduce)") }
+
+pub action perform(gesture: Gesture) {
+  restart if running
+
+  if not is_welcome() { return }
+  @current = Motion { gesture, seconds: 0.0 }
+  start = await Window.next_frame()
+  loop {
+    seconds = (await Window.next_frame() - start) / 1000.0
+    if seconds >= length_in_seconds(gesture) { break }
+    @current = Motion { gesture, seconds }
+  }
+
+  @current = none
+}
+
+pub fn stop() {
+  perform.stop()
+  @current = none
+}

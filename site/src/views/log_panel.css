@@ -1,0 +1,14 @@
+.voices { display: grid; grid-template-columns: 1fr 1fr; gap: 0 6px; margin: 0 }
+.voices div { display: flex; align-items: baseline; gap: 6px }
+dt { margin: 0; font: italic 700 16px var(--font-heading) }
+dd { margin: 0; font-size: 12.5px; color: #bdb29d; white-space: nowrap }
+.ring { color: #bfe0f5 }
+.thud { color: #fff3d1 }
+.hollow { color: #c9bdd6 }
+.rattle { color: #ff9f8a }
+
+.gauge { position: relative; height: 8px; margin: 3px 0; border-radius: 4px; background: #0006 }
+.gauge i { display: block; height: 100%; border-radius: 4px; background: #ffb92e; transition: width 0.3s }
+.gauge b { position: absolute; top: -3px; width: 2px; height: 14px; background: var(--paper) }
+
+strong { color: var(--paper) }
