@@ -1,6 +1,7 @@
 import widgets/tabs
 import widgets/tooltips
 import ./state/bench
+import ./state/motion
 import ./views/drill_panel { DrillPanel }
 import ./views/log_panel { LogPanel }
 import ./views/places { PlaceTabs, StackingPanel }
@@ -15,7 +16,9 @@ view Page() {
         <PlaceTabs/>
         <tabs.Panel id="places">
           <Stage/>
-          <p class="notice" role="status">{bench.notice}</p>
+          <p class="notice" role="status">
+            if not motion.is_suspenseful { {bench.notice} }
+          </p>
         </tabs.Panel>
       </div>
       <aside>

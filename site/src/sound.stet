@@ -1,6 +1,8 @@
 // The sounds of the yard, made from a few tones that die away.
 import browser
 import storage
+import ./art/gesture { swing_seconds }
+import ./rules/forcing { Force }
 import ./rules/knock { Knock }
 
 live muted = storage.slot("muted", false)
@@ -24,6 +26,24 @@ pub fn knock(heard: Knock) {
     :rattle => for beat in 0..5 {
       tone((620.0 - F64(beat) * 45.0) * depth, 0.04, loudness: 0.25, delay: F64(beat) * 0.038)
     }
+  }
+}
+
+pub fn force(how: Force) {
+  match how {
+    :thump => for hertz in [95.0, 150.0] {
+      tone(hertz, 0.5, loudness: 0.5, delay: swing_seconds, slide: 0.45)
+    }
+    :soak => for bubble in 0..14 {
+      hertz = 260.0 + F64(bubble * 97 % 330)
+      tone(hertz, 0.09, loudness: 0.1, delay: F64(bubble) * 0.1, slide: 2.2)
+    }
+  }
+}
+
+pub fn pick() {
+  for step, hertz in [392.0, 440.0, 523.0, 587.0, 659.0, 784.0] {
+    tone(hertz, 0.14, loudness: 0.14, delay: F64(step) * 0.11, slide: 1.1)
   }
 }
 

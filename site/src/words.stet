@@ -3,6 +3,7 @@ import ./rules/bed_log { BedLog, Refusal }
 import ./rules/calendar { Month, Weather, first_month, month_of_year, year_of }
 import ./rules/climate { Stacking }
 import ./rules/drilling { Pattern }
+import ./rules/forcing { Forcing }
 import ./rules/knock { Knock }
 import ./rules/timber { Timber }
 
@@ -46,6 +47,20 @@ pub fn knock(heard: Knock) -> Text {
   "{noise} of {heard.voice.meaning}, with {food}."
 }
 
+pub fn outcome(forcing: Forcing) -> Text {
+  if forcing.grams > 0 { return "A week later, a flush of {weight(forcing.grams)}!" }
+  "Nothing comes. No colony was ready, and whatever food they spent is gone."
+}
+
+pub fn fruiting_weather(month: Month) -> Text {
+  time = month_of_year(month)
+  match time.fruiting {
+    0 => "Frozen until March"
+    100 => "Ideal weather"
+    percent => "Too {if time.season == :summer { "hot" } else { "cold" }}: {percent}% of a crop"
+  }
+}
+
 pub table refusal(reason: Refusal) -> Str {
   :no_knocks_left => "You’ve used this month’s knocks on this log."
   :frozen         => "The log is frozen. Nothing will startle it until March."
@@ -81,4 +96,8 @@ pub fn position(index: Int, in_a_row: Int) -> Text {
 
 expect date(27) == "April, year 1" and date(48) == "January, year 3"
 expect weight(999) == "999 g" and weight(1234) == "1.23 kg"
+
+expect [27, 30, 34, 35].map(month => fruiting_weather(month))
+  == ["Ideal weather", "Too hot: 60% of a crop", "Too cold: 80% of a crop", "Frozen until March"]
+
 expect weather(Weather { time: :january, sky: :wet }) == "-2 °C and snowy"

@@ -17,6 +17,9 @@ pub const cell_height = log_girth / F64(rows)
 pub const bench_left = 90.0
 pub const bench_top = 378.0
 
+pub const basket_x = 800.0
+pub const basket_y = 326.0
+
 pub data Area { x: F64, y: F64, width: F64, height: F64 }
 
 pub fn Area.center(self) -> (F64, F64) { (@x + @width / 2.0, @y + @height / 2.0) }

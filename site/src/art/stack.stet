@@ -5,6 +5,7 @@ import ../rules/yard { Place, Yard, place_count }
 import ./bark { draw_bed_log, trace_log }
 import ./brush { Pen, black, hex, line, oval, stroke, white }
 import ./layout { log_girth, log_length }
+import ./mushrooms { draw_crop }
 
 const ground = 322.0
 const pole_color = hex(0x4a3826)
@@ -25,7 +26,9 @@ fn pose_of(place: Place, stacking: Stacking) -> Pose {
   }
 }
 
-pub fn draw_stack(pen: Pen, yard: Yard) {
+// The log on the bench shows no mushrooms here, or they'd give away how a thump is going to turn
+// out.
+pub fn draw_stack(pen: Pen, yard: Yard, on_bench: Place) {
   oval(
     pen,
     474.0,
@@ -42,7 +45,13 @@ pub fn draw_stack(pen: Pen, yard: Yard) {
     pen.rotate(pose.angle)
     pen.scale(0.235, 0.185)
     pen.translate(-log_length / 2.0, -log_girth / 2.0)
-    if yard.places[place] is some(log) { draw_bed_log(pen, log) } else { draw_gap(pen) }
+    if yard.places[place] is some(log) {
+      draw_bed_log(pen, log)
+      if place != on_bench { draw_crop(pen, log.mushrooms, 1.0) }
+    } else {
+      draw_gap(pen)
+    }
+
     pen.restore()
     draw_tag(pen, pose, place)
   }

@@ -1,6 +1,8 @@
 // The grower's tools.
 import browser
-import ./brush { Pen, black, eased, hex, line, oval, shading, stroke, white }
+import ../rules/luck { Luck }
+import ./brush { Pen, black, blend, eased, hex, line, oval, shading, stroke, white }
+import ./layout { bench_left, bench_top, log_girth, log_length, scene_height, scene_width }
 
 // Draws a mallet whose face is at (x, y) when `lift` is 0. It swings about the end of its handle.
 pub fn draw_mallet(pen: Pen, x: F64, y: F64, size: F64, lift: F64) {
@@ -29,5 +31,33 @@ pub fn draw_ripples(pen: Pen, x: F64, y: F64, reach: F64, progress: F64) {
     spread = eased(progress, F64(ring) * 0.15, 0.7 + F64(ring) * 0.15)
     oval(pen, x, y, reach * spread, reach * spread * 0.75, white.faded(0.0))
     stroke(pen, 3.0, white.faded(0.8 * (1.0 - spread)))
+  }
+}
+
+// A tank of water rises round the log, as `depth` goes from 0 to 1.
+pub fn draw_water(pen: Pen, depth: F64, seconds: F64) {
+  (left, right, bottom) = (-bench_left, scene_width - bench_left, scene_height - bench_top)
+  surface = blend(bottom + 10.0, -44.0, depth)
+  pen.begin_path()
+  pen.move_to(left, bottom + 20.0)
+  for step in 0..=60 {
+    pen.line_to(
+      blend(left, right, F64(step) / 60.0),
+      surface + (F64(step) * 0.5 + seconds * 7.0).sin() * 5.0,
+    )
+  }
+
+  pen.line_to(right, bottom + 20.0)
+  pen.fill_style =
+    shading(pen, surface, bottom, [hex(0x8fd0dd).faded(0.6), hex(0x17495f).faded(0.85)])
+  pen.fill()
+  stroke(pen, 2.5, white.faded(0.7))
+  for index in 0..50 {
+    bubble = Luck { seed: 6 }.about(index)
+    y = log_girth - (bubble.about(0).between(0.0, 200.0) + seconds * 130.0).floor_mod(200.0)
+    size = bubble.about(1).between(2.0, 6.0)
+    if y > surface + 8.0 {
+      oval(pen, bubble.between(0.0, log_length), y, size, size, white.faded(0.4))
+    }
   }
 }

@@ -7,9 +7,10 @@ import ../rules/timber { Timber }
 import ./bark { draw_bed_log, draw_fresh_log }
 import ./brush { Pen, black, eased, hex, line, oval }
 import ./chalk { draw_mark, draw_spot_lines }
-import ./gesture { Motion }
-import ./layout { bench_left, bench_top, spot_area }
-import ./tools { draw_mallet, draw_ripples }
+import ./gesture { Motion, swing_seconds }
+import ./layout { bench_left, bench_top, log_length, spot_area }
+import ./mushrooms { draw_crop, draw_picking }
+import ./tools { draw_mallet, draw_ripples, draw_water }
 
 pub fn draw_log_to_drill(pen: Pen, timber: Timber, holes: [Hole]) {
   draw_trestles(pen)
@@ -23,12 +24,22 @@ pub fn draw_log_on_bench(pen: Pen, log: BedLog, motion: Motion?) {
   Motion { gesture, seconds } = motion else return draw_marked_log(pen, log)
   match gesture {
     :knock(spot) => draw_knock(pen, log, spot, seconds)
+    :thump => draw_thump(pen, log, seconds)
+    :soak => {
+      draw_marked_log(pen, log, growth: (seconds - 1.6) / 1.4)
+      draw_water(pen, eased(seconds, 0.0, 0.6) - eased(seconds, 1.1, 1.8), seconds)
+    }
+    :pick(mushrooms) => {
+      draw_marked_log(pen, log)
+      draw_picking(pen, mushrooms, seconds)
+    }
   }
 }
 
-fn draw_marked_log(pen: Pen, log: BedLog) {
+fn draw_marked_log(pen: Pen, log: BedLog, growth: F64 = 1.0) {
   draw_bed_log(pen, log)
   draw_spot_lines(pen)
+  draw_crop(pen, log.mushrooms, growth)
   for mark in log.chalk { draw_mark(pen, mark, mark.month == log.month) }
 }
 
@@ -39,6 +50,21 @@ fn draw_knock(pen: Pen, log: BedLog, spot: Spot, seconds: F64) {
   draw_ripples(pen, x, y, 90.0, seconds / 0.7)
   pen.global_alpha = 1.0 - eased(seconds, 0.3, 0.55)
   draw_mallet(pen, x, y, 0.7, eased(seconds, 0.0, 0.3) * 0.7)
+}
+
+fn draw_thump(pen: Pen, log: BedLog, seconds: F64) {
+  since_blow = seconds - swing_seconds
+  pen.translate(0, shudder(since_blow) * 11.0)
+  draw_marked_log(pen, log, growth: (seconds - 0.8) / 1.4)
+  draw_ripples(pen, log_length / 2.0, 10.0, 420.0, since_blow)
+  lift = if since_blow < 0.0 {
+    1.0 - (seconds / swing_seconds).powi(3)
+  } else {
+    eased(since_blow, 0.08, 0.6) * 0.5
+  }
+
+  pen.global_alpha = 1.0 - eased(since_blow, 0.3, 0.6)
+  draw_mallet(pen, log_length / 2.0, 4.0, 2.0, lift)
 }
 
 // A shake that dies away, between -1 and 1, this long after a blow.

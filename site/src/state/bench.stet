@@ -2,6 +2,8 @@
 import ../rules/bed_log { BedLog }
 import ../rules/climate { Stacking }
 import ../rules/drilling { Hole, Holes }
+import ../rules/forcing { Force }
+import ../rules/fruiting { weight_of }
 import ../rules/knock { Spot }
 import ../rules/yard { Move, Place }
 import ../sound
@@ -32,7 +34,12 @@ fn attempt(move: Move) -> Bool {
 
 pub fn wait(months: Int) {
   motion.stop()
+  picked_before = game.current.grams_picked()
   for _ in 0..min(months, game.current.months_left()) { _ = attempt(:wait) }
+  picked = game.current.grams_picked() - picked_before
+  if picked > 0 {
+    @notice = "You picked the {words.weight(picked)} that was still on the logs."
+  }
 }
 
 pub fn restack(stacking: Stacking) { _ = attempt(:restack(stacking)) }
@@ -54,4 +61,20 @@ pub fn knock(spot: Spot) {
   @notice = words.knock(mark.knock)
   sound.knock(mark.knock)
   motion.perform(:knock(spot))
+}
+
+pub fn force(how: Force) {
+  if not attempt(:force(@place, how)) { return }
+  forcing = @log?.forcings.last() else return
+  @notice = words.outcome(forcing)
+  sound.force(how)
+  motion.perform(if how == :thump { :thump } else { :soak })
+}
+
+pub fn pick() {
+  mushrooms = copy (@log?.mushrooms else return)
+  if not attempt(:pick(@place)) { return }
+  @notice = "That’s {words.weight(weight_of(mushrooms))} for the basket."
+  sound.pick()
+  motion.perform(:pick(mushrooms))
 }

@@ -3,6 +3,13 @@ import ../art/gesture { Gesture, Motion, length_in_seconds }
 
 pub var current: Motion? = none
 
+// A log has been startled, and it's too soon to see whether it will fruit.
+pub live is_suspenseful = match @current {
+  some(Motion { gesture: :thump, seconds }) => seconds < 1.4
+  some(Motion { gesture: :soak, seconds }) => seconds < 2.2
+  else => false
+}
+
 pub fn is_welcome() -> Bool { not Window.matches_media("(prefers-reduced-motion: reduce)") }
 
 pub action perform(gesture: Gesture) {

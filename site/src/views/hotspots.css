@@ -18,3 +18,20 @@ button { position: absolute; min-height: 0; padding: 0; background: none; cursor
 
 .spot { border-radius: 12px; transition: box-shadow 0.12s, background 0.12s }
 .spot:hover { background: #fff1; box-shadow: inset 0 0 0 2px #fff8 }
+
+.pick span {
+  position: absolute;
+  bottom: 0;
+  left: 50%;
+  display: flex;
+  align-items: center;
+  gap: 6px;
+  padding: 0.45em 0.9em;
+  translate: -50%;
+  border-radius: 10px;
+  background: var(--gold);
+  box-shadow: 0 3px 14px #0008;
+  color: #2a1c0b;
+  white-space: nowrap;
+}
+.pick:hover span { background: #f7cb80 }

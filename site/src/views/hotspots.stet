@@ -1,5 +1,6 @@
 // Real buttons that lie over the log on the canvas, so that a keyboard and a screen reader can do
 // all that a pointer can.
+import icons { Icon }
 import ../art/layout {
   Area, bench_left, bench_top, plug_area, scene_height, scene_width, spot_area,
 }
@@ -36,8 +37,19 @@ pub view KnockSpots(log: BedLog) {
   }
 }
 
+// While a log has mushrooms, pressing anywhere on it picks them.
+pub view Crop(count: Int) {
+  <Hotspot
+    area={Area { x: -20.0, y: -60.0, width: 808.0, height: 272.0 }}
+    class="pick"
+    on.click={bench.pick()}
+  >
+    <span><Icon name={icons.hand}/>"Pick {count.with_noun("mushroom", "mushrooms")}"</span>
+  </Hotspot>
+}
+
 // The area is measured from the log's top left corner.
-view Hotspot(area: Area, ...button) {
+view Hotspot(area: Area, children: view() = view() {}, ...button) {
   <button
     class="plain"
     style.left="{(bench_left + area.x) / scene_width * 100.0}%"
@@ -45,5 +57,7 @@ view Hotspot(area: Area, ...button) {
     style.width="{area.width / scene_width * 100.0}%"
     style.height="{area.height / scene_height * 100.0}%"
     ...
-  ></button>
+  >
+    children()
+  </button>
 }

@@ -12,3 +12,7 @@ dd { margin: 0; font-size: 12.5px; color: #bdb29d; white-space: nowrap }
 .gauge b { position: absolute; top: -3px; width: 2px; height: 14px; background: var(--paper) }
 
 strong { color: var(--paper) }
+
+.forces { display: grid; grid-template-columns: 1fr 1fr; gap: 6px 10px }
+.forces button { min-height: 40px; background: #5b3f22; color: var(--paper); font-size: 16px }
+.forces button:hover:enabled { background: #74502a }

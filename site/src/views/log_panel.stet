@@ -1,7 +1,12 @@
 // All that can be learned from a log, and done to it.
+import icons { Icon }
 import ../rules/bed_log { BedLog }
+import ../rules/calendar { is_frozen }
+import ../rules/forcing { Force }
 import ../rules/fruiting { enough_food }
 import ../rules/knock { Voice, food_per_dot }
+import ../state/bench
+import ../words
 
 const enough_dots = enough_food / food_per_dot
 
@@ -11,6 +16,7 @@ const gauge_dots = 3 * enough_dots
 pub view LogPanel(log: BedLog) {
   <section class="panel">
     <Knocking log={log}/>
+    <Startling log={log}/>
   </section>
 }
 
@@ -37,5 +43,32 @@ view Knocking(log: BedLog) {
       }
       "A single colony needs {enough_dots} to fruit."
     </p>
+  </div>
+}
+
+view Startling(log: BedLog) {
+  live is_allowed = not is_frozen(log.month) and not log.is_resting()
+
+  <div class="step">
+    <div class="heading">
+      <h3>"Startle"</h3>
+      <span class="hint" id="fruiting">
+        if log.is_resting() {
+          "Resting until next month"
+        } else {
+          {words.fruiting_weather(log.month)}
+        }
+      </span>
+    </div>
+    <div class="forces">
+      <button disabled={not @is_allowed} on.click={bench.force(:thump)}>
+        <Icon name={icons.hammer}/>"Thump"
+      </button>
+      <button disabled={not @is_allowed} on.click={bench.force(:soak)}>
+        <Icon name={icons.droplets}/>"Soak"
+      </button>
+      <p class="hint">"Spends {Force.thump.share}% of the food. Best of all on a damp log."</p>
+      <p class="hint">"Spends all the food. It suits a dry log, but invites mold."</p>
+    </div>
   </div>
 }

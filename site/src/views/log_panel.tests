@@ -26,3 +26,43 @@ test "a sixth knock is refused, a repeated one is free, and next month brings fi
   expect text_of(tab, "#estimate").starts_with("Press the bark")
   expect (tab.attribute("Knock at top 5", "data-tip") else "").starts_with("April, year 1: ")
 }
+
+test "a thump brings mushrooms, which count toward the harvest once they're picked" {
+  tab = open_tab("/")
+  tab.click("Thump")
+  expect text_of(tab, ".notice") == "" and tab.count(css(".pick")) == 0
+  wait(3s)
+  crop = text_of(tab, ".notice").replace("A week later, a flush of ", "").replace("!", "")
+  expect crop.ends_with(" kg") and text_of(tab, "#harvest") == "0 g"
+  expect tab.is_disabled("Thump") and tab.is_disabled("Soak")
+
+  tab.click(css(".pick"))
+  expect text_of(tab, "#harvest") == crop and tab.count(css(".pick")) == 0
+}
+
+test "waiting in the middle of a soak loses nothing" {
+  tab = open_tab("/")
+  tab.click("Soak")
+  tab.click("Wait a month")
+  harvest = text_of(tab, "#harvest")
+  expect harvest.ends_with(" kg")
+  expect text_of(tab, ".notice") == "You picked the {harvest} that was still on the logs."
+  expect not tab.is_disabled("Soak")
+}
+
+test "a log that's forced too soon gives nothing" {
+  tab = open_tab("/")
+  go_to_place(tab, 2)
+  tab.click("Drill and plug")
+  tab.click("Wait a month")
+  tab.click("Thump")
+  wait(3s)
+  expect text_of(tab, ".notice").starts_with("Nothing comes.") and tab.count(css(".pick")) == 0
+}
+
+test "nothing can be forced in winter" {
+  tab = open_tab("/")
+  for _ in 0..3 { tab.click("Wait three") }
+  expect text_of(tab, "#fruiting") == "Frozen until March"
+  expect tab.is_disabled("Thump") and tab.is_disabled("Soak")
+}

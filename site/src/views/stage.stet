@@ -3,22 +3,24 @@ import browser
 import ../art/brush { Pen }
 import ../art/forest { draw_forest }
 import ../art/layout { scene_height, scene_width }
+import ../art/mushrooms { draw_basket }
 import ../art/stack { draw_stack }
 import ../art/workbench { draw_log_on_bench, draw_log_to_drill }
 import ../state/bench
 import ../state/draft
 import ../state/game
 import ../state/motion
-import ./hotspots { DrillSites, KnockSpots }
+import ./hotspots { Crop, DrillSites, KnockSpots }
 
 pub view Stage() {
   task paint_yard {
-    restart on game.revision
+    restart on game.revision, bench.place
 
     await next_draw()
     pen = blank_pen("canvas#yard") else return
     draw_forest(pen, game.current.weather())
-    draw_stack(pen, game.current)
+    draw_stack(pen, game.current, bench.place)
+    draw_basket(pen, game.current.grams_picked())
   }
 
   task paint_bench {
@@ -41,7 +43,12 @@ pub view Stage() {
       role="img"
       aria-label="Log {bench.place + 1}, on the bench"
     ></canvas>
-    if bench.log is some(log) { <KnockSpots log={log}/> } else { <DrillSites/> }
+    match bench.log {
+      none => <DrillSites/>
+      some(_) if motion.is_suspenseful => {}
+      some(log) if log.mushrooms.is_empty() => <KnockSpots log={log}/>
+      some(log) => <Crop count={log.mushrooms.size}/>
+    }
   </div>
 }
 
