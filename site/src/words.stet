@@ -6,6 +6,7 @@ import ./rules/drilling { Pattern }
 import ./rules/forcing { Forcing }
 import ./rules/knock { Knock }
 import ./rules/timber { Timber }
+import ./rules/weighing { Weighing }
 
 pub fn date(month: Month) -> Text {
   name = month_of_year(month).label
@@ -45,6 +46,10 @@ pub fn knock(heard: Knock) -> Text {
   }
 
   "{noise} of {heard.voice.meaning}, with {food}."
+}
+
+pub fn weighing(reading: Weighing) -> Text {
+  "{weight(reading.grams)} and {reading.dampness.name}. Fungi have taken {reading.percent_eaten}% of what they can eat."
 }
 
 pub fn outcome(forcing: Forcing) -> Text {

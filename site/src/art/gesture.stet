@@ -3,7 +3,7 @@
 import ../rules/fruiting { Mushroom }
 import ../rules/knock { Spot }
 
-pub type Gesture = knock(Spot) | thump | soak | pick(List<Mushroom>)
+pub type Gesture = knock(Spot) | weigh(grams: Int) | thump | soak | pick(List<Mushroom>)
 
 pub data Motion { gesture: Gesture, seconds: F64 }
 
@@ -12,6 +12,7 @@ pub const swing_seconds = 0.35
 
 pub table length_in_seconds(gesture: Gesture) -> F64 {
   :knock(_) => 0.7
+  :weigh(_) => 2.2
   :thump    => 2.2
   :soak     => 3.0
   :pick(_)  => 1.0

@@ -61,3 +61,31 @@ pub fn draw_water(pen: Pen, depth: F64, seconds: F64) {
     }
   }
 }
+
+// A spring scale above the middle of the log, with a rope round each end. The dial goes to 15 kg.
+pub fn draw_scale(pen: Pen, grams: F64) {
+  (x, y, rope) = (log_length / 2.0, -150.0, hex(0xd9bf8c))
+  line(pen, (x, -bench_top - 40.0), (x, y + 70.0), 5.0, rope)
+  for end in [190.0, log_length - 190.0] {
+    pen.begin_path()
+    pen.move_to(x, y + 70.0)
+    pen.line_to(end, 0)
+    pen.quadratic_curve_to(end - 22.0, log_girth / 2.0, end, log_girth)
+    stroke(pen, 5.0, rope)
+  }
+
+  oval(pen, x, y, 54.0, 54.0, hex(0xf7efdc))
+  stroke(pen, 8.0, hex(0xa87b2d))
+  for kilos in 0..=15 {
+    inner = if kilos % 5 == 0 { 34.0 } else { 41.0 }
+    line(pen, on_dial(x, y, F64(kilos), inner), on_dial(x, y, F64(kilos), 46.0), 2.0, hex(0x33261a))
+  }
+
+  line(pen, (x, y), on_dial(x, y, grams / 1000.0, 40.0), 3.5, hex(0xb5331f))
+  oval(pen, x, y, 5.0, 5.0, hex(0x33261a))
+}
+
+fn on_dial(x: F64, y: F64, kilos: F64, reach: F64) -> (F64, F64) {
+  angle = (kilos / 15.0 - 0.5) * 5.0
+  (x + angle.sin() * reach, y - angle.cos() * reach)
+}

@@ -10,7 +10,7 @@ import ./chalk { draw_mark, draw_spot_lines }
 import ./gesture { Motion, swing_seconds }
 import ./layout { bench_left, bench_top, log_length, spot_area }
 import ./mushrooms { draw_crop, draw_picking }
-import ./tools { draw_mallet, draw_ripples, draw_water }
+import ./tools { draw_mallet, draw_ripples, draw_scale, draw_water }
 
 pub fn draw_log_to_drill(pen: Pen, timber: Timber, holes: [Hole]) {
   draw_trestles(pen)
@@ -24,6 +24,7 @@ pub fn draw_log_on_bench(pen: Pen, log: BedLog, motion: Motion?) {
   Motion { gesture, seconds } = motion else return draw_marked_log(pen, log)
   match gesture {
     :knock(spot) => draw_knock(pen, log, spot, seconds)
+    :weigh(grams) => draw_weighing(pen, log, grams, seconds)
     :thump => draw_thump(pen, log, seconds)
     :soak => {
       draw_marked_log(pen, log, growth: (seconds - 1.6) / 1.4)
@@ -50,6 +51,14 @@ fn draw_knock(pen: Pen, log: BedLog, spot: Spot, seconds: F64) {
   draw_ripples(pen, x, y, 90.0, seconds / 0.7)
   pen.global_alpha = 1.0 - eased(seconds, 0.3, 0.55)
   draw_mallet(pen, x, y, 0.7, eased(seconds, 0.0, 0.3) * 0.7)
+}
+
+fn draw_weighing(pen: Pen, log: BedLog, grams: Int, seconds: F64) {
+  hoist = eased(seconds, 0.1, 0.5) - eased(seconds, 1.7, 2.1)
+  pen.translate(0, -28.0 * hoist)
+  draw_marked_log(pen, log)
+  pen.global_alpha = eased(seconds, 0.0, 0.2) - eased(seconds, 1.9, 2.2)
+  draw_scale(pen, F64(grams) * hoist * (1.0 + 0.1 * shudder((seconds - 0.4) / 3.0)))
 }
 
 fn draw_thump(pen: Pen, log: BedLog, seconds: F64) {

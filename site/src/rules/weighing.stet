@@ -6,7 +6,14 @@ import ./timber { Timber }
 import ./wood { Bit, Wood }
 
 // `uneaten_grams` is what the log would weigh, as damp as it is, if nothing had eaten any of it.
-pub data Weighing { month: Month, grams: Int, uneaten_grams: Int, dampness: Dampness }
+// `percent_eaten` is 100 once every bit is spent.
+pub data Weighing {
+  month: Month,
+  grams: Int,
+  uneaten_grams: Int,
+  percent_eaten: Int,
+  dampness: Dampness,
+}
 
 // The percent of its dry weight that a bit still has.
 table substance(bit: Bit) -> Percent {
@@ -19,12 +26,12 @@ pub fn weigh_wood(wood: Wood, timber: Timber, moisture: Percent, month: Month) -
   dry_when_cut = cell_count * Int(timber.density)
   water = dry_when_cut * moisture / 125
   dry_now = wood.bits.sum(bit => Int(substance(bit))) * timber.density / 100
+  edible = dry_when_cut * (100 - substance(:held(:shiitake, :spent))) / 100
   Weighing {
     month,
     grams: dry_now + water,
     uneaten_grams: dry_when_cut + water,
+    percent_eaten: (dry_when_cut - dry_now) * 100 / edible,
     dampness: dampness_of(moisture),
   }
 }
-
-pub fn Weighing.grams_eaten(self) -> Int { @uneaten_grams - @grams }

@@ -9,7 +9,15 @@ test "a log's weight is its wood and its water, less what any fungus has eaten" 
   fill(edit wood, (0, 10), (0, 10), :shiitake, :stocked)
   fill(edit wood, (10, 20), (0, 10), :green_mold, :spent)
   fill(edit wood, (20, 30), (0, 10), :shiitake, :threaded)
-  weighing = weigh_wood(wood, :birch, 50, 30)
-  expect weighing == Weighing { month: 30, grams: 7168 - 550, uneaten_grams: 7168, dampness: :damp }
-  expect weighing.grams_eaten() == 550
+  expect weigh_wood(wood, :birch, 50, 30) == Weighing {
+    month: 30,
+    grams: 7168 - 550,
+    uneaten_grams: 7168,
+    percent_eaten: 15,
+    dampness: :damp,
+  }
+
+  var spent = Wood()
+  fill(edit spent, (0, 64), (0, 16), :split_gill, :spent)
+  expect weigh_wood(spent, each(:oak, :beech, :birch), 50, 30).percent_eaten == 100
 }

@@ -63,6 +63,13 @@ pub fn knock(spot: Spot) {
   motion.perform(:knock(spot))
 }
 
+pub fn weigh() {
+  if not attempt(:weigh(@place)) { return }
+  reading = @log?.weighings.last() else return
+  @notice = words.weighing(reading)
+  motion.perform(:weigh(reading.grams))
+}
+
 pub fn force(how: Force) {
   if not attempt(:force(@place, how)) { return }
   forcing = @log?.forcings.last() else return

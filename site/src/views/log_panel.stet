@@ -7,6 +7,7 @@ import ../rules/fruiting { enough_food }
 import ../rules/knock { Voice, food_per_dot }
 import ../state/bench
 import ../words
+import ./weighing { Scale }
 
 const enough_dots = enough_food / food_per_dot
 
@@ -16,6 +17,7 @@ const gauge_dots = 3 * enough_dots
 pub view LogPanel(log: BedLog) {
   <section class="panel">
     <Knocking log={log}/>
+    <Scale log={log}/>
     <Startling log={log}/>
   </section>
 }

@@ -1,0 +1,25 @@
+import test_tabs { css, open_tab }
+import ../players { go_to_place, text_of }
+
+with test_tabs
+
+test "a fresh beech log weighs its wood and its water, and more after a soak" {
+  tab = open_tab("/")
+  go_to_place(tab, 2)
+  tab.click("Drill and plug")
+
+  // It has 6144 grams of wood. Water adds four fifths of that when soaked, and 66% of that when
+  // cut.
+  tab.click("Weigh")
+  expect text_of(tab, "#weight") == "9.39 kg and damp. Fungi have taken 0% of what they can eat."
+  expect tab.attribute(css("rect.weight.damp"), "height") == "93"
+  tab.click("Soak")
+  tab.click("Weigh")
+  expect text_of(tab, "#weight") == "11.06 kg and sodden. Fungi have taken 0% of what they can eat."
+  expect tab.count(css("rect.weight")) == 1
+
+  tab.click("Wait a month")
+  expect text_of(tab, "#weight").starts_with("In April, year 1: 11.06 kg")
+  tab.click("Weigh")
+  expect tab.count(css("rect.weight[x='3']")) == 1 and tab.count(css("rect.weight[x='27']")) == 1
+}
