@@ -57,8 +57,9 @@ html, body { background: #171511 }
 .game aside { display: grid; gap: 10px }
 
 .panel { display: grid; gap: 12px; padding: 14px 16px; border-radius: 14px; background: var(--panel) }
+.panel h2, .panel h3 { font-family: var(--font-heading); font-weight: 700 }
 .panel h2 { font-size: 22px; line-height: 1.15 }
-.panel h3 { font-size: 16px; color: var(--gold) }
+.panel h3 { font-size: 18px; color: var(--gold) }
 .panel .heading { display: flex; align-items: center; justify-content: space-between; gap: 10px }
 .panel .step { display: grid; gap: 8px; padding-top: 12px; border-top: 1px solid #ffffff14 }
 .panel .step:first-child { padding-top: 0; border: 0 }

@@ -1,10 +1,13 @@
+import widgets/dialog
 import widgets/tabs
 import widgets/tooltips
 import ./state/bench
 import ./state/motion
+import ./state/inside
 import ./views/drill_panel { DrillPanel }
 import ./views/log_panel { LogPanel }
 import ./views/places { PlaceTabs, StackingPanel }
+import ./views/split_panel { SplitPanel }
 import ./views/stage { Stage }
 import ./views/top_bar { TopBar }
 
@@ -22,10 +25,15 @@ view Page() {
         </tabs.Panel>
       </div>
       <aside>
-        if bench.log is some(log) { <LogPanel log={log}/> } else { <DrillPanel/> }
-        <StackingPanel/>
+        if inside.log is some(log) {
+          <SplitPanel log={log}/>
+        } else {
+          if bench.log is some(log) { <LogPanel log={log}/> } else { <DrillPanel/> }
+          <StackingPanel/>
+        }
       </aside>
     </main>
+    <dialog.ConfirmDialog/>
     <tooltips.Tooltips/>
   </div>
 }

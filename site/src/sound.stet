@@ -47,6 +47,12 @@ pub fn pick() {
   }
 }
 
+pub fn split() {
+  for crack, hertz in [1900.0, 130.0, 900.0, 1300.0, 480.0] {
+    tone(hertz, 0.12, loudness: 0.3, delay: swing_seconds + F64(crack) * 0.03, slide: 0.3)
+  }
+}
+
 // The pitch ends at `slide` times what it began at.
 fn tone(hertz: F64, seconds: F64, loudness: F64, delay: F64 = 0.0, slide: F64 = 1.0) {
   if @is_muted { return }

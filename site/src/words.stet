@@ -31,6 +31,22 @@ pub fn age(log: BedLog) -> Text {
   if months == 0 { "Just drilled" } else { months.with_noun("month old", "months old") }
 }
 
+pub fn life(log: BedLog) -> Text {
+  flushes = log.forcings.count(forcing => forcing.grams > 0)
+  failures = log.forcings.size - flushes
+  harvest = if flushes == 0 {
+    "It never fruited."
+  } else {
+    "It gave {weight(log.grams_picked)} in {flushes.with_noun("flush", "flushes")}."
+  }
+
+  if failures == 0 {
+    harvest
+  } else {
+    "{harvest} You startled it for nothing {failures.with_noun("time", "times")}."
+  }
+}
+
 pub fn knock(heard: Knock) -> Text {
   noise = match heard.voice {
     :ring => "A clear ring"

@@ -3,7 +3,7 @@
 import ../rules/fruiting { Mushroom }
 import ../rules/knock { Spot }
 
-pub type Gesture = knock(Spot) | weigh(grams: Int) | thump | soak | pick(List<Mushroom>)
+pub type Gesture = knock(Spot) | weigh(grams: Int) | thump | soak | pick(List<Mushroom>) | split
 
 pub data Motion { gesture: Gesture, seconds: F64 }
 
@@ -15,5 +15,6 @@ pub table length_in_seconds(gesture: Gesture) -> F64 {
   :weigh(_) => 2.2
   :thump    => 2.2
   :soak     => 3.0
+  :split    => 1.2
   :pick(_)  => 1.0
 }

@@ -17,6 +17,10 @@ pub const cell_height = log_girth / F64(rows)
 pub const bench_left = 90.0
 pub const bench_top = 378.0
 
+// The near half of a split log lies here.
+pub const face_left = 96.0
+pub const face_top = 356.0
+
 pub const basket_x = 800.0
 pub const basket_y = 326.0
 

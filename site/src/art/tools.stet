@@ -89,3 +89,17 @@ fn on_dial(x: F64, y: F64, kilos: F64, reach: F64) -> (F64, F64) {
   angle = (kilos / 15.0 - 0.5) * 5.0
   (x + angle.sin() * reach, y - angle.cos() * reach)
 }
+
+// Draws an axe head whose edge is at (x, y), seen from the side.
+pub fn draw_axe(pen: Pen, x: F64, y: F64) {
+  line(pen, (x - 42.0, y - 122.0), (x + 380.0, y - 150.0), 22.0, hex(0x9a6632))
+  pen.begin_path()
+  pen.move_to(x - 30.0, y - 152.0)
+  pen.line_to(x + 30.0, y - 154.0)
+  pen.quadratic_curve_to(x + 24.0, y - 60.0, x + 62.0, y - 16.0)
+  pen.quadratic_curve_to(x, y + 16.0, x - 56.0, y - 12.0)
+  pen.quadratic_curve_to(x - 26.0, y - 60.0, x - 30.0, y - 152.0)
+  pen.fill_style =
+    shading(pen, y - 150.0, y, [hex(0x2c3036), hex(0x3c424a), hex(0x6d7680), hex(0xeef2f5)])
+  pen.fill()
+}

@@ -34,6 +34,7 @@ pub fn draw_log_on_bench(pen: Pen, log: BedLog, motion: Motion?) {
       draw_marked_log(pen, log)
       draw_picking(pen, mushrooms, seconds)
     }
+    :split => draw_marked_log(pen, log)
   }
 }
 

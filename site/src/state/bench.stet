@@ -1,4 +1,5 @@
 // Which log the player is working on, and what they do to it.
+import widgets/dialog
 import ../rules/bed_log { BedLog }
 import ../rules/climate { Stacking }
 import ../rules/drilling { Hole, Holes }
@@ -11,6 +12,7 @@ import ../words
 import ./draft
 import ./game
 import ./motion
+import ./inside
 
 pub var place: Place = 0
 
@@ -23,6 +25,7 @@ pub fn choose(chosen: Place) {
   @place = chosen
   @notice = ""
   motion.stop()
+  inside.close()
 }
 
 // Makes a move, or else says why it can't be made and returns false.
@@ -33,7 +36,7 @@ fn attempt(move: Move) -> Bool {
 }
 
 pub fn wait(months: Int) {
-  motion.stop()
+  choose(@place)
   picked_before = game.current.grams_picked()
   for _ in 0..min(months, game.current.months_left()) { _ = attempt(:wait) }
   picked = game.current.grams_picked() - picked_before
@@ -84,4 +87,26 @@ pub fn pick() {
   @notice = "That’s {words.weight(weight_of(mushrooms))} for the basket."
   sound.pick()
   motion.perform(:pick(mushrooms))
+}
+
+pub action split() {
+  skip if running
+
+  // Once the game is over there's nothing to lose, so there's no need to ask.
+  if not game.current.is_over() {
+    detail = "You’ll see everything inside it, but it will never fruit again."
+    if not await dialog.confirm(
+      "Split this log?",
+      detail,
+      accept: "Split it",
+      is_destructive: true,
+    ) {
+      return
+    }
+  }
+
+  if not attempt(:split(@place)) { return }
+  inside.open(game.current.split_logs.size - 1)
+  sound.split()
+  motion.perform(:split)
 }

@@ -19,6 +19,12 @@ pub view LogPanel(log: BedLog) {
     <Knocking log={log}/>
     <Scale log={log}/>
     <Startling log={log}/>
+    <div class="step">
+      <div class="heading">
+        <p class="hint">"Spent? See what went on inside."</p>
+        <button class="small" on.click={bench.split()}><Icon name={icons.axe}/>"Split"</button>
+      </div>
+    </div>
   </section>
 }
 

@@ -4,12 +4,14 @@ import ../art/brush { Pen }
 import ../art/forest { draw_forest }
 import ../art/layout { scene_height, scene_width }
 import ../art/mushrooms { draw_basket }
+import ../art/split_log { draw_split_log }
 import ../art/stack { draw_stack }
 import ../art/workbench { draw_log_on_bench, draw_log_to_drill }
 import ../state/bench
 import ../state/draft
 import ../state/game
 import ../state/motion
+import ../state/inside
 import ./hotspots { Crop, DrillSites, KnockSpots }
 
 pub view Stage() {
@@ -24,10 +26,11 @@ pub view Stage() {
   }
 
   task paint_bench {
-    restart on game.revision, bench.place, draft.timber, draft.holes, motion.current
+    restart on game.revision, bench.place, draft.timber, draft.holes, motion.current, inside.index
 
     await next_draw()
     pen = blank_pen("canvas#bench") else return
+    if inside.log is some(log) { return draw_split_log(pen, log, motion.current) }
     match bench.log {
       some(log) => draw_log_on_bench(pen, log, motion.current)
       none => draw_log_to_drill(pen, draft.timber, draft.holes)
@@ -41,9 +44,12 @@ pub view Stage() {
       width="1920"
       height="1200"
       role="img"
-      aria-label="Log {bench.place + 1}, on the bench"
+      aria-label={
+        if inside.index is none { "Log {bench.place + 1}, on the bench" } else { "A split log" }
+      }
     ></canvas>
     match bench.log {
+      _ if inside.index is not none => {}
       none => <DrillSites/>
       some(_) if motion.is_suspenseful => {}
       some(log) if log.mushrooms.is_empty() => <KnockSpots log={log}/>
