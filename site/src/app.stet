@@ -2,14 +2,21 @@ import widgets/dialog
 import widgets/tabs
 import widgets/tooltips
 import ./state/bench
-import ./state/motion
 import ./state/inside
+import ./state/motion
 import ./views/drill_panel { DrillPanel }
 import ./views/log_panel { LogPanel }
 import ./views/places { PlaceTabs, StackingPanel }
 import ./views/split_panel { SplitPanel }
 import ./views/stage { Stage }
 import ./views/top_bar { TopBar }
+import ./words
+
+live notice = match inside.frame {
+  some(frame) => words.caption(frame)
+  none if motion.is_suspenseful => ""
+  none => bench.notice
+}
 
 view Page() {
   <div class="game dark">
@@ -19,9 +26,7 @@ view Page() {
         <PlaceTabs/>
         <tabs.Panel id="places">
           <Stage/>
-          <p class="notice" role="status">
-            if not motion.is_suspenseful { {bench.notice} }
-          </p>
+          <p class="notice" role="status">{@notice}</p>
         </tabs.Panel>
       </div>
       <aside>

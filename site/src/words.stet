@@ -3,8 +3,10 @@ import ./rules/bed_log { BedLog, Refusal }
 import ./rules/calendar { Month, Weather, first_month, month_of_year, year_of }
 import ./rules/climate { Stacking }
 import ./rules/drilling { Pattern }
+import ./rules/film { Frame }
 import ./rules/forcing { Forcing }
-import ./rules/knock { Knock }
+import ./rules/knock { Knock, food_per_dot }
+import ./rules/survey { most_dots }
 import ./rules/timber { Timber }
 import ./rules/weighing { Weighing }
 
@@ -71,6 +73,23 @@ pub fn weighing(reading: Weighing) -> Text {
 pub fn outcome(forcing: Forcing) -> Text {
   if forcing.grams > 0 { return "A week later, a flush of {weight(forcing.grams)}!" }
   "Nothing comes. No colony was ready, and whatever food they spent is gone."
+}
+
+// What the film says about a frame, now that nothing is hidden.
+pub fn caption(frame: Frame) -> Text {
+  forcing = frame.forcing else return ""
+  deed = if forcing.force == :thump { "thumped" } else { "soaked" }
+  richest = most_dots(frame.wood).with_noun("dot", "dots")
+  wasted = forcing.food_wasted.ceil_div(food_per_dot).with_noun("dot", "dots")
+  ending = if forcing.grams == 0 {
+    "Nothing came."
+  } else if forcing.food_wasted == 0 {
+    "It gave {weight(forcing.grams)}."
+  } else {
+    "It gave {weight(forcing.grams)}, though smaller colonies wasted {wasted}."
+  }
+
+  "You {deed} it when its richest colony had {richest}. {ending}"
 }
 
 pub fn fruiting_weather(month: Month) -> Text {

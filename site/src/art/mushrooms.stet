@@ -29,6 +29,18 @@ pub fn draw_crop(pen: Pen, mushrooms: [Mushroom], growth: F64) {
   }
 }
 
+// On a split log, each mushroom stands straight out from the bit of bark that bore it.
+pub fn draw_crop_in_section(pen: Pen, mushrooms: [Mushroom]) {
+  for mushroom in mushrooms {
+    is_on_top = row_of(mushroom.cell) == 0
+    pen.save()
+    pen.translate(area_of(mushroom.cell).center().0, if is_on_top { -3.0 } else { log_girth + 3.0 })
+    if not is_on_top { pen.rotate(pi) }
+    draw_mushroom(pen, 0.0, 0.0, radius_of(mushroom) * 0.7, looks_of(mushroom))
+    pen.restore()
+  }
+}
+
 // The mushrooms hop from the log to the basket, as `progress` goes from 0 to 1.
 pub fn draw_picking(pen: Pen, mushrooms: [Mushroom], progress: F64) {
   for mushroom in mushrooms {

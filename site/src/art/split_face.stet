@@ -12,7 +12,7 @@ import ./chalk { food_color }
 import ./layout { area_of, cell_height, cell_width, log_girth, log_length, plug_area }
 import ./outline { Edge, outlines }
 
-pub const spent_color = hex(0xcfc4b2)
+pub const spent_color = hex(0xb0a595)
 const ink = hex(0x17100a)
 
 // The wood is the log's own, either as it is now or as it once was.

@@ -1,22 +1,25 @@
 // A split log, whose two halves lie open like a book.
 import browser
 import ../rules/bed_log { BedLog }
+import ../rules/film { Frame }
 import ./bark { draw_bed_log }
 import ./brush { Pen, blend, eased, hex }
+import ./chalk { draw_mark }
 import ./gesture { Motion, swing_seconds }
 import ./layout { bench_top, face_left, face_top, log_girth, log_length, scene_height, scene_width }
+import ./mushrooms { draw_crop_in_section }
 import ./split_face { draw_face }
 import ./tools { draw_axe }
 
 const gap = 44.0
 
-pub fn draw_split_log(pen: Pen, log: BedLog, motion: Motion?) {
+pub fn draw_split_log(pen: Pen, log: BedLog, frame: Frame, motion: Motion?) {
   seconds = motion?.seconds else 10.0
   opening = eased(seconds, swing_seconds, swing_seconds + 0.8)
   pen.fill_style = hex(0x120e09).faded(0.72 * opening).css()
   pen.fill_rect(0, 0, scene_width, scene_height)
   pen.translate(face_left, blend(bench_top, face_top, opening))
-  if opening > 0.0 { draw_face(pen, log, log.wood, shows_food: true) }
+  if opening > 0.0 { draw_face(pen, log, frame.wood, shows_food: true) }
 
   // The far half turns over on a hinge along its top, so first its bark shows and then its face.
   pen.save()
@@ -26,10 +29,14 @@ pub fn draw_split_log(pen: Pen, log: BedLog, motion: Motion?) {
   if opening < 0.5 {
     draw_bed_log(pen, log)
   } else {
-    draw_face(pen, log, log.wood, shows_food: false)
+    draw_face(pen, log, frame.wood, shows_food: false)
   }
 
   pen.restore()
+  if opening == 1.0 {
+    draw_crop_in_section(pen, frame.mushrooms)
+    for mark in frame.marks { draw_mark(pen, mark, is_fresh: true) }
+  }
 
   pen.global_alpha = 1.0 - eased(seconds, swing_seconds + 0.1, swing_seconds + 0.4)
   draw_axe(pen, log_length / 2.0, blend(-360.0, 30.0, min(seconds / swing_seconds, 1.0).powi(2)))

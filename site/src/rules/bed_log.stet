@@ -2,6 +2,7 @@
 import ./calendar { Month, Percent, Weather, is_frozen, last_month }
 import ./climate { Climate, Stacking, dampness_of, moisture_after }
 import ./drilling { Holes, plugged_wood }
+import ./film { Frame }
 import ./forcing { Force, Forcing, shock_of }
 import ./fruiting { Flush, Mushroom, crop_of, may_bear, startle, total_grams, weight_of }
 import ./growth { grow_for_a_month }
@@ -34,6 +35,7 @@ pub type BedLog {
   pub readonly forcings: List<Forcing> = [],
   pub readonly mushrooms: List<Mushroom> = [],
   pub readonly grams_picked: Size = 0,
+  pub readonly film: List<Frozen<Frame>> = [],
 }
   claim every method { only_ages(old @wood, @wood) }
 
@@ -63,12 +65,20 @@ pub fn BedLog.pass_month(edit self, weather: Weather, stacking: Stacking) {
   require @month < last_month
 
   @pick_all()
+  @film.push(Frozen.of(@present()))
   climate = Climate(@timber, @moisture, weather, stacking)
   (grain, luck) = (@luck_for(:grain), @luck_for(:growth).about(@month))
   grow_for_a_month(edit @wood, climate, grain, luck)
   @moisture = moisture_after(@moisture, @timber, weather, stacking)
   @knocks_left = knocks_per_month
   @month += 1
+}
+
+fn BedLog.present(self) -> Frame { Frame { month: @month, wood: @wood, marks: @fresh_marks() } }
+
+// The frame after the last one in the film is the log as it is now.
+pub fn BedLog.frame_at(self, position: Int) -> Frame {
+  if @film.get(position) is some(frame) { Frame { ..frame } } else { @present() }
 }
 
 pub fn BedLog.mark_at(self, spot: Spot) -> Mark? { @chalk.first_where(mark => mark.spot == spot) }
@@ -121,9 +131,12 @@ pub fn BedLog.force(edit self, how: Force) -> List<Flush> {
   @pick_all()
   shock = shock_of(how, @timber, dampness_of(@moisture), @month)
   luck = @luck_for(:fruiting).about(@month)
+  before = @present()
   flushes = startle(edit @wood, shock, luck)
   @mushrooms = crop_of(flushes)
-  @forcings.push(Forcing(@month, how, flushes))
+  forcing = Forcing(@month, how, flushes)
+  @forcings.push(forcing)
+  @film.push(Frozen.of(Frame { ..before, forcing, mushrooms: @mushrooms }))
   if how == :soak { @moisture = moisture_when_soaked }
 
   // The food has changed, so the old marks would mislead.

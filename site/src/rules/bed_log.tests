@@ -68,3 +68,16 @@ test "a frozen log can't be forced" {
   var log = BedLog(:oak, [0], each(35, 36, 37), Luck { seed: 1 })
   expect log.force(:thump) fails Refusal.frozen
 }
+
+test "the film has each month, and the wood that each knock and forcing met" {
+  var log = log_after(10)
+  heard = log.knock(3)
+  before = copy log.wood
+  _ = log.force(:soak)
+  expect log.film.size == 11 and log.frame_at(0).wood == plugged_wood(log.holes)
+
+  forced = log.frame_at(10)
+  expect forced.wood == before and forced.marks == [Mark { spot: 3, month: april, knock: heard }]
+  expect forced.forcing == log.forcings[0] and forced.mushrooms == log.mushrooms
+  expect log.frame_at(11) == Frame { month: april, wood: log.wood, marks: [] }
+}

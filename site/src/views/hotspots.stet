@@ -5,7 +5,7 @@ import ../art/layout {
   Area, bench_left, bench_top, plug_area, scene_height, scene_width, spot_area,
 }
 import ../rules/bed_log { BedLog }
-import ../rules/drilling { hole_count, holes_in_a_row }
+import ../rules/drilling { Hole, hole_count, holes_in_a_row }
 import ../rules/knock { spot_count, spots_in_a_row }
 import ../state/bench
 import ../state/draft
@@ -18,7 +18,7 @@ pub view DrillSites() {
       area={Area { x: x - 24.0, y: y - 36.0, width: 48.0, height: 72.0 }}
       class="site"
       aria-label="Hole at {words.position(hole, holes_in_a_row)}"
-      aria-pressed={draft.holes.has(hole)}
+      aria-pressed={draft.holes.has(Hole(hole))}
       on.click={bench.toggle_hole(hole)}
     />
   }

@@ -1,12 +1,15 @@
 // What a split log turns out to have held.
+import icons { Icon }
 import ../art/bark { fungus_color, wood_color }
 import ../art/brush { Color }
 import ../art/chalk { food_color }
 import ../art/split_face { spent_color }
 import ../rules/bed_log { BedLog }
+import ../rules/film { Frame }
 import ../rules/survey { most_dots, percent_held }
 import ../rules/wood { Fungus, Wood }
 import ../state/bench
+import ../state/inside
 import ../words
 
 pub view SplitPanel(log: BedLog) {
@@ -15,9 +18,36 @@ pub view SplitPanel(log: BedLog) {
       <h2>"{words.log_name(log)}, split"</h2>
       <p class="hint" id="life">{words.life(log)}</p>
     </div>
-    <Territory log={log} wood={log.wood}/>
+    if inside.frame is some(frame) {
+      <Projector frame={frame}/>
+      <Territory log={log} wood={frame.wood}/>
+    }
     <button class="primary" on.click={bench.choose(bench.place)}>"Back to the stack"</button>
   </section>
+}
+
+view Projector(frame: Frame) {
+  <div class="step">
+    <div class="heading">
+      <h3 id="frame-date">{words.date(frame.month)}</h3>
+      <button class="small" disabled={inside.last_position == 0} on.click={inside.play_or_pause()}>
+        if inside.is_playing {
+          <Icon name={icons.pause}/>"Pause"
+        } else {
+          <Icon name={icons.play}/>"Replay"
+        }
+      </button>
+    </div>
+    <input
+      type="range"
+      aria-label="Moment in the log’s life"
+      aria-valuetext={words.date(frame.month)}
+      min="0"
+      max={inside.last_position}
+      value={inside.position}
+      on.input={inside.scrub_to(value)}
+    />
+  </div>
 }
 
 view Territory(log: BedLog, wood: Wood) {

@@ -29,3 +29,30 @@ test "a log that's split as soon as it's drilled holds nothing but its plugs" {
   expect text_of(tab, "#dots") == "0 dots"
   expect text_of(tab, "#life") == "It never fruited. You startled it for nothing 1 time."
 }
+
+test "a split log's life can be scrubbed through, replayed and paused" {
+  tab = open_tab("/")
+  go_to_place(tab, 2)
+  tab.click("Drill and plug")
+  tab.click("Soak")
+  tab.click("Wait three")
+  tab.click("Split")
+  tab.click("Split it")
+  expect text_of(tab, "#frame-date") == "July, year 1"
+  expect tab.value("Moment in the log’s life") == "4"
+
+  tab.type("Moment in the log’s life", "0")
+  expect text_of(tab, "#shares b") == "5%|0%|0%|0%|95%"
+  expect text_of(tab, ".notice")
+    == "You soaked it when its richest colony had 0 dots. Nothing came."
+
+  // The film lingers on the soak for 2.2 seconds, and then shows the end of April and of May.
+  tab.click("Replay")
+  wait(2600ms)
+  tab.click("Pause")
+  wait(2s)
+  expect text_of(tab, "#frame-date") == "May, year 1"
+  tab.click("Replay")
+  wait(2s)
+  expect text_of(tab, "#frame-date") == "July, year 1" and tab.is_visible("Replay")
+}

@@ -26,11 +26,20 @@ pub view Stage() {
   }
 
   task paint_bench {
-    restart on game.revision, bench.place, draft.timber, draft.holes, motion.current, inside.index
+    restart on game.revision,
+      bench.place,
+      draft.timber,
+      draft.holes,
+      motion.current,
+      inside.index,
+      inside.position
 
     await next_draw()
     pen = blank_pen("canvas#bench") else return
-    if inside.log is some(log) { return draw_split_log(pen, log, motion.current) }
+    if inside.log is some(log) and inside.frame is some(frame) {
+      return draw_split_log(pen, log, frame, motion.current)
+    }
+
     match bench.log {
       some(log) => draw_log_on_bench(pen, log, motion.current)
       none => draw_log_to_drill(pen, draft.timber, draft.holes)
