@@ -1,5 +1,7 @@
 // Steps that several page tests take.
-import test_tabs { BrowserTab, css }
+import json
+import test_tabs { BrowserTab, css, open_tab }
+import ./rules/record { Record }
 
 pub fn go_to_place(tab: BrowserTab, number: Int) {
   tab.click(css("[role=tab]:nth-child({number})"))
@@ -17,4 +19,12 @@ pub fn color_at(tab: BrowserTab, x: F64, y: F64) -> (Int, Int, Int) {
   scale = tab.bounding_box(css("#bench")).width / 960.0
   color = tab.color_at(css("#bench"), x * scale, y * scale)
   (Int(color.r), Int(color.g), Int(color.b))
+}
+
+// Opens the page on a saved game, so that a test knows what's hidden in the logs.
+pub fn open_game(saved: Record) -> BrowserTab {
+  tab = open_tab("/")
+  tab.store(:local, "game", json.encode(saved))
+  tab.reload()
+  tab
 }

@@ -1,4 +1,5 @@
 // What a month is like inside a log, given the weather and how the logs are stacked.
+import json { Json }
 import ./calendar { Percent, Weather }
 import ./timber { Timber }
 import ./wood { Fungus }
@@ -9,6 +10,8 @@ pub table Stacking | label: Str | extra_moisture: Int | spores: F64 {
   lean_to          | "Lean-to"  | 0                   | 1.0
   low              | "Low"      | 14                  | 2.2
 }
+
+pub Stacking is Json
 
 pub type Dampness = parched | dry | damp | sodden
 

@@ -1,4 +1,5 @@
 // The two ways to startle a log.
+import json { Json }
 import ./calendar { Month, Percent, month_of_year }
 import ./climate { Dampness }
 import ./fruiting { Flush, Shock, crop_of, weight_of }
@@ -9,6 +10,8 @@ pub table Force | share: Percent {
   thump         | 60
   soak          | 100
 }
+
+pub Force is Json
 
 // Mushrooms are mostly water. A soak brings its own, and a thump relies on what's in the log.
 pub table plumpness(force: Force, dampness: Dampness) -> Percent {

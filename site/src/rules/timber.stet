@@ -1,5 +1,6 @@
 // The kinds of log to choose from. Hard woods are slow, but feed more mushrooms and hold their
 // water for longer.
+import json { Json }
 import ./calendar { Percent }
 
 // Richness is the grams of mushroom that one bit can feed, and density is the grams that a bit
@@ -9,3 +10,5 @@ pub table Timber | label: Str | richness: u8 | density: u8 | pace: F64 | leakine
   beech          | "Beech"    | 5            | 6           | 1.0       | 50
   birch          | "Birch"    | 3            | 5           | 1.7       | 70
 }
+
+pub Timber is Json

@@ -1,4 +1,5 @@
 // A whole game: a stack of logs, the calendar, and the moves that the player can make.
+import json { Json }
 import ./bed_log { BedLog, Refusal }
 import ./calendar { Month, Weather, first_month, last_month, weather_in }
 import ./climate { Stacking }
@@ -24,6 +25,8 @@ pub type Move =
   | split(place: Place)
   | restack(stacking: Stacking)
   | wait
+
+pub Move is Json
 
 pub type Yard {
   pub readonly luck: Luck,

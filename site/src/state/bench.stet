@@ -28,6 +28,12 @@ pub fn choose(chosen: Place) {
   inside.close()
 }
 
+// The game has been replaced, so nothing that was under way still makes sense.
+pub fn clear() {
+  split.stop()
+  choose(0)
+}
+
 // Makes a move, or else says why it can't be made and returns false.
 fn attempt(move: Move) -> Bool {
   refusal = game.play(move)
@@ -109,4 +115,22 @@ pub action split() {
   inside.open(game.current.split_logs.size - 1)
   sound.split()
   motion.perform(:split)
+}
+
+pub action start_over() {
+  skip if running
+
+  if not game.current.is_over() {
+    detail = "These logs and their harvest will be lost."
+    if not await dialog.confirm(
+      "Start a new game?",
+      detail,
+      accept: "Start over",
+      is_destructive: true,
+    ) {
+      return
+    }
+  }
+
+  game.start_over()
 }

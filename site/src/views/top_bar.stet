@@ -43,7 +43,16 @@ pub view TopBar() {
     <div class="extras">
       <button
         class="ghost icon"
+        aria-label="New game"
+        data-tip="New game"
+        on.click={bench.start_over()}
+      >
+        <Icon name={icons.rotate_ccw}/>
+      </button>
+      <button
+        class="ghost icon"
         aria-label="Mute"
+        data-tip="Mute"
         aria-pressed={sound.is_muted}
         on.click={sound.toggle()}
       >

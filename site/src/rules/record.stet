@@ -1,0 +1,33 @@
+// A game is saved as its seed and its moves, so even a save that was edited by hand can only hold
+// a yard that the rules allow.
+import json { Json }
+import ./yard { Move, Yard }
+
+pub data Record { seed: u32, moves: List<Move> = [] }
+
+pub Record is Json
+
+// Any move that the rules refuse is left out.
+pub fn Record.replay(self) -> Yard {
+  var yard = Yard(@seed)
+  for move in @moves {
+    yard.play(move) catch _ { continue }
+  }
+
+  yard
+}
+
+test "a game that's saved and replayed is the same game" {
+  moves = [
+    Move.drill(1, :birch, [0, 9]),
+    :restack(:low),
+    :wait,
+    :knock(0, 5),
+    :force(0, :soak),
+    :weigh(1),
+  ]
+  var played = Yard(9)
+  for move in moves { played.play(move) }
+  text = json.encode(Record { seed: 9, moves: [Move.split(3)] + moves })
+  expect json.decode<Record>(text).replay() == played
+}

@@ -1,0 +1,67 @@
+import test_tabs { css, open_tab, wait }
+import ../players { go_to_place, text_of }
+
+with test_tabs
+
+test "a reload carries on where the game left off, with no knocks given back" {
+  tab = open_tab("/")
+  tab.click("Thump")
+  tab.click("Wait a month")
+  tab.click("Knock at top 4")
+  (harvest, estimate) = (text_of(tab, "#harvest"), text_of(tab, "#estimate"))
+  tab.reload()
+  expect text_of(tab, "#date") == "May, year 1" and text_of(tab, "#knocks") == "4 left this month"
+  expect (text_of(tab, "#harvest"), text_of(tab, "#estimate")) == (harvest, estimate)
+}
+
+test "two tabs take turns in one game" {
+  (first, second) = (open_tab("/"), open_tab("/"))
+  first.click("Wait a month")
+  second.click("Wait three")
+  first.click("Knock at top 4")
+  expect text_of(first, "#date") == "August, year 1"
+  expect text_of(second, "#estimate") == text_of(first, "#estimate")
+}
+
+test "a question about splitting is dropped if another tab changes the game" {
+  (first, second) = (open_tab("/"), open_tab("/"))
+  first.click("Split")
+  expect first.is_visible("Split it")
+  second.click("Wait a month")
+  expect not first.is_visible("Split it") and first.is_visible("Thump")
+}
+
+test "a new game needs a yes, and then leaves nothing of the old one" {
+  tab = open_tab("/")
+  tab.click("Soak")
+  tab.click("Wait three")
+  tab.click("Split")
+  tab.click("Split it")
+  tab.click("New game")
+  tab.click("Cancel")
+  expect text_of(tab, "#date") == "July, year 1"
+
+  tab.click("New game")
+  tab.click("Start over")
+  expect tab.is_visible("Knock at top 1") and text_of(tab, "#harvest") == "0 g"
+  tab.reload()
+  expect text_of(tab, "#date") == "April, year 1"
+}
+
+test "a save that can't be read gives a new game" {
+  tab = open_tab("/")
+  tab.store(:local, "game", `{"seed": 1, "moves": [{"knock": {"place": 9}}]}`)
+  tab.reload()
+  tab.click("Wait a month")
+  expect text_of(tab, "#date") == "May, year 1"
+}
+
+test "the game goes on when the browser can't save it" {
+  tab = open_tab("/")
+  tab.set_storage_full(true)
+  tab.click("Wait three")
+  tab.set_storage_full(false)
+  tab.click("Wait a month")
+  tab.reload()
+  expect text_of(tab, "#date") == "August, year 1"
+}
