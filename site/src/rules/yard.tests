@@ -56,3 +56,40 @@ test "in any game, no bit changes hands or is digested twice" (seed: u32, moves:
     }
   }
 }
+
+type Style = by_ear | every_month | never_startles
+
+// Plays a whole game with four beech logs, knowing only what a player could know.
+fn harvest_of(style: Style, seed: u32) -> Int {
+  var yard = Yard(seed)
+  while not yard.is_over() {
+    for place in 0..place_count { tend(edit yard, place, style) }
+    yard.play(:wait)
+  }
+
+  yard.grams_picked()
+}
+
+fn tend(edit yard: Yard, place: Place, style: Style) {
+  if yard.places[place] is none { yard.play(:drill(place, :beech, Pattern.diamond.holes())) }
+  fruiting = yard.weather().time.fruiting
+  if style == :every_month and fruiting > 0 { yard.play(:force(place, :thump)) }
+  if style != :by_ear or fruiting < 80 { return }
+
+  for spot in [0, 10, 3, 13, 6] { yard.play(:knock(place, spot)) }
+  yard.play(:weigh(place))
+  (dots, weighing) =
+    (yard.log_at(place).estimated_dots() else 0, yard.log_at(place).weighings.last())
+  if dots >= 38 {
+    is_damp = weighing?.dampness is some(:damp | :sodden)
+    yard.play(:force(place, if is_damp and yard.months_left() > 2 { :thump } else { :soak }))
+  } else if (weighing?.percent_eaten else 0) > 80 and yard.months_left() > 6 {
+    yard.play(:split(place))
+  }
+}
+
+test "listening to the logs pays far better than thumping them blindly" {
+  seed: u32 = each(1, 2, 3)
+  expect harvest_of(:by_ear, seed) > 2 * harvest_of(:every_month, seed)
+  expect harvest_of(:never_startles, seed) == 0
+}
