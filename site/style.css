@@ -54,6 +54,8 @@ html, body { background: #171511 }
 }
 .game .notice:empty { opacity: 0 }
 
+.woodpile { --background: var(--panel); grid-column: 1 / -1; grid-template-columns: minmax(0, 1fr) }
+
 .game aside { display: grid; gap: 10px }
 
 .panel { display: grid; gap: 12px; padding: 14px 16px; border-radius: 14px; background: var(--panel) }

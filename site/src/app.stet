@@ -2,14 +2,17 @@ import widgets/dialog
 import widgets/tabs
 import widgets/tooltips
 import ./state/bench
+import ./state/game
 import ./state/inside
 import ./state/motion
 import ./views/drill_panel { DrillPanel }
+import ./views/ending { EndPanel }
 import ./views/log_panel { LogPanel }
 import ./views/places { PlaceTabs, StackingPanel }
 import ./views/split_panel { SplitPanel }
 import ./views/stage { Stage }
 import ./views/top_bar { TopBar }
+import ./views/woodpile { Woodpile }
 import ./words
 
 live notice = match inside.frame {
@@ -29,16 +32,22 @@ view Page() {
           <p class="notice" role="status">{@notice}</p>
         </tabs.Panel>
       </div>
-      <aside>
-        if inside.log is some(log) {
-          <SplitPanel log={log}/>
-        } else {
-          if bench.log is some(log) { <LogPanel log={log}/> } else { <DrillPanel/> }
-          <StackingPanel/>
-        }
-      </aside>
+      <aside><Panels/></aside>
+      if not game.current.split_logs.is_empty() { <Woodpile/> }
     </main>
     <dialog.ConfirmDialog/>
     <tooltips.Tooltips/>
   </div>
+}
+
+view Panels() {
+  if inside.log is some(log) {
+    <SplitPanel log={log}/>
+  } else if game.current.is_over() {
+    <EndPanel/>
+    if bench.log is some(log) { <LogPanel log={log}/> }
+  } else {
+    if bench.log is some(log) { <LogPanel log={log}/> } else { <DrillPanel/> }
+    <StackingPanel/>
+  }
 }

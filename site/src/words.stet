@@ -34,7 +34,7 @@ pub fn age(log: BedLog) -> Text {
 }
 
 pub fn life(log: BedLog) -> Text {
-  flushes = log.forcings.count(forcing => forcing.grams > 0)
+  flushes = log.flush_count()
   failures = log.forcings.size - flushes
   harvest = if flushes == 0 {
     "It never fruited."
@@ -99,6 +99,14 @@ pub fn fruiting_weather(month: Month) -> Text {
     100 => "Ideal weather"
     percent => "Too {if time.season == :summer { "hot" } else { "cold" }}: {percent}% of a crop"
   }
+}
+
+pub table rank(grams: Int) -> Str {
+  19000.. => "Master of the grove"
+  16000.. => "Log whisperer"
+  11000.. => "Market grower"
+  6000..  => "Patient gardener"
+  else    => "Hopeful beginner"
 }
 
 pub table refusal(reason: Refusal) -> Str {

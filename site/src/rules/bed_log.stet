@@ -116,6 +116,8 @@ pub fn BedLog.weigh(edit self) -> Weighing {
   reading
 }
 
+pub fn BedLog.flush_count(self) -> Size { @forcings.count(forcing => forcing.grams > 0) }
+
 pub fn BedLog.is_resting(self) -> Bool { @forcings.last()?.month == @month }
 
 pub fn BedLog.force(edit self, how: Force) -> List<Flush> {

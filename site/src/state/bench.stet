@@ -117,6 +117,12 @@ pub action split() {
   motion.perform(:split)
 }
 
+pub fn look_inside(index: Int) {
+  motion.stop()
+  inside.open(index)
+  Window.scroll_into_view("bench")
+}
+
 pub action start_over() {
   skip if running
 

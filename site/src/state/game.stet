@@ -18,6 +18,9 @@ pub var current = @history.replay()
 // This goes up whenever `current` changes, and is much quicker to compare.
 pub var revision = 0
 
+live best = storage.slot("best-grams", 0)
+pub live best_grams = @best.value
+
 fn new_record() -> Record { Record { seed: u32(Random.below(1_000_000_000)) } }
 
 // Returns the reason if the move isn't allowed.
@@ -26,6 +29,7 @@ pub fn play(move: Move) -> Refusal? {
   @history.moves.push(move)
   @saved.set(@history)
   @revision += 1
+  if @current.is_over() { @best.set(max(@best_grams, @current.grams_picked())) }
   none
 }
 

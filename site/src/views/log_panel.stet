@@ -6,6 +6,7 @@ import ../rules/forcing { Force }
 import ../rules/fruiting { enough_food }
 import ../rules/knock { Voice, food_per_dot }
 import ../state/bench
+import ../state/game
 import ../words
 import ./weighing { Scale }
 
@@ -17,8 +18,10 @@ const gauge_dots = 3 * enough_dots
 pub view LogPanel(log: BedLog) {
   <section class="panel">
     <Knocking log={log}/>
-    <Scale log={log}/>
-    <Startling log={log}/>
+    if not game.current.is_over() {
+      <Scale log={log}/>
+      <Startling log={log}/>
+    }
     <div class="step">
       <div class="heading">
         <p class="hint">"Spent? See what went on inside."</p>

@@ -42,6 +42,7 @@ pub view Stage() {
 
     match bench.log {
       some(log) => draw_log_on_bench(pen, log, motion.current)
+      none if game.current.is_over() => {}
       none => draw_log_to_drill(pen, draft.timber, draft.holes)
     }
   }
@@ -59,6 +60,7 @@ pub view Stage() {
     ></canvas>
     match bench.log {
       _ if inside.index is not none => {}
+      none if game.current.is_over() => {}
       none => <DrillSites/>
       some(_) if motion.is_suspenseful => {}
       some(log) if log.mushrooms.is_empty() => <KnockSpots log={log}/>
