@@ -37,23 +37,6 @@ html, body { background: #171511 }
 
 .scene > [role=tabpanel] { position: relative; padding: 0 }
 
-.game .notice {
-  position: absolute;
-  inset: 18px 0 auto;
-  width: fit-content;
-  max-width: min(86%, 620px);
-  margin: 0 auto;
-  padding: 10px 20px;
-  border-radius: 12px;
-  background: #f6ecd6f2;
-  box-shadow: 0 4px 18px #0006;
-  color: #33261a;
-  font: 18px/1.3 var(--font-heading);
-  text-align: center;
-  text-wrap: balance;
-}
-.game .notice:empty { opacity: 0 }
-
 .woodpile { --background: var(--panel); grid-column: 1 / -1; grid-template-columns: minmax(0, 1fr) }
 
 .game aside { display: grid; gap: 10px }

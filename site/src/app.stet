@@ -4,22 +4,15 @@ import widgets/tooltips
 import ./state/bench
 import ./state/game
 import ./state/inside
-import ./state/motion
 import ./views/drill_panel { DrillPanel }
 import ./views/ending { EndPanel }
 import ./views/log_panel { LogPanel }
+import ./views/notice { Notice }
 import ./views/places { PlaceTabs, StackingPanel }
 import ./views/split_panel { SplitPanel }
 import ./views/stage { Stage }
 import ./views/top_bar { TopBar }
 import ./views/woodpile { Woodpile }
-import ./words
-
-live notice = match inside.frame {
-  some(frame) => words.caption(frame)
-  none if motion.is_suspenseful => ""
-  none => bench.notice
-}
 
 view Page() {
   <div class="game dark">
@@ -29,7 +22,7 @@ view Page() {
         <PlaceTabs/>
         <tabs.Panel id="places">
           <Stage/>
-          <p class="notice" role="status">{@notice}</p>
+          <Notice/>
         </tabs.Panel>
       </div>
       <aside><Panels/></aside>

@@ -27,3 +27,12 @@ test "the logs can be restacked" {
   expect tab.attribute("Crib", "aria-pressed") == "true"
   expect tab.attribute("Lean-to", "aria-pressed") == "false"
 }
+
+test "the first screen says what to do, and the help opens and closes" {
+  tab = open_tab("/")
+  expect tab.has_text(css(".advice"), "Press the bark to knock on it.")
+  tab.click("How to play")
+  expect tab.has_text(css("dialog"), "One that has 30 dots")
+  tab.click("Got it")
+  expect tab.count(css("dialog")) == 0
+}

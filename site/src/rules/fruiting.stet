@@ -3,11 +3,13 @@
 import ./calendar { Percent }
 import ./colony { colonies, food_in, is_connected_shiitake }
 import ./grid { Cell, is_at_bark }
+import ./knock { food_per_dot }
 import ./luck { Luck }
 import ./wood { Wood, only_ages }
 
 // A colony needs food in this many of its bits to fruit.
 pub const enough_food = 150
+pub const enough_dots = enough_food / food_per_dot
 
 const lightest_mushroom = 30
 const heaviest_mushroom = 85

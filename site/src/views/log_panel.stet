@@ -3,14 +3,12 @@ import icons { Icon }
 import ../rules/bed_log { BedLog }
 import ../rules/calendar { is_frozen }
 import ../rules/forcing { Force }
-import ../rules/fruiting { enough_food }
-import ../rules/knock { Voice, food_per_dot }
+import ../rules/fruiting { enough_dots }
+import ../rules/knock { Voice }
 import ../state/bench
 import ../state/game
 import ../words
 import ./weighing { Scale }
-
-const enough_dots = enough_food / food_per_dot
 
 // The gauge of food is full at this many dots.
 const gauge_dots = 3 * enough_dots

@@ -5,6 +5,7 @@ import ../sound
 import ../state/bench
 import ../state/game
 import ../words
+import ./help { HelpButton }
 
 pub view TopBar() {
   live months_left = game.current.months_left()
@@ -41,6 +42,7 @@ pub view TopBar() {
       <button disabled={game.current.is_over()} on.click={bench.wait(3)}>"Wait three"</button>
     </div>
     <div class="extras">
+      <HelpButton/>
       <button
         class="ghost icon"
         aria-label="New game"
