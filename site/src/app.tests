@@ -36,3 +36,10 @@ test "the first screen says what to do, and the help opens and closes" {
   tab.click("Got it")
   expect tab.count(css("dialog")) == 0
 }
+
+test "pressing a place in the stack brings it to the bench" {
+  tab = open_tab("/")
+  tab.click(each("Crib", "Lean-to", "Low"))
+  tab.click(css("#stacked-3"))
+  expect tab.texts(css("[aria-selected=true] .place-number")) == ["3"]
+}

@@ -7,13 +7,16 @@ import ./brush { Pen, black, hex, line, oval, stroke, white }
 import ./layout { log_girth, log_length }
 import ./mushrooms { draw_crop }
 
+pub const stacked_length = 180.0
+pub const stacked_girth = 30.0
+
 const ground = 322.0
 const pole_color = hex(0x4a3826)
 
 // Where the middle of a log is, and how far it's turned.
-data Pose { x: F64, y: F64, angle: F64 }
+pub data Pose { x: F64, y: F64, angle: F64 }
 
-fn pose_of(place: Place, stacking: Stacking) -> Pose {
+pub fn pose_of(place: Place, stacking: Stacking) -> Pose {
   n = F64(place)
   match stacking {
     :crib => Pose { x: 480.0 + F64(place % 2) * 8.0, y: ground - 36.0 - n * 46.0, angle: 0.0 }
@@ -43,7 +46,7 @@ pub fn draw_stack(pen: Pen, yard: Yard, on_bench: Place) {
     pen.save()
     pen.translate(pose.x, pose.y)
     pen.rotate(pose.angle)
-    pen.scale(0.235, 0.185)
+    pen.scale(stacked_length / log_length, stacked_girth / log_girth)
     pen.translate(-log_length / 2.0, -log_girth / 2.0)
     if yard.places[place] is some(log) {
       draw_bed_log(pen, log)

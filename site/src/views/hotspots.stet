@@ -4,11 +4,14 @@ import icons { Icon }
 import ../art/layout {
   Area, bench_left, bench_top, plug_area, scene_height, scene_width, spot_area,
 }
+import ../art/stack { pose_of, stacked_girth, stacked_length }
 import ../rules/bed_log { BedLog }
 import ../rules/drilling { Hole, hole_count, holes_in_a_row }
 import ../rules/knock { spot_count, spots_in_a_row }
+import ../rules/yard { place_count }
 import ../state/bench
 import ../state/draft
+import ../state/game
 import ../words
 
 pub view DrillSites() {
@@ -48,7 +51,25 @@ pub view Crop(count: Int) {
   </Hotspot>
 }
 
-// The area is measured from the log's top left corner.
+// These do the same as the tabs, so they're only for a pointer.
+pub view StackedLogs() {
+  for place in 0..place_count {
+    pose = pose_of(place, game.current.stacking)
+    (x, y) = (pose.x - stacked_length / 2.0 - bench_left, pose.y - stacked_girth / 2.0 - bench_top)
+    <Hotspot
+      area={Area { x, y, width: stacked_length, height: stacked_girth }}
+      id="stacked-{place + 1}"
+      class="spot"
+      style.rotate="{pose.angle.to_degrees()}deg"
+      aria-label="Place {place + 1}"
+      tabindex="-1"
+      aria-hidden="true"
+      on.click={bench.choose(place)}
+    />
+  }
+}
+
+// The area is measured from the top left corner of the log on the bench.
 view Hotspot(area: Area, children: view() = view() {}, ...button) {
   <button
     class="plain"

@@ -1,5 +1,7 @@
-// The picture of the yard.
+// The picture of the yard. It's three canvases, one over another, so that each is painted only when
+// its own part changes.
 import browser
+import ../art/air { draw_air }
 import ../art/brush { Pen }
 import ../art/forest { draw_forest }
 import ../art/layout { scene_height, scene_width }
@@ -10,9 +12,9 @@ import ../art/workbench { draw_log_on_bench, draw_log_to_drill }
 import ../state/bench
 import ../state/draft
 import ../state/game
-import ../state/motion
 import ../state/inside
-import ./hotspots { Crop, DrillSites, KnockSpots }
+import ../state/motion
+import ./hotspots { Crop, DrillSites, KnockSpots, StackedLogs }
 
 pub view Stage() {
   task paint_yard {
@@ -47,8 +49,17 @@ pub view Stage() {
     }
   }
 
+  task paint_air {
+    while motion.is_welcome() {
+      milliseconds = await Window.next_frame()
+      pen = blank_pen("canvas#air") else return
+      draw_air(pen, game.current.weather(), milliseconds / 1000.0)
+    }
+  }
+
   <div class="stage">
     <canvas id="yard" width="1920" height="1200" aria-hidden="true"></canvas>
+    <canvas id="air" width="960" height="600" aria-hidden="true"></canvas>
     <canvas
       id="bench"
       width="1920"
@@ -58,6 +69,7 @@ pub view Stage() {
         if inside.index is none { "Log {bench.place + 1}, on the bench" } else { "A split log" }
       }
     ></canvas>
+    if inside.index is none { <StackedLogs/> }
     match bench.log {
       _ if inside.index is not none => {}
       none if game.current.is_over() => {}
