@@ -2,12 +2,12 @@
 import browser
 import ../rules/bed_log { BedLog }
 import ../rules/film { Frame }
-import ./bark { draw_bed_log }
 import ./brush { Pen, blend, eased, hex }
 import ./chalk { draw_mark }
 import ./gesture { Motion, swing_seconds }
 import ./layout { bench_top, face_left, face_top, log_girth, log_length, scene_height, scene_width }
 import ./mushrooms { draw_crop_in_section }
+import ./portraits { draw_log }
 import ./split_face { draw_face }
 import ./tools { draw_axe }
 
@@ -27,7 +27,7 @@ pub fn draw_split_log(pen: Pen, log: BedLog, frame: Frame, motion: Motion?) {
   pen.scale(1, 1.0 - 2.0 * opening)
   pen.translate(0, gap / 2.0 * opening)
   if opening < 0.5 {
-    draw_bed_log(pen, log)
+    draw_log(pen, log)
   } else {
     draw_face(pen, log, frame.wood, shows_food: false)
   }

@@ -2,10 +2,11 @@
 import browser
 import ../rules/climate { Stacking }
 import ../rules/yard { Place, Yard, place_count }
-import ./bark { draw_bed_log, trace_log }
+import ./bark { trace_log }
 import ./brush { Pen, black, hex, line, oval, stroke, white }
 import ./layout { log_girth, log_length }
 import ./mushrooms { draw_crop }
+import ./portraits { draw_log }
 
 pub const stacked_length = 180.0
 pub const stacked_girth = 30.0
@@ -49,7 +50,7 @@ pub fn draw_stack(pen: Pen, yard: Yard, on_bench: Place) {
     pen.scale(stacked_length / log_length, stacked_girth / log_girth)
     pen.translate(-log_length / 2.0, -log_girth / 2.0)
     if yard.places[place] is some(log) {
-      draw_bed_log(pen, log)
+      draw_log(pen, log)
       if place != on_bench { draw_crop(pen, log.mushrooms, 1.0) }
     } else {
       draw_gap(pen)

@@ -4,12 +4,13 @@ import ../rules/bed_log { BedLog }
 import ../rules/drilling { Hole }
 import ../rules/knock { Spot }
 import ../rules/timber { Timber }
-import ./bark { draw_bed_log, draw_fresh_log }
+import ./bark { draw_fresh_log }
 import ./brush { Pen, black, eased, hex, line, oval }
 import ./chalk { draw_mark, draw_spot_lines }
 import ./gesture { Motion, swing_seconds }
 import ./layout { bench_left, bench_top, log_length, spot_area }
 import ./mushrooms { draw_crop, draw_picking }
+import ./portraits { draw_log }
 import ./tools { draw_mallet, draw_ripples, draw_scale, draw_water }
 
 pub fn draw_log_to_drill(pen: Pen, timber: Timber, holes: [Hole]) {
@@ -39,7 +40,7 @@ pub fn draw_log_on_bench(pen: Pen, log: BedLog, motion: Motion?) {
 }
 
 fn draw_marked_log(pen: Pen, log: BedLog, growth: F64 = 1.0) {
-  draw_bed_log(pen, log)
+  draw_log(pen, log)
   draw_spot_lines(pen)
   draw_crop(pen, log.mushrooms, growth)
   for mark in log.chalk { draw_mark(pen, mark, mark.month == log.month) }

@@ -1,0 +1,39 @@
+// A log's bark takes a thousand strokes and changes only once a month, so each is painted once and
+// then copied for every frame.
+import browser
+import ../rules/bed_log { BedLog }
+import ../rules/yard { place_count }
+import ./bark { draw_bed_log }
+import ./brush { Pen }
+import ./layout { log_girth, log_length }
+
+// The log's rounded ends stick out by less than this.
+const margin = 40.0
+const width = log_length + 2.0 * margin
+const pixels_per_unit = 2.0
+
+var portraits = Map<Text, HTMLCanvasElement>()
+
+pub fn draw_log(pen: Pen, log: BedLog) {
+  id = "{log.luck.seed} {log.timber.name} {log.month}"
+  if not @portraits.has(id) {
+    if @portraits.size > place_count { @portraits.clear() }
+    @portraits[id] = portrait_of(log)
+  }
+
+  pen.image_smoothing_quality = :high
+  pen.draw_image(@portraits[id], -margin, 0, width, log_girth)
+}
+
+fn portrait_of(log: BedLog) -> HTMLCanvasElement {
+  canvas = document.create_element("canvas")
+  canvas.width = (width * pixels_per_unit).to_int_clamped()
+  canvas.height = (log_girth * pixels_per_unit).to_int_clamped()
+  if canvas.get_context("2d") is some(pen) {
+    pen.scale(pixels_per_unit, pixels_per_unit)
+    pen.translate(margin, 0)
+    draw_bed_log(pen, log)
+  }
+
+  canvas
+}
