@@ -37,7 +37,9 @@ html, body { background: #171511 }
 
 .scene > [role=tabpanel] { position: relative; padding: 0 }
 
-.woodpile { --background: var(--panel); grid-column: 1 / -1; grid-template-columns: minmax(0, 1fr) }
+.woodpile { grid-column: 1 / -1; grid-template-columns: minmax(0, 1fr) }
+
+.woodpile :is(div, table, thead, tr, th, td) { background-color: transparent }
 
 .game aside { display: grid; gap: 10px }
 
@@ -73,4 +75,17 @@ html, body { background: #171511 }
 @media (max-width: 900px) {
   .game { padding: 10px 10px 24px }
   .game > main { grid-template-columns: minmax(0, 1fr) }
+}
+
+@media (max-width: 640px) {
+  .places[role=tablist] { gap: 5px }
+  .places [role=tab] { gap: 6px; padding: 6px 8px }
+  .place-name small { display: none }
+}
+
+/* On a tall phone the picture stays in view while the controls scroll under it. */
+@media (max-width: 640px) and (min-height: 700px) {
+  .game > main { display: flex; flex-direction: column; align-items: stretch; gap: 4px }
+  .scene { position: sticky; top: 0; z-index: 5; padding: 4px 0 6px; background: #171511 }
+  .woodpile { margin-top: 6px }
 }

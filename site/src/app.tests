@@ -43,3 +43,15 @@ test "pressing a place in the stack brings it to the bench" {
   tab.click(css("#stacked-3"))
   expect tab.texts(css("[aria-selected=true] .place-number")) == ["3"]
 }
+
+test "the page fits a phone" {
+  tab = open_tab("/")
+  tab.resize(360, 740)
+  expect not tab.overflows_horizontally(css("html"))
+  tab.click("Split")
+  tab.click("Split it")
+  expect not tab.overflows_horizontally(css("html"))
+  tab.click("Back to the stack")
+  tab.click("Drill and plug")
+  expect not tab.overflows_horizontally(css("html"))
+}

@@ -35,3 +35,7 @@ button { position: absolute; min-height: 0; padding: 0; background: none; cursor
   white-space: nowrap;
 }
 .pick:hover span { background: #f7cb80 }
+
+@media (max-width: 640px) {
+  .pick span { padding: 0.1em 0.7em; font-size: 13px }
+}

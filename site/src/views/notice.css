@@ -17,3 +17,21 @@ div {
 .blank { opacity: 0 }
 p { text-wrap: balance }
 .advice { font-style: italic; color: #7a4410 }
+
+/* On a small screen the card would hide the picture, so it goes below. */
+@media (max-width: 640px) {
+  div {
+    position: static;
+    display: grid;
+    align-content: center;
+    width: auto;
+    max-width: none;
+    min-height: 72px;
+    margin-top: 6px;
+    padding: 6px 10px;
+    box-shadow: none;
+    font-size: 15px;
+  }
+
+  .blank { opacity: 0.06 }
+}

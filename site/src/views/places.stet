@@ -20,7 +20,11 @@ pub view PlaceTabs() {
     view label(place) {
       <b class="place-number">"{place + 1}"</b>
       if game.current.places[place] is some(log) {
-        <span class="place-name">{words.log_name(log)}<small>{words.age(log)}</small></span>
+        <span class="place-name">
+          <span class="wide-only">{words.log_name(log)}</span>
+          <span class="narrow-only">{log.timber.label}</span>
+          <small>{words.age(log)}</small>
+        </span>
       } else {
         <span class="place-name">"Empty"<small>"Room for a log"</small></span>
       }

@@ -1,4 +1,4 @@
-.top-bar { display: flex; flex-wrap: wrap; align-items: center; gap: 10px 28px }
+.top-bar { display: flex; flex-wrap: wrap; align-items: center; gap: 10px clamp(12px, 4vw - 24px, 28px) }
 
 h1 { font-size: 15px; font-style: italic; font-weight: 400; line-height: 1.05; color: var(--gold) }
 h1 span { display: block; font-size: 27px; font-style: normal; font-weight: 700; color: var(--paper) }
@@ -6,7 +6,7 @@ h1 span { display: block; font-size: 27px; font-style: normal; font-weight: 700;
 strong { font: 700 20px/1.2 var(--font-heading) }
 p span { font-size: 13px; color: var(--muted-foreground) }
 
-.calendar { flex: 1 1 260px; display: grid; gap: 5px }
+.calendar { flex: 1 1 230px; display: grid; gap: 5px }
 .calendar p { display: flex; align-items: baseline; justify-content: space-between; gap: 10px }
 
 .months { display: flex; align-items: center; gap: 2px; height: 12px }
@@ -22,3 +22,10 @@ p span { font-size: 13px; color: var(--muted-foreground) }
 .basket strong { color: var(--gold) }
 
 .waiting, .extras { display: flex; gap: 6px }
+
+@media (max-width: 900px) {
+  .top-bar { display: grid; grid-template-columns: 1fr auto; gap: 6px 12px }
+  h1 span { font-size: 23px }
+  .extras { grid-area: 1 / 2; justify-content: end }
+  .calendar { grid-column: 1 / -1 }
+}

@@ -28,7 +28,7 @@ pub view Woodpile() {
   live entries = List.filled_by(@logs.size, index => entry_for(index, @logs[index]))
   live columns = [
     data_table.column("name", "Log"),
-    data_table.column("drilled", "Drilled"),
+    data_table.column("drilled", "Drilled", width: 220),
     data_table.column("shiitake", "Shiitake", numeric: true),
     data_table.column("flushes", "Flushes", numeric: true),
     data_table.column("harvest", "Harvest", numeric: true),
