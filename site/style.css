@@ -41,7 +41,7 @@ html, body { background: #171511 }
 
 .woodpile :is(div, table, thead, tr, th, td) { background-color: transparent }
 
-.game aside { display: grid; gap: 10px }
+.game aside { display: grid; gap: 10px; outline: 0 }
 
 .panel { display: grid; gap: 12px; padding: 14px 16px; border-radius: 14px; background: var(--panel) }
 .panel h2, .panel h3 { font-family: var(--font-heading); font-weight: 700 }

@@ -25,7 +25,7 @@ view Page() {
           <Notice/>
         </tabs.Panel>
       </div>
-      <aside><Panels/></aside>
+      <aside tabindex="-1"><Panels/></aside>
       if not game.current.split_logs.is_empty() { <Woodpile/> }
     </main>
     <dialog.ConfirmDialog/>

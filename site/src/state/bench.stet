@@ -11,8 +11,8 @@ import ../sound
 import ../words
 import ./draft
 import ./game
-import ./motion
 import ./inside
+import ./motion
 
 pub var place: Place = 0
 
@@ -51,7 +51,7 @@ pub fn wait(months: Int) {
   }
 }
 
-pub fn restack(stacking: Stacking) { _ = attempt(:restack(stacking)) }
+pub fn restack(stacking: Stacking) { _ = game.play(:restack(stacking)) }
 
 pub fn toggle_hole(hole: Hole) {
   @notice = if draft.toggle(hole) { "" } else { "All eight plugs are in. Take one out to move it." }
@@ -98,19 +98,8 @@ pub fn pick() {
 pub action split() {
   skip if running
 
-  // Once the game is over there's nothing to lose, so there's no need to ask.
-  if not game.current.is_over() {
-    detail = "You’ll see everything inside it, but it will never fruit again."
-    if not await dialog.confirm(
-      "Split this log?",
-      detail,
-      accept: "Split it",
-      is_destructive: true,
-    ) {
-      return
-    }
-  }
-
+  cost = "You’ll see everything inside it, but it will never fruit again."
+  if not await is_sure("Split this log?", cost, "Split it") { return }
   if not attempt(:split(@place)) { return }
   inside.open(game.current.split_logs.size - 1)
   sound.split()
@@ -126,17 +115,12 @@ pub fn look_inside(index: Int) {
 pub action start_over() {
   skip if running
 
-  if not game.current.is_over() {
-    detail = "These logs and their harvest will be lost."
-    if not await dialog.confirm(
-      "Start a new game?",
-      detail,
-      accept: "Start over",
-      is_destructive: true,
-    ) {
-      return
-    }
-  }
+  cost = "These logs and their harvest will be lost."
+  if await is_sure("Start a new game?", cost, "Start over") { game.start_over() }
+}
 
-  game.start_over()
+// Once the game is over there's nothing to lose, so there's no need to ask.
+fn is_sure(question: Str, cost: Str, accept: Str) -> Bool {
+  game.current.is_over()
+    or await dialog.confirm(question, cost, accept: accept, is_destructive: true)
 }

@@ -10,6 +10,8 @@ pub live is_suspenseful = match @current {
   else => false
 }
 
+pub live is_picking = @current?.gesture is some(:pick(_))
+
 pub fn is_welcome() -> Bool { not Window.matches_media("(prefers-reduced-motion: reduce)") }
 
 pub action perform(gesture: Gesture) {

@@ -7,7 +7,7 @@ import ../art/layout {
 import ../art/stack { pose_of, stacked_girth, stacked_length }
 import ../rules/bed_log { BedLog }
 import ../rules/drilling { Hole, hole_count, holes_in_a_row }
-import ../rules/knock { spot_count, spots_in_a_row }
+import ../rules/knock { Spot, spot_count, spots_in_a_row }
 import ../rules/yard { place_count }
 import ../state/bench
 import ../state/draft
@@ -33,11 +33,16 @@ pub view KnockSpots(log: BedLog) {
       area={spot_area(spot)}
       class="spot"
       aria-label="Knock at {words.position(spot, spots_in_a_row)}"
-      data-tip={log.mark_at(spot)
-        .map(mark => "{words.date(mark.month)}: {words.knock(mark.knock)}")}
+      data-tip={reminder(log, spot)}
       on.click={bench.knock(spot)}
     />
   }
+}
+
+// Says when a faded mark was made.
+fn reminder(log: BedLog, spot: Spot) -> Text? {
+  mark = try log.mark_at(spot)
+  if mark.month == log.month { none } else { "{words.date(mark.month)}: {words.knock(mark.knock)}" }
 }
 
 // While a log has mushrooms, pressing anywhere on it picks them.

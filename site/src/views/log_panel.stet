@@ -70,14 +70,20 @@ view Startling(log: BedLog) {
       </span>
     </div>
     <div class="forces">
-      <button disabled={not @is_allowed} on.click={bench.force(:thump)}>
+      <button disabled={not @is_allowed} on.click={startle(:thump, event)}>
         <Icon name={icons.hammer}/>"Thump"
       </button>
-      <button disabled={not @is_allowed} on.click={bench.force(:soak)}>
+      <button disabled={not @is_allowed} on.click={startle(:soak, event)}>
         <Icon name={icons.droplets}/>"Soak"
       </button>
       <p class="hint">"Spends {Force.thump.share}% of the food. Best of all on a damp log."</p>
       <p class="hint">"Spends all the food. It suits a dry log, but invites mold."</p>
     </div>
   </div>
+}
+
+// These buttons appear just where "Drill and plug" was, so the second half of a double click on
+// that mustn't soak the new log.
+fn startle(how: Force, event: PointerEvent) {
+  if event.click_count < 2 { bench.force(how) }
 }

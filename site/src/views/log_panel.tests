@@ -19,16 +19,17 @@ test "a sixth knock is refused, a repeated one is free, and next month brings fi
   tab.click("Knock at top 5")
   tab.click("Knock at top 6")
   expect text_of(tab, ".notice") == "You’ve used this month’s knocks on this log."
-  expect tab.attribute("Knock at top 6", "data-tip") is none
 
   tab.click("Wait a month")
   expect text_of(tab, "#knocks") == "5 left this month"
   expect text_of(tab, "#estimate").starts_with("Press the bark")
   expect (tab.attribute("Knock at top 5", "data-tip") else "").starts_with("April, year 1: ")
+  expect tab.attribute("Knock at top 6", "data-tip") is none
 }
 
 test "a thump brings mushrooms, which count toward the harvest once they're picked" {
   tab = open_tab("/")
+  tab.set_frame_rate(5)
   tab.click("Thump")
   expect text_of(tab, ".notice") == "" and tab.count(css(".pick")) == 0
   wait(3s)
@@ -52,6 +53,7 @@ test "waiting in the middle of a soak loses nothing" {
 
 test "a log that's forced too soon gives nothing" {
   tab = open_tab("/")
+  tab.set_frame_rate(5)
   go_to_place(tab, 2)
   tab.click("Drill and plug")
   tab.click("Wait a month")
@@ -65,4 +67,24 @@ test "nothing can be forced in winter" {
   for _ in 0..3 { tab.click("Wait three") }
   expect text_of(tab, "#fruiting") == "Frozen until March"
   expect tab.is_disabled("Thump") and tab.is_disabled("Soak")
+}
+
+test "a double click doesn't startle a new log, or knock on one that it has just picked" {
+  tab = open_tab("/")
+  tab.set_frame_rate(5)
+  tab.double_click("Thump")
+  wait(3s)
+  tab.double_click(css(".pick"))
+  expect text_of(tab, "#harvest") != "0 g" and text_of(tab, "#knocks") == "5 left this month"
+
+  go_to_place(tab, 2)
+  tab.double_click("Drill and plug")
+  expect text_of(tab, "#fruiting") == "Ideal weather"
+}
+
+test "a log can be knocked on from the keyboard" {
+  tab = open_tab("/")
+  tab.focus("Knock at top 1")
+  for key in ["enter", "tab", "space"] { tab.press(key) }
+  expect text_of(tab, "#knocks") == "3 left this month" and tab.is_focused("Knock at top 2")
 }

@@ -13,10 +13,11 @@ pub view Notice() {
     none => bench.notice
   }
 
-  live nudge = if inside.frame is none and not motion.is_suspenseful {
-    advice(game.current, bench.place)
-  } else {
-    ""
+  live nudge = match inside.frame {
+    some(_) if inside.position == inside.last_position =>
+      "Black lines are the borders where two fungi met. Press Replay to watch the log’s life."
+    none if not motion.is_suspenseful => advice(game.current, bench.place)
+    else => ""
   }
 
   <div role="status" class.blank={@news.is_empty() and @nudge.is_empty()}>

@@ -32,6 +32,7 @@ test "a log that's split as soon as it's drilled holds nothing but its plugs" {
 
 test "a split log's life can be scrubbed through, replayed and paused" {
   tab = open_tab("/")
+  tab.set_frame_rate(5)
   go_to_place(tab, 2)
   tab.click("Drill and plug")
   tab.click("Soak")

@@ -74,7 +74,7 @@ pub view Stage() {
       _ if inside.index is not none => {}
       none if game.current.is_over() => {}
       none => <DrillSites/>
-      some(_) if motion.is_suspenseful => {}
+      some(_) if motion.is_suspenseful or motion.is_picking => {}
       some(log) if log.mushrooms.is_empty() => <KnockSpots log={log}/>
       some(log) => <Crop count={log.mushrooms.size}/>
     }
