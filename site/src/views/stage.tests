@@ -1,0 +1,122 @@
+// These read the canvas back, and compare it with what's hidden in the log.
+import test_tabs { BrowserTab, css }
+import ../players { brightness_at, color_at, open_game, text_of }
+import ../rules/bed_log { BedLog }
+import ../rules/record { Record }
+import ../rules/wood { Bit, Wood }
+import ../rules/yard { Move }
+
+with test_tabs
+
+// A beech whose plugs are all to the left of its middle, so a picture that's mirrored looks wrong.
+const lopsided = Record {
+  seed: 4,
+  moves: [Move.split(0), :drill(0, :beech, [3, 5, 7, 9, 20, 22, 24])] + List.filled(13, Move.wait),
+}
+
+fn hidden_log(saved: Record) -> BedLog { saved.replay().places[0] else panic("there's no log") }
+
+fn open_still(saved: Record) -> BrowserTab {
+  tab = open_game(saved)
+  tab.set_reduced_motion(true)
+  tab
+}
+
+fn bits_in(wood: Wood, left: Int, top: Int, across: Int, down: Int) -> List<Bit> {
+  List.filled_by(across * down, n => wood.bits[(top + n / across) * 64 + left + n % across])
+}
+
+fn is_amber(color: (Int, Int, Int)) -> Bool { color.0 > 200 and color.0 - color.2 > 140 }
+
+test "each knock's words, its chalk dots and the estimate match the wood" {
+  (wood, tab) = (hidden_log(lopsided).wood, open_still(lopsided))
+  var total = 0
+  for (side, number) in [("top", 2), ("bottom", 4), ("top", 8)] {
+    (left, top) = (number * 8 - 8, if side == "top" { 0 } else { 8 })
+    bits = bits_in(wood, left, top, 8, 8)
+    dots =
+      (F64(bits.count(bit => bit == :held(:shiitake, :stocked))) / 5.0).round().to_int_clamped()
+    total += dots
+    tab.click("Knock at {side} {number}")
+    expected = if number == 8 {
+      "A dry rattle of wild fungus, with no food to speak of."
+    } else {
+      "A dull thud of living shiitake, with {dots} dots of food."
+    }
+
+    expect text_of(tab, ".notice") == expected
+    expect dots_drawn(tab, 138.0 + F64(left) * 12.0, 418.0 + F64(top) * 10.0, dots) == dots
+  }
+
+  expect text_of(tab, "#estimate strong") == "about {total * 16 / 3} dots"
+}
+
+// Counts the dots under a mark's word. They're in rows of five, each centered on x.
+fn dots_drawn(tab: BrowserTab, x: F64, middle: F64, expected: Int) -> Int {
+  rows = max(expected.ceil_div(5), 1)
+  var count = 0
+  for row in 0..rows {
+    for step in -4..=4 {
+      y = middle + 17.0 - F64(rows) * 6.0 + F64(row) * 12.0
+      if is_amber(color_at(tab, x + F64(step) * 6.25, y)) { count += 1 }
+    }
+  }
+
+  count
+}
+
+test "mushrooms are drawn over the colony that bore them, and go when they're picked" {
+  thumped = Record { ..lopsided, moves: lopsided.moves + [Move.force(0, :thump)] }
+  (log, tab) = (hidden_log(thumped), open_still(thumped))
+  expect text_of(tab, ".pick") == "Pick {log.mushrooms.size} mushrooms"
+
+  // Only the mushrooms along the top stand out above the log, where the canvas is otherwise clear.
+  feet = log.mushrooms
+    .filter(mushroom => mushroom.cell < 64)
+    .map(mushroom => 96.0 + F64(mushroom.cell) * 12.0)
+  places = List.filled_by(38, n => 100.0 + F64(n) * 20.0)
+  drawn = places.filter(x => brightness_at(tab, x, 368.0) > 0)
+  expect not drawn.is_empty() and drawn.all(x => feet.any(foot => (foot - x).abs() < 60.0))
+
+  tab.click(css(".pick"))
+  expect drawn.all(x => brightness_at(tab, x, 368.0) == 0)
+  expect text_of(tab, ".notice") == "That’s {text_of(tab, "#harvest")} for the basket."
+}
+
+// How each fungus looks on beech, under an average amount of grain.
+const swatches = [
+  ("shiitake", (225, 205, 175)),
+  ("turkey_tail", (135, 135, 145)),
+  ("split_gill", (190, 120, 95)),
+  ("green_mold", (130, 145, 95)),
+]
+
+fn looks_like(color: (Int, Int, Int)) -> Text {
+  nearest = swatches.min_by(
+    ((_, (red, green, blue))) => (red - color.0).pow(2)
+      + (green - color.1).pow(2)
+      + (blue - color.2).pow(2)
+  )
+  (nearest else panic("there are no swatches")).0
+}
+
+test "a split log shows each fungus and the food where they really are" {
+  (wood, tab) = (hidden_log(lopsided).wood, open_still(lopsided))
+  tab.click("Split")
+  tab.click("Split it")
+  var seen = Set<Text>()
+  for row in [4, 7, 11] {
+    for column in 1..63 by 2 {
+      // Borders are inked over, so this looks only at bits whose neighbors have the same owner.
+      bit = wood.bits[row * 64 + column]
+      owner = bit.owner() else continue
+      if bits_in(wood, column - 1, row - 1, 3, 3).any(other => other.owner() != owner) { continue }
+      (x, down) = (102.0 + F64(column) * 12.0, 5.0 + F64(row) * 10.0)
+      expect looks_like(color_at(tab, x, 312.0 - down)) == owner.name
+      expect is_amber(color_at(tab, x, 356.0 + down)) == (bit == :held(:shiitake, :stocked))
+      seen.add(owner.name)
+    }
+  }
+
+  expect seen.size >= 3
+}
