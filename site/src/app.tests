@@ -55,3 +55,10 @@ test "the page fits a phone" {
   tab.click("Drill and plug")
   expect not tab.overflows_horizontally(css("html"))
 }
+
+test "pressing things at random never breaks the page" {
+  set_time_limit(2m)
+  tab = open_tab("/")
+  tab.set_frame_rate(2)
+  tab.run_random_steps(80)
+}

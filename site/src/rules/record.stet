@@ -31,3 +31,10 @@ test "a game that's saved and replayed is the same game" {
   text = json.encode(Record { seed: 9, moves: [Move.split(3)] + moves })
   expect json.decode<Record>(text).replay() == played
 }
+
+// If a change to the rules breaks this, it also changes every game that people have saved.
+test "a saved game still comes out as it did when it was played" {
+  planting = [Move.drill(1, :birch, [2, 9, 22, 28]), :restack(:low)] + List.filled(6, Move.wait)
+  saved = Record { seed: 9, moves: planting + [Move.force(0, :soak), :force(1, :thump), :wait] }
+  expect saved.replay().all_logs().map(log => log.grams_picked) == [3153, 525]
+}

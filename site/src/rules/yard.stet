@@ -8,6 +8,7 @@ import ./forcing { Force }
 import ./knock { Spot }
 import ./luck { Luck }
 import ./timber { Timber }
+import ./wood { only_ages }
 
 pub const place_count = 4
 
@@ -61,6 +62,13 @@ pub fn Yard.grams_picked(self) -> Int {
 }
 
 pub fn Yard.play(edit self, move: Move) {
+  // No move puts fresh wood into a log that's in the stack, as by drilling over it.
+  claim every place in 0..place_count {
+    if (old @places[place]) is some(before) and @places[place] is some(after) {
+      only_ages(before.wood, after.wood)
+    }
+  }
+
   match move {
     :drill(place, timber, holes) => {
       if @is_over() { fail Refusal.game_over }
