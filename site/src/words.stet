@@ -121,12 +121,12 @@ pub table refusal(reason: Refusal) -> Str {
 pub table about_stacking(stacking: Stacking) -> Str {
   :crib    => "Airy. Few wild spores get in, but the logs dry out in summer."
   :lean_to => "The middle way, for both damp and spores."
-  :low     => "On the ground. The logs stay damp through a drought, but catch many wild spores."
+  :low     => "On the ground. The logs stay damper in summer, but catch many wild spores."
 }
 
 pub table about_timber(timber: Timber) -> Str {
   :oak   => "Slow, but the richest by far. It holds its water, and can crop for all three years."
-  :beech => "A fair crop at a fair pace. It’s spent in about two years."
+  :beech => "A fair crop at a fair pace. It’s spent in a year and a half or so."
   :birch => "Quick and lean. It dries fast, and is spent in about a year."
 }
 
@@ -141,11 +141,3 @@ pub table about_pattern(pattern: Pattern?) -> Str {
 pub fn position(index: Int, in_a_row: Int) -> Text {
   "{if index < in_a_row { "top" } else { "bottom" }} {index % in_a_row + 1}"
 }
-
-expect date(27) == "April, year 1" and date(48) == "January, year 3"
-expect weight(999) == "999 g" and weight(1234) == "1.23 kg"
-
-expect [27, 30, 34, 35].map(month => fruiting_weather(month))
-  == ["Ideal weather", "Too hot: 60% of a crop", "Too cold: 80% of a crop", "Frozen until March"]
-
-expect weather(Weather { time: :january, sky: :wet }) == "-2 °C and snowy"

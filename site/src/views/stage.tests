@@ -49,6 +49,11 @@ test "each knock's words, its chalk dots and the estimate match the wood" {
   }
 
   expect text_of(tab, "#estimate strong") == "about {total * 16 / 3} dots"
+
+  // The gauge is full at 90 dots, so its notch for 30 is a third of the way along.
+  (gauge, bar) = (tab.bounding_box(css(".gauge")), tab.attribute(css(".gauge i"), "style") else "")
+  expect 0 < total * 16 / 3 < 90 and bar.contains("{total * 16 / 3 * 100 / 90}%")
+  expect (tab.bounding_box(css(".gauge b")).x - gauge.x).is_near(gauge.width / 3.0, 2.0)
 }
 
 // Counts the dots under a mark's word. They're in rows of five, each centered on x.
@@ -81,6 +86,10 @@ test "mushrooms are drawn over the colony that bore them, and go when they're pi
   tab.click(css(".pick"))
   expect drawn.all(x => brightness_at(tab, x, 368.0) == 0)
   expect text_of(tab, ".notice") == "That’s {text_of(tab, "#harvest")} for the basket."
+}
+
+fn is_bare_beech(color: (Int, Int, Int)) -> Bool {
+  (color.0 - 185).abs() < 20 and (color.1 - 133).abs() < 18 and (color.2 - 88).abs() < 14
 }
 
 // How each fungus looks on beech, under an average amount of grain.
@@ -119,4 +128,9 @@ test "a split log shows each fungus and the food where they really are" {
   }
 
   expect seen.size >= 3
+
+  // Back at the start of the film, the left end of each half is still bare beech.
+  expect not is_bare_beech(color_at(tab, 102.0, 436.0))
+  tab.type("Moment in the log’s life", "0")
+  expect is_bare_beech(color_at(tab, 102.0, 436.0)) and is_bare_beech(color_at(tab, 102.0, 232.0))
 }

@@ -1,5 +1,6 @@
 import test_tabs { css, open_tab }
-import ../players { go_to_place, text_of }
+import ../players { go_to_place, open_game, text_of }
+import ../rules/record { Record }
 
 with test_tabs
 
@@ -22,4 +23,20 @@ test "a fresh beech log weighs its wood and its water, and more after a soak" {
   expect text_of(tab, "#weight").starts_with("In April, year 1: 11.06 kg")
   tab.click("Weigh")
   expect tab.count(css("rect.weight[x='3']")) == 1 and tab.count(css("rect.weight[x='27']")) == 1
+}
+
+test "the outline over an old log's bar is the wood that has been eaten" {
+  saved = Record { seed: 1 }
+  log = saved.replay().places[0] else panic("there's no log")
+  tab = open_game(saved)
+  tab.click("Weigh")
+
+  // Oak has 7 grams to a bit, of which digestion takes 40%, and spending the food another 30%.
+  uneaten = 7168 + 7168 * log.moisture * 8 / 1000
+  digested = log.wood.bits.count(bit => bit.is_digested())
+  spent = log.wood.bits.count(bit => bit is :held(_, :spent))
+  eaten = (7 * (40 * digested + 30 * spent)).ceil_div(100)
+  expect tab.attribute(css("rect.eaten"), "height") == "{uneaten / 100}"
+  expect tab.attribute(css("rect.weight"), "height") == "{(uneaten - eaten) / 100}"
+  expect text_of(tab, "#weight").contains("taken {eaten * 100 / 5017}% ")
 }

@@ -1,0 +1,28 @@
+import ./rules/samples { fill }
+import ./rules/wood { Wood }
+
+expect date(27) == "April, year 1" and date(48) == "January, year 3"
+expect weight(999) == "999 g" and weight(1234) == "1.23 kg"
+
+expect [27, 30, 34, 35].map(month => fruiting_weather(month))
+  == ["Ideal weather", "Too hot: 60% of a crop", "Too cold: 80% of a crop", "Frozen until March"]
+
+expect weather(Weather { time: :january, sky: :wet }) == "-2 °C and snowy"
+
+expect [5999, 6000, 11000, 16000, 19000].map(grams => Text(rank(grams))) == [
+  "Hopeful beginner",
+  "Patient gardener",
+  "Market grower",
+  "Log whisperer",
+  "Master of the grove",
+]
+
+test "the film's caption says what a forcing gave, and what it wasted" {
+  var wood = Wood()
+  fill(edit wood, (0, 16), (0, 10), :shiitake, :stocked)
+  (food_wasted, ending) =
+    each((0, "It gave 480 g."), (15, "It gave 480 g, though smaller colonies wasted 3 dots."))
+  forcing = Forcing { month: 27, force: :thump, grams: 480, food_wasted }
+  expect caption(Frame { month: 27, wood, marks: [], forcing })
+    == "You thumped it when its richest colony had 32 dots. {ending}"
+}
