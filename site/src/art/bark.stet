@@ -27,7 +27,7 @@ pub table wood_color(timber: Timber) -> Color {
 
 pub table fungus_color(fungus: Fungus) -> Color {
   :shiitake    => hex(0xfaf1dc)
-  :turkey_tail => hex(0x6f87a3)
+  :turkey_tail => hex(0x4f7fc0)
   :split_gill  => hex(0xb8705f)
   :green_mold  => hex(0x6f9463)
 }

@@ -49,12 +49,6 @@ pub fn line(pen: Pen, from: (F64, F64), to: (F64, F64), width: F64, color: Color
   stroke(pen, width, color)
 }
 
-pub fn polygon(pen: Pen, corners: [(F64, F64)], color: Color) {
-  pen.begin_path()
-  for (x, y) in corners { pen.line_to(x, y) }
-  fill(pen, color)
-}
-
 pub fn fill(pen: Pen, color: Color) {
   pen.fill_style = color.css()
   pen.fill()

@@ -2,7 +2,7 @@
 import browser
 import ../rules/calendar { Season, Weather }
 import ../rules/luck { Luck }
-import ./brush { Color, Pen, black, hex, line, oval, polygon, shading, stroke, white }
+import ./brush { Color, Pen, black, blend, fill, hex, oval, shading, stroke }
 import ./layout { horizon, scene_height, scene_width }
 
 pub data Palette {
@@ -104,11 +104,11 @@ fn draw_tree(pen: Pen, x: F64, foot: F64, width: F64, color: Color, luck: Luck) 
   pen.line_to(top + width * 0.35, 0)
   pen.bezier_curve_to(x + width * 0.5, foot - 90.0, x + width * 0.4, foot - 20.0, x + width, foot)
   pen.quadratic_curve_to(x, foot + width * 0.3, x - width, foot)
-  brush.fill(pen, color)
+  fill(pen, color)
 
   for side in [-1.0, 1.0] {
     y = luck.about(if side < 0.0 { 2 } else { 3 }).between(50.0, 150.0)
-    start = brush.blend(top, x, y / foot)
+    start = blend(top, x, y / foot)
     pen.begin_path()
     pen.move_to(start, y)
     pen.quadratic_curve_to(start + side * width * 2.0, y - 30.0, start + side * width * 3.0, -10)
@@ -156,7 +156,7 @@ fn draw_ground(pen: Pen, colors: Palette, luck: Luck) {
   for index in 0..900 {
     leaf = luck.about(index)
     nearness = leaf.about(0).fraction().powi(2)
-    (x, y) = (leaf.between(0.0, scene_width), brush.blend(horizon + 12.0, scene_height, nearness))
+    (x, y) = (leaf.between(0.0, scene_width), blend(horizon + 12.0, scene_height, nearness))
     color = colors.dark_leaf
       .mixed(colors.light_leaf, leaf.about(1).fraction())
       .mixed(colors.earth, nearness * 0.6)

@@ -5,7 +5,7 @@ import ../rules/film { Frame }
 import ./brush { Pen, blend, eased, hex }
 import ./chalk { draw_mark }
 import ./gesture { Motion, swing_seconds }
-import ./layout { bench_top, face_left, face_top, log_girth, log_length, scene_height, scene_width }
+import ./layout { bench_top, face_left, face_top, log_length, scene_height, scene_width }
 import ./mushrooms { draw_crop_in_section }
 import ./portraits { draw_log }
 import ./split_face { draw_face }

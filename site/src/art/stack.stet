@@ -3,7 +3,7 @@ import browser
 import ../rules/climate { Stacking }
 import ../rules/yard { Place, Yard, place_count }
 import ./bark { trace_log }
-import ./brush { Pen, black, hex, line, oval, stroke, white }
+import ./brush { Pen, black, fill, hex, line, oval, stroke, white }
 import ./layout { log_girth, log_length }
 import ./mushrooms { draw_crop }
 import ./portraits { draw_log }
@@ -84,7 +84,7 @@ fn draw_supports(pen: Pen, stacking: Stacking) {
 // An outline of the log that could go in an empty place.
 fn draw_gap(pen: Pen) {
   trace_log(pen)
-  brush.fill(pen, black.faded(0.1))
+  fill(pen, black.faded(0.1))
   pen.set_line_dash([22.0, 26.0])
   stroke(pen, 7.0, white.faded(0.7))
 }

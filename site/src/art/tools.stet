@@ -92,7 +92,7 @@ fn on_dial(x: F64, y: F64, kilos: F64, reach: F64) -> (F64, F64) {
 
 // Draws an axe head whose edge is at (x, y), seen from the side.
 pub fn draw_axe(pen: Pen, x: F64, y: F64) {
-  line(pen, (x - 42.0, y - 122.0), (x + 380.0, y - 150.0), 22.0, hex(0x9a6632))
+  line(pen, (x - 42.0, y - 122.0), (x + 520.0, y - 160.0), 22.0, hex(0x9a6632))
   pen.begin_path()
   pen.move_to(x - 30.0, y - 152.0)
   pen.line_to(x + 30.0, y - 154.0)

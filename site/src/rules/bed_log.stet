@@ -53,6 +53,8 @@ pub type BedLog {
   }
 
 pub fn BedLog.new(timber: Timber, holes: Holes, month: Month, luck: Luck) -> BedLog {
+  claim result.mushrooms.is_empty()
+
   BedLog { timber, holes, luck, drilled_in: month, month, wood: plugged_wood(holes) }
 }
 

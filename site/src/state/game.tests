@@ -1,5 +1,5 @@
-import test_tabs { css, open_tab, wait }
-import ../players { go_to_place, text_of }
+import test_tabs { open_tab }
+import ../players { text_of }
 
 with test_tabs
 

@@ -1,4 +1,4 @@
-import test_tabs { css, in_row, wait }
+import test_tabs { css }
 import ../players { go_to_place, open_game, text_of }
 import ../rules/record { Record }
 import ../rules/yard { Move }

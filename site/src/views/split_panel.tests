@@ -1,4 +1,4 @@
-import test_tabs { css, open_tab, wait }
+import test_tabs { open_tab, wait }
 import ../players { go_to_place, text_of }
 
 with test_tabs

@@ -95,7 +95,7 @@ fn is_bare_beech(color: (Int, Int, Int)) -> Bool {
 // How each fungus looks on beech, under an average amount of grain.
 const swatches = [
   ("shiitake", (225, 205, 175)),
-  ("turkey_tail", (135, 135, 145)),
+  ("turkey_tail", (112, 130, 160)),
   ("split_gill", (190, 120, 95)),
   ("green_mold", (130, 145, 95)),
 ]
