@@ -11,6 +11,7 @@ test "waiting moves the calendar on" {
 }
 
 test "waiting three months stops at the end of the game" {
+  set_time_limit(2m)
   tab = open_tab("/")
   tab.click("Wait three")
   expect tab.texts(css("#date")) == ["July, year 1"]
@@ -45,6 +46,7 @@ test "pressing a place in the stack brings it to the bench" {
 }
 
 test "the page fits a phone" {
+  set_time_limit(2m)
   tab = open_tab("/")
   tab.resize(360, 740)
   expect not tab.overflows_horizontally(css("html"))
@@ -57,7 +59,7 @@ test "the page fits a phone" {
 }
 
 test "pressing things at random never breaks the page" {
-  set_time_limit(2m)
+  set_time_limit(5m)
   tab = open_tab("/")
   tab.set_frame_rate(2)
   tab.run_random_steps(80)

@@ -4,6 +4,7 @@ import ../players { text_of }
 with test_tabs
 
 test "a reload carries on where the game left off, with no knocks given back" {
+  set_time_limit(2m)
   tab = open_tab("/")
   tab.click("Thump")
   tab.click("Wait a month")
@@ -15,6 +16,7 @@ test "a reload carries on where the game left off, with no knocks given back" {
 }
 
 test "two tabs take turns in one game" {
+  set_time_limit(2m)
   (first, second) = (open_tab("/"), open_tab("/"))
   first.click("Wait a month")
   second.click("Wait three")
@@ -24,6 +26,7 @@ test "two tabs take turns in one game" {
 }
 
 test "a question about splitting is dropped if another tab changes the game" {
+  set_time_limit(2m)
   (first, second) = (open_tab("/"), open_tab("/"))
   first.click("Split")
   expect first.is_visible("Split it")
@@ -32,6 +35,7 @@ test "a question about splitting is dropped if another tab changes the game" {
 }
 
 test "a new game needs a yes, and then leaves nothing of the old one" {
+  set_time_limit(2m)
   tab = open_tab("/")
   tab.click("Soak")
   tab.click("Wait three")

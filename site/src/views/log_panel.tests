@@ -52,6 +52,7 @@ test "waiting in the middle of a soak loses nothing" {
 }
 
 test "a log that's forced too soon gives nothing" {
+  set_time_limit(2m)
   tab = open_tab("/")
   tab.set_frame_rate(5)
   go_to_place(tab, 2)

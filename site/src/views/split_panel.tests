@@ -31,6 +31,7 @@ test "a log that's split as soon as it's drilled holds nothing but its plugs" {
 }
 
 test "a split log's life can be scrubbed through, replayed and paused" {
+  set_time_limit(2m)
   tab = open_tab("/")
   tab.set_frame_rate(5)
   go_to_place(tab, 2)

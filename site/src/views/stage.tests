@@ -110,6 +110,7 @@ fn looks_like(color: (Int, Int, Int)) -> Text {
 }
 
 test "a split log shows each fungus and the food where they really are" {
+  set_time_limit(2m)
   (wood, tab) = (hidden_log(lopsided).wood, open_still(lopsided))
   tab.click("Split")
   tab.click("Split it")

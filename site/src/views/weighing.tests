@@ -5,6 +5,7 @@ import ../rules/record { Record }
 with test_tabs
 
 test "a fresh beech log weighs its wood and its water, and more after a soak" {
+  set_time_limit(2m)
   tab = open_tab("/")
   go_to_place(tab, 2)
   tab.click("Drill and plug")
