@@ -51,7 +51,8 @@ canvas. One plays whole games, to check that listening pays better than thumping
 - Any log can be split, since telling when one is spent is part of the game. The page asks first.
 - A log can be forced once a month, and not in winter. Waiting picks any mushrooms that are left.
 - Every colony spends food when it's startled, ready or not, and a little food is lost each month.
-- A tie between two kinds of wood gives the knock with the worse news.
+- A tie between kinds of wood gives the knock with the worse news. From worst to best, that's rattle
+  (wild fungus), hollow (spent shiitake), ring (untouched wood) and thud (living shiitake).
 - Wild fungi never fruit. They only stain the cut end.
 - A save is a seed and a list of moves, so a change to the rules changes saved games too. A test in
   rules/record.stet notices that.

@@ -47,14 +47,38 @@ spec fn bits_beneath(wood: Wood, spot: Spot, end: Int) -> [Bit] {
   range_list(0, end).filter(cell => is_beneath(cell, spot)).map(cell => wood.bits[cell])
 }
 
+// Untouched wood may yet be won, spent wood has at least fed the shiitake, and a wild fungus's
+// never will.
+spec fn badness(voice: Voice) -> Int {
+  match voice {
+    :thud => 0
+    :ring => 1
+    :hollow => 2
+    :rattle => 3
+  }
+}
+
+// No kind of wood is commoner than this one, and none that's worse news is as common.
+spec fn prevails(voice: Voice, bits: [Bit]) -> Bool {
+  heard = bits.count(bit => voice_of(bit) == voice)
+  every other: Voice {
+    rival = bits.count(bit => voice_of(bit) == other)
+    rival < heard or (rival == heard and badness(other) <= badness(voice))
+  }
+}
+
 // The voice is that of the commonest kind of wood beneath the spot, and the dots are the
-// shiitake's food there, to the nearest dot.
+// shiitake's food there, to the nearest five bits.
 pub spec fn is_honest(knock: Knock, wood: Wood, spot: Spot) -> Bool {
   bits = bits_beneath(wood, spot, cell_count)
   food = bits.count(bit => bit == :held(:shiitake, :stocked))
-  heard = bits.count(bit => voice_of(bit) == knock.voice)
-  (knock.dots * food_per_dot - food).abs() <= 2
-    and every other: Voice { bits.count(bit => voice_of(bit) == other) <= heard }
+  (knock.dots * 5 - food).abs() <= 2 and prevails(knock.voice, bits)
+}
+
+// The rule leaves a knock no choice, so a mark that's true says just what a new knock would.
+pub proof fn only_one_knock_is_honest(a: Knock, b: Knock, wood: Wood, spot: Spot) {
+  require is_honest(a, wood, spot), is_honest(b, wood, spot)
+  claim a == b
 }
 
 pub fn knock_on(wood: Wood, spot: Spot) -> Knock {
@@ -80,7 +104,7 @@ fn sample(wood: Wood, spot: Spot) -> List<Bit> {
 
 // A tie goes to the worse news, so that a knock doesn't flatter a log.
 fn commonest_voice(bits: [Bit]) -> Voice {
-  claim every other: Voice { count_of(bits, other) <= count_of(bits, result) }
+  claim prevails(result, bits)
 
   var commonest = Voice.rattle
   for voice in [Voice.hollow, :ring, :thud] {
@@ -94,8 +118,11 @@ fn count_of(bits: [Bit], voice: Voice) -> Size { bits.count(bit => voice_of(bit)
 
 // Good news is never false: only shiitake that has life left in it thuds.
 claim every bit: Bit {
-  (voice_of(bit) == :thud) == (bit.is_shiitake() and not bit.is_spent_shiitake())
+  (voice_of(bit) == :thud) == (bit is :held(:shiitake, :threaded | :stocked))
 }
 
-claim every bit: Bit { (voice_of(bit) == :ring) == (bit.owner() is none) }
-claim every bit: Bit { (voice_of(bit) == :hollow) == bit.is_spent_shiitake() }
+claim every bit: Bit { (voice_of(bit) == :ring) == (bit == :sound) }
+
+claim every bit: Bit {
+  (voice_of(bit) == :hollow) == (bit == :held(:shiitake, :spent))
+}
