@@ -5,7 +5,7 @@ import ./wood { Wood }
 // The cells are all shiitake, none is listed twice, and each touches one that's listed before it.
 // So there's a path of shiitake from any of them to any other.
 pub spec fn is_connected_shiitake(wood: Wood, cells: [Cell]) -> Bool {
-  (every cell in cells { wood.bits[cell].is_shiitake() })
+  (every cell in cells { wood.bits[cell] is :held(:shiitake, _) })
     and (every later in 0..cells.size {
       every earlier in 0..later { cells[earlier] != cells[later] }
     })
@@ -14,12 +14,52 @@ pub spec fn is_connected_shiitake(wood: Wood, cells: [Cell]) -> Bool {
     })
 }
 
+// No more shiitake touches these cells.
+spec fn is_whole(wood: Wood, cells: [Cell]) -> Bool {
+  every cell in cells {
+    every other: Cell {
+      if touch(cell, other) and wood.bits[other] is :held(:shiitake, _) { cells.has(other) }
+    }
+  }
+}
+
+pub spec fn is_colony(wood: Wood, cells: [Cell]) -> Bool {
+  cells.size > 0 and is_connected_shiitake(wood, cells) and is_whole(wood, cells)
+}
+
+pub spec fn are_apart(a: [Cell], b: [Cell]) -> Bool {
+  every cell in a { not b.has(cell) }
+}
+
+// Each bit of shiitake is in just one of these, and each of them is a whole colony.
+pub spec fn are_all_colonies(wood: Wood, found: [List<Cell>]) -> Bool {
+  (every colony in found { is_colony(wood, colony) })
+    and (every later in 0..found.size {
+      every earlier in 0..later { are_apart(found[earlier], found[later]) }
+    })
+    and (every cell: Cell {
+      if wood.bits[cell] is :held(:shiitake, _) {
+        any colony in found { colony.has(cell) }
+      }
+    })
+}
+
 pub fn colonies(wood: Wood) -> List<List<Cell>> {
-  claim every colony in result { is_connected_shiitake(wood, colony) }
+  claim are_all_colonies(wood, result)
 
   var found = List<List<Cell>>()
   var is_seen = [false; cell_count]
   for cell in 0..cell_count {
+    invariant every other: Cell {
+      is_seen[other] == any colony in found { colony.has(other) }
+    }
+
+    invariant every other in 0..cell { is_seen[other] or not wood.bits[other].is_shiitake() }
+    invariant every colony in found { is_colony(wood, colony) }
+    invariant every later in 0..found.size {
+      every earlier in 0..later { are_apart(found[earlier], found[later]) }
+    }
+
     if wood.bits[cell].is_shiitake() and not is_seen[cell] {
       found.push(flood_from(cell, wood, edit is_seen))
     }
@@ -30,11 +70,28 @@ pub fn colonies(wood: Wood) -> List<List<Cell>> {
 
 fn flood_from(start: Cell, wood: Wood, edit is_seen: [Bool; cell_count]) -> List<Cell> {
   require wood.bits[start].is_shiitake()
-  claim is_connected_shiitake(wood, result)
+  proved require not is_seen[start]
+
+  // The colonies that have been seen already are whole, so this one can't run into them.
+  proved require every a: Cell, b: Cell {
+    if is_seen[a] and touch(a, b) and wood.bits[b].is_shiitake() { is_seen[b] }
+  }
+
+  claim is_colony(wood, result) and result.has(start)
+  claim every cell in result { not (old is_seen)[cell] }
+  claim every cell: Cell { is_seen[cell] == ((old is_seen)[cell] or result.has(cell)) }
 
   var cells: List<Cell> = [start], next = 0
   is_seen[start] = true
   while next < cells.size {
+    invariant every cell in cells { not (old is_seen)[cell] }
+    invariant every cell: Cell { is_seen[cell] == ((old is_seen)[cell] or cells.has(cell)) }
+    invariant every index in 0..next {
+      every other: Cell {
+        if touch(cells[index], other) and wood.bits[other].is_shiitake() { is_seen[other] }
+      }
+    }
+
     for direction in Direction.all {
       other = neighbor(cells[next], direction) else continue
       if wood.bits[other].is_shiitake() and not is_seen[other] {
@@ -51,5 +108,7 @@ fn flood_from(start: Cell, wood: Wood, edit is_seen: [Bool; cell_count]) -> List
 
 // How many of these cells hold food.
 pub fn food_in(wood: Wood, cells: [Cell]) -> Size {
+  claim result == cells.count(cell => wood.bits[cell] == :held(:shiitake, :stocked))
+
   cells.count(cell => wood.bits[cell].is_shiitake_food())
 }

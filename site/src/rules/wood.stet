@@ -34,7 +34,7 @@ pub fn Bit.is_digested(self) -> Bool { self is :held(_, :stocked | :spent) }
 pub spec fn may_become(before: Bit, after: Bit) -> Bool {
   match before {
     :sound => true
-    :held(fungus, :threaded) => after.owner() == fungus
+    :held(fungus, :threaded) => after is :held(holder, _) and holder == fungus
     :held(fungus, :stocked) => after == before or after == :held(fungus, :spent)
     :held(_, :spent) => after == before
   }
@@ -55,7 +55,11 @@ pub fn Wood.new() -> Wood {
 }
 
 // How many bits' worth of food the shiitake has used up, on mushrooms or on anything else.
-pub fn Wood.food_spent(self) -> Size { @bits.count(bit => bit.is_spent_shiitake()) }
+pub fn Wood.food_spent(self) -> Size {
+  claim result == @bits.count(bit => bit == :held(:shiitake, :spent))
+
+  @bits.count(bit => bit.is_spent_shiitake())
+}
 
 // Gives a bit to a fungus, unless another got there first.
 pub fn Wood.settle(edit self, cell: Cell, fungus: Fungus) {
