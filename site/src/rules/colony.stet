@@ -23,11 +23,11 @@ spec fn is_whole(wood: Wood, cells: [Cell]) -> Bool {
   }
 }
 
-pub spec fn is_colony(wood: Wood, cells: [Cell]) -> Bool {
+spec fn is_colony(wood: Wood, cells: [Cell]) -> Bool {
   cells.size > 0 and is_connected_shiitake(wood, cells) and is_whole(wood, cells)
 }
 
-pub spec fn are_apart(a: [Cell], b: [Cell]) -> Bool {
+spec fn are_apart(a: [Cell], b: [Cell]) -> Bool {
   every cell in a { not b.has(cell) }
 }
 

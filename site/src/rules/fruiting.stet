@@ -1,7 +1,7 @@
 // What happens when a log is startled. Every colony spends food, and only some get mushrooms for
 // it.
 import ./calendar { Percent }
-import ./colony { colonies, food_in, is_connected_shiitake }
+import ./colony { are_all_colonies, colonies, food_in, is_connected_shiitake }
 import ./grid { Cell, is_at_bark }
 import ./knock { food_per_dot }
 import ./luck { Luck }
@@ -31,12 +31,45 @@ pub fn weight_of(mushrooms: [Mushroom]) -> Int {
   mushrooms.sum(mushroom => mushroom.grams)
 }
 
+pub spec fn reserves(wood: Wood, colony: [Cell]) -> Int {
+  colony.count(cell => wood.bits[cell] == :held(:shiitake, :stocked))
+}
+
+// The claims have their own number for enough food, so that a slip in the code's can't move both.
+pub spec fn is_ready(wood: Wood, colony: [Cell]) -> Bool {
+  reserves(wood, colony) >= 150 and colony.any(is_at_bark)
+}
+
 // The rule for where a mushroom may appear, judged by the wood as it was before the shock.
 pub spec fn may_bear(wood: Wood, colony: [Cell], mushroom: Mushroom) -> Bool {
   is_connected_shiitake(wood, colony)
-    and colony.count(cell => wood.bits[cell] == :held(:shiitake, :stocked)) >= enough_food
+    and is_ready(wood, colony)
     and colony.has(mushroom.cell)
     and is_at_bark(mushroom.cell)
+}
+
+// Ready or not, a colony loses this percent of its own food, rounded up to a whole bit.
+pub spec fn spends_its_share(before: Wood, after: Wood, share: Int, flush: Flush) -> Bool {
+  flush.food_spent == (reserves(before, flush.colony) * share).ceil_div(100)
+    and reserves(after, flush.colony) == reserves(before, flush.colony) - flush.food_spent
+}
+
+// A ready colony gets what its own spending pays for, and any other gets nothing.
+pub spec fn gets_its_due(before: Wood, grams_per_hundred: Int, flush: Flush) -> Bool {
+  if is_ready(before, flush.colony) {
+    total_grams(flush.mushrooms) == flush.food_spent * grams_per_hundred / 100
+  } else {
+    flush.mushrooms.is_empty()
+  }
+}
+
+// The shiitake's food may have been spent, and nothing else has changed.
+pub spec fn only_spends(before: Wood, after: Wood) -> Bool {
+  every cell: Cell {
+    after.bits[cell] == before.bits[cell]
+      or (before.bits[cell] == :held(:shiitake, :stocked)
+        and after.bits[cell] == :held(:shiitake, :spent))
+  }
 }
 
 pub fn crop_of(flushes: [Flush]) -> List<Mushroom> {
@@ -55,7 +88,16 @@ pub fn startle(edit wood: Wood, shock: Shock, luck: Luck) -> List<Flush> {
     every mushroom in flush.mushrooms { may_bear(old wood, flush.colony, mushroom) }
   }
 
-  claim only_ages(old wood, wood)
+  claim only_ages(old wood, wood) and only_spends(old wood, wood)
+  claim are_all_colonies(old wood, result.map(flush => flush.colony))
+  claim every flush in result { spends_its_share(old wood, wood, shock.share, flush) }
+  claim every flush in result { gets_its_due(old wood, shock.grams_per_hundred, flush) }
+
+  // No colony's mushrooms outweigh the food that has gone from that very colony.
+  claim every flush in result {
+    total_grams(flush.mushrooms) * 100
+      <= (reserves(old wood, flush.colony) - reserves(wood, flush.colony)) * shock.grams_per_hundred
+  }
 
   // Every gram is paid for with food that's then gone from the log.
   claim result.sum(flush => total_grams(flush.mushrooms)) * 100
@@ -64,9 +106,30 @@ pub fn startle(edit wood: Wood, shock: Shock, luck: Luck) -> List<Flush> {
 
   before = copy wood
   var flushes = List<Flush>()
-  for colony in colonies(before) {
+  found = colonies(before)
+  for index, colony in found {
+    invariant flushes.size == index
+      and every done in 0..index { flushes[done].colony == found[done] }
+    invariant only_spends(before, wood)
+    invariant every flush in flushes { spends_its_share(before, wood, shock.share, flush) }
+    invariant every flush in flushes { gets_its_due(before, shock.grams_per_hundred, flush) }
+    invariant every later in index..found.size {
+      reserves(wood, found[later]) == reserves(before, found[later])
+    }
+
     food = food_in(before, colony)
+    spec until_now = wood
     food_spent = spend_food(edit wood, colony, (food * shock.share).ceil_div(100), luck)
+
+    // Colonies don't overlap, so each of the others has just what it had.
+    prove every other in 0..found.size {
+      if other != index {
+        reserves(wood, found[other]) == reserves(until_now, found[other])
+      }
+    } by {
+      same_bits_same_reserves(wood, until_now, found[other])
+    }
+
     grams = if food >= enough_food { food_spent * shock.grams_per_hundred / 100 } else { 0 }
     flushes.push(Flush { colony, food_spent, mushrooms: sprout(colony, grams, luck) })
   }
@@ -74,16 +137,42 @@ pub fn startle(edit wood: Wood, shock: Shock, luck: Luck) -> List<Flush> {
   flushes
 }
 
+proof fn same_bits_same_reserves(a: Wood, b: Wood, cells: [Cell]) {
+  require every cell in cells { a.bits[cell] == b.bits[cell] }
+  claim reserves(a, cells) == reserves(b, cells)
+}
+
 // Spends up to `wanted` bits of a colony's food, from all over it, and returns how many it found.
 fn spend_food(edit wood: Wood, colony: [Cell], wanted: Int, luck: Luck) -> Size {
+  proved require colony.all_distinct(cell => cell) and wanted >= 0
   claim wood.food_spent() == old wood.food_spent() + result
-  claim only_ages(old wood, wood)
+  claim only_ages(old wood, wood) and only_spends(old wood, wood)
+  claim result == min(wanted, reserves(old wood, colony))
+  claim reserves(wood, colony) == reserves(old wood, colony) - result
+  claim every cell: Cell { colony.has(cell) or wood.bits[cell] == (old wood).bits[cell] }
 
   var spent: Size = 0
-  for cell in shuffled(colony, luck) {
+  order = shuffled(colony, luck)
+  for index, cell in order {
+    invariant spent == min(wanted, reserves(old wood, order[..index]))
+    invariant reserves(wood, order) == reserves(old wood, order) - spent
+    invariant every other: Cell {
+      colony.has(other) or wood.bits[other] == (old wood).bits[other]
+    }
+
+    invariant every other in order[index..] { wood.bits[other] == (old wood).bits[other] }
+
+    prove colony.has(cell)
     if spent < wanted and wood.bits[cell].is_shiitake_food() {
+      spec until_now = wood
       wood.spend(cell)
       spent += 1
+      proof count_differs_at(
+        order,
+        index,
+        other => until_now.bits[other] == :held(:shiitake, :stocked),
+        other => wood.bits[other] == :held(:shiitake, :stocked),
+      )
     }
   }
 

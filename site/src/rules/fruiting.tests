@@ -57,3 +57,16 @@ test "a rich colony bears nothing until it reaches the bark, and then only there
   expect crop_of(startle(edit surfaced, full_shock, some_luck))
     == [Mushroom { cell: cell_at(9, 15), grams: 1680 }]
 }
+
+test "each colony spends its own share, rounded up, and is paid for that alone" {
+  var wood = Wood()
+  fill(edit wood, (0, 1), (0, 1), :shiitake, :stocked)
+  fill(edit wood, (2, 19), (0, 9), :shiitake, :stocked)
+  fill(edit wood, (20, 27), (0, 3), :shiitake, :stocked)
+  fill(edit wood, (30, 50), (0, 10), :shiitake, :stocked)
+  flushes = startle(edit wood, Shock { ..full_shock, share: 60 }, some_luck)
+
+  // They had 1, 153, 21 and 200 bits of food.
+  expect flushes.map(flush => food_in(wood, flush.colony)) == [0, 61, 8, 80]
+  expect flushes.map(flush => weight_of(flush.mushrooms)) == [0, 368, 0, 480]
+}
