@@ -1,10 +1,14 @@
 // One log, from drilling to splitting. Growers call a log that has been plugged a bed log.
 import ./calendar { Month, Percent, Weather, is_frozen, last_month }
 import ./climate { Climate, Stacking, dampness_of, moisture_after }
+import ./colony { colonies }
 import ./drilling { Holes, plugged_wood }
 import ./film { Frame }
 import ./forcing { Force, Forcing, shock_of }
-import ./fruiting { Flush, Mushroom, crop_of, may_bear, startle, total_grams, weight_of }
+import ./fruiting {
+  Flush, Mushroom, crop_of, each_bears_its_own, is_ready, may_bear, only_spends, reserves,
+  standing_on, startle, total_grams, weight_of,
+}
 import ./growth { grow_for_a_month }
 import ./knock { Knock, Spot, is_honest, knock_on, spot_count }
 import ./luck { Luck }
@@ -122,8 +126,33 @@ pub fn BedLog.flush_count(self) -> Size { @forcings.count(forcing => forcing.gra
 
 pub fn BedLog.is_resting(self) -> Bool { @forcings.last()?.month == @month }
 
+// What a thump or a soak does to each colony, judged only by the log before and after it.
+pub spec fn was_forced(before: BedLog, after: BedLog, how: Force) -> Bool {
+  shock = shock_of(how, before.timber, dampness_of(before.moisture), before.month)
+  share = if how == :thump { 60 } else { 100 }
+  only_spends(before.wood, after.wood)
+    and (every mushroom in after.mushrooms {
+      any colony in colonies(before.wood) { may_bear(before.wood, colony, mushroom) }
+    })
+    and (every colony in colonies(before.wood) {
+      spent = reserves(before.wood, colony) - reserves(after.wood, colony)
+      grams = total_grams(standing_on(colony, after.mushrooms))
+      spent == (reserves(before.wood, colony) * share).ceil_div(100)
+        and grams * 100 <= spent * before.timber.richness * 100
+        and if is_ready(before.wood, colony) {
+          grams == spent * shock.grams_per_hundred / 100 and grams > 0
+        } else {
+          grams == 0
+        }
+    })
+}
+
 pub fn BedLog.force(edit self, how: Force) -> List<Flush> {
+  claim succeeds == not (is_frozen(@month) or old @is_resting())
   claim if fails { identical(self, old self) }
+  claim if succeeds { was_forced(old self, self, how) }
+  claim if succeeds { @is_resting() and @chalk.is_empty() }
+  claim if succeeds { @forcings.last()?.grams == total_grams(@mushrooms) }
   claim if succeeds {
     every mushroom in @mushrooms {
       any flush in result { may_bear(old @wood, flush.colony, mushroom) }
@@ -138,6 +167,10 @@ pub fn BedLog.force(edit self, how: Force) -> List<Flush> {
   before = @present()
   flushes = startle(edit @wood, shock, luck)
   @mushrooms = crop_of(flushes)
+  prove every at, flush in flushes { standing_on(flush.colony, @mushrooms) == flush.mushrooms } by {
+    each_bears_its_own(flushes, at, flush.colony)
+  }
+
   forcing = Forcing(@month, how, flushes)
   @forcings.push(forcing)
   @film.push(Frozen.of(Frame { ..before, forcing, mushrooms: @mushrooms }))

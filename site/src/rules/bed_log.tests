@@ -39,6 +39,22 @@ test "forcing too soon gives nothing, and wastes the food" {
   expect log.forcings == [Forcing { month: april, force: :soak, grams: 0, food_wasted: stored }]
 }
 
+test "a log that's thumped too soon has less to give later than one that was left alone" {
+  var patient = log_after(4, seed: each(1, 2, 3))
+  var hasty = copy patient
+  _ = hasty.force(:thump)
+  expect hasty.mushrooms.is_empty()
+    and hasty.forcings[0].food_wasted == food(patient) - food(hasty) > 0
+  for _ in 0..5 {
+    patient.pass_month(fine_weather, :lean_to)
+    hasty.pass_month(fine_weather, :lean_to)
+  }
+
+  _ = patient.force(:thump)
+  _ = hasty.force(:thump)
+  expect 0 < weight_of(hasty.mushrooms) < weight_of(patient.mushrooms)
+}
+
 test "a ready log fruits, loses its chalk, and then rests for the month" {
   var log = log_after(10)
   _ = log.knock(3)

@@ -40,7 +40,11 @@ pub fn month_of_year(month: Month) -> MonthOfYear { MonthOfYear.all[month % 12] 
 // The player's first year is year 1.
 pub fn year_of(month: Month) -> Int { month / 12 - first_month / 12 + 1 }
 
-pub fn is_frozen(month: Month) -> Bool { month_of_year(month).season == :winter }
+pub fn is_frozen(month: Month) -> Bool {
+  claim result == (month % 12 is 11 | 0 | 1)
+
+  month_of_year(month).season == :winter
+}
 
 pub fn weather_in(month: Month, luck: Luck) -> Weather {
   sky: Sky = match luck.about(month).below(4) {

@@ -32,7 +32,7 @@ spec fn are_apart(a: [Cell], b: [Cell]) -> Bool {
 }
 
 // Each bit of shiitake is in just one of these, and each of them is a whole colony.
-pub spec fn are_all_colonies(wood: Wood, found: [List<Cell>]) -> Bool {
+spec fn are_all_colonies(wood: Wood, found: [List<Cell>]) -> Bool {
   (every colony in found { is_colony(wood, colony) })
     and (every later in 0..found.size {
       every earlier in 0..later { are_apart(found[earlier], found[later]) }

@@ -1,8 +1,8 @@
 // The two ways to startle a log.
 import json { Json }
-import ./calendar { Month, Percent, month_of_year }
+import ./calendar { Month, Percent, is_frozen, month_of_year }
 import ./climate { Dampness }
-import ./fruiting { Flush, Shock, crop_of, weight_of }
+import ./fruiting { Flush, Shock, crop_of, total_grams, weight_of }
 import ./timber { Timber }
 
 // The share is how much of its food each colony spends.
@@ -23,6 +23,10 @@ pub table plumpness(force: Force, dampness: Dampness) -> Percent {
 
 pub fn shock_of(force: Force, timber: Timber, dampness: Dampness, month: Month) -> Shock {
   claim result.grams_per_hundred <= timber.richness * 100
+  claim result.share == force.share
+
+  // However poor the weather and however dry the log, a ready colony gets something.
+  claim is_frozen(month) or result.grams_per_hundred >= 50
 
   quality: Percent = plumpness(force, dampness) * month_of_year(month).fruiting / 100
   Shock { share: force.share, grams_per_hundred: quality * timber.richness }
@@ -32,6 +36,11 @@ pub fn shock_of(force: Force, timber: Timber, dampness: Dampness, month: Month) 
 pub data Forcing { month: Month, force: Force, grams: Int, food_wasted: Int }
 
 pub fn Forcing.new(month: Month, force: Force, flushes: [Flush]) -> Forcing {
+  claim result.month == month and result.force == force
+  claim result.grams == flushes.sum(flush => total_grams(flush.mushrooms))
+  claim result.food_wasted
+    == flushes.filter(flush => flush.mushrooms.is_empty()).sum(flush => flush.food_spent)
+
   Forcing {
     month,
     force,

@@ -1,7 +1,7 @@
 // What happens when a log is startled. Every colony spends food, and only some get mushrooms for
 // it.
 import ./calendar { Percent }
-import ./colony { are_all_colonies, colonies, food_in, is_connected_shiitake }
+import ./colony { colonies, food_in, is_connected_shiitake }
 import ./grid { Cell, is_at_bark }
 import ./knock { food_per_dot }
 import ./luck { Luck }
@@ -73,6 +73,7 @@ pub spec fn only_spends(before: Wood, after: Wood) -> Bool {
 }
 
 pub fn crop_of(flushes: [Flush]) -> List<Mushroom> {
+  claim result == flushes.flat_map(flush => flush.mushrooms)
   claim total_grams(result) == flushes.sum(flush => total_grams(flush.mushrooms))
   claim every mushroom in result {
     any flush in flushes { flush.mushrooms.has(mushroom) }
@@ -83,13 +84,30 @@ pub fn crop_of(flushes: [Flush]) -> List<Mushroom> {
   crop
 }
 
+// The mushrooms that stand on these cells.
+pub spec fn standing_on(cells: [Cell], mushrooms: [Mushroom]) -> [Mushroom] {
+  mushrooms.filter(mushroom => cells.has(mushroom.cell))
+}
+
+// Colonies don't overlap, so where a mushroom stands says whose it is.
+pub proof fn each_bears_its_own(flushes: [Flush], at: Int, colony: [Cell]) {
+  require every index, flush in flushes {
+    every mushroom in flush.mushrooms { colony.has(mushroom.cell) == (index == at) }
+  }
+
+  claim standing_on(colony, flushes.flat_map(flush => flush.mushrooms))
+    == if 0 <= at < flushes.size { flushes[at].mushrooms } else { [] }
+
+  if flushes.size > 0 { each_bears_its_own(flushes[..flushes.size - 1], at, colony) }
+}
+
 pub fn startle(edit wood: Wood, shock: Shock, luck: Luck) -> List<Flush> {
   claim every flush in result {
     every mushroom in flush.mushrooms { may_bear(old wood, flush.colony, mushroom) }
   }
 
   claim only_ages(old wood, wood) and only_spends(old wood, wood)
-  claim are_all_colonies(old wood, result.map(flush => flush.colony))
+  claim result.map(flush => flush.colony) == colonies(old wood)
   claim every flush in result { spends_its_share(old wood, wood, shock.share, flush) }
   claim every flush in result { gets_its_due(old wood, shock.grams_per_hundred, flush) }
 
