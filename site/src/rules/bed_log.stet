@@ -41,11 +41,19 @@ pub type BedLog {
   pub readonly grams_picked: Size = 0,
   pub readonly film: List<Frozen<Frame>> = [],
 }
-  claim every method { only_ages(old @wood, @wood) }
+  claim every method { only_ages(old @wood, @wood) and @timber == old @timber }
 
   // Mushrooms appear only when a log is forced.
   claim every method except [force] {
     every mushroom in @mushrooms { (old @mushrooms).has(mushroom) }
+  }
+
+  // Only a forcing adds to the harvest or the list of forcings, and nothing takes from them.
+  claim every method except [force] { @harvest() == old @harvest() and @forcings == old @forcings }
+
+  // A mark bears the month in which it was made, and is never rewritten.
+  claim every method {
+    every mark in @chalk { (old @chalk).has(mark) or mark.month == old @month }
   }
 
   // However it's treated, a log never gives more than the wood that its shiitake has used up.
@@ -57,10 +65,13 @@ pub type BedLog {
   }
 
 pub fn BedLog.new(timber: Timber, holes: Holes, month: Month, luck: Luck) -> BedLog {
-  claim result.mushrooms.is_empty()
+  claim result.mushrooms.is_empty() and result.harvest() == 0
 
   BedLog { timber, holes, luck, drilled_in: month, month, wood: plugged_wood(holes) }
 }
+
+// All that the log has borne, whether or not it has been picked.
+pub spec fn BedLog.harvest(self) -> Int { @grams_picked + total_grams(@mushrooms) }
 
 // Each part of a log's life draws on its own luck.
 type Topic = grain | growth | fruiting
@@ -69,6 +80,7 @@ fn BedLog.luck_for(self, topic: Topic) -> Luck { @luck.about(Int(topic)) }
 
 pub fn BedLog.pass_month(edit self, weather: Weather, stacking: Stacking) {
   require @month < last_month
+  claim @month == old @month + 1 and @mushrooms.is_empty() and @fresh_marks().is_empty()
 
   @pick_all()
   @film.push(Frozen.of(@present()))
@@ -89,7 +101,15 @@ pub fn BedLog.frame_at(self, position: Int) -> Frame {
 
 pub fn BedLog.mark_at(self, spot: Spot) -> Mark? { @chalk.first_where(mark => mark.spot == spot) }
 
-pub fn BedLog.fresh_marks(self) -> List<Mark> { @chalk.filter(mark => mark.month == @month) }
+pub fn BedLog.fresh_marks(self) -> List<Mark> {
+  claim every mark in result {
+    mark.month == @month and is_honest(mark.knock, @wood, mark.spot)
+  }
+
+  claim every mark in @chalk { mark.month < @month or result.has(mark) }
+
+  @chalk.filter(mark => mark.month == @month)
+}
 
 // The dots of food in the whole log, if the spots that were knocked this month are typical of it.
 pub fn BedLog.estimated_dots(self) -> Int? {
@@ -98,12 +118,22 @@ pub fn BedLog.estimated_dots(self) -> Int? {
   marks.sum(mark => Int(mark.knock.dots)) * spot_count / marks.size
 }
 
+// The page reads a knock back by `mark_at`, so that's where the truth has to be. Nothing else has
+// changed but the count of knocks.
+pub spec fn was_knocked(before: BedLog, after: BedLog, spot: Spot) -> Bool {
+  identical(after, BedLog { ..before, chalk: after.chalk, knocks_left: after.knocks_left })
+    and after.mark_at(spot) is some(mark)
+    and mark.month == after.month
+    and is_honest(mark.knock, after.wood, spot)
+}
+
 // A spot that has this month's chalk on it can be knocked again for nothing.
 pub fn BedLog.knock(edit self, spot: Spot) -> Knock {
   claim if succeeds { is_honest(result, @wood, spot) }
   claim if succeeds { @chalk.has(Mark { spot, month: @month, knock: result }) }
-  claim if old @knocks_left > 0 { succeeds }
+  claim succeeds == (old @knocks_left > 0 or (old @mark_at(spot))?.month == @month)
   claim identical(@wood, old @wood)
+  claim if fails { identical(self, old self) } else { was_knocked(old self, self, spot) }
 
   if @mark_at(spot) is some(mark) and mark.month == @month { return mark.knock }
   if @knocks_left == 0 { fail Refusal.no_knocks_left }
@@ -114,8 +144,15 @@ pub fn BedLog.knock(edit self, spot: Spot) -> Knock {
   heard
 }
 
+pub spec fn was_weighed(before: BedLog, after: BedLog) -> Bool {
+  identical(after, BedLog { ..before, weighings: after.weighings })
+    and after.weighings.last() == weigh_wood(after.wood, after.timber, after.moisture, after.month)
+}
+
 // The notebook keeps one weight for each month.
 pub fn BedLog.weigh(edit self) -> Weighing {
+  claim was_weighed(old self, self)
+
   (month, reading) = (@month, weigh_wood(@wood, @timber, @moisture, @month))
   @weighings.retain(earlier => earlier.month != month)
   @weighings.push(reading)
@@ -151,8 +188,16 @@ pub fn BedLog.force(edit self, how: Force) -> List<Flush> {
   claim succeeds == not (is_frozen(@month) or old @is_resting())
   claim if fails { identical(self, old self) }
   claim if succeeds { was_forced(old self, self, how) }
+  claim if succeeds { @grams_picked == old @harvest() }
+  claim if succeeds {
+    @forcings.size == old @forcings.size + 1 and @forcings[..@forcings.size - 1] == old @forcings
+  }
+
   claim if succeeds { @is_resting() and @chalk.is_empty() }
-  claim if succeeds { @forcings.last()?.grams == total_grams(@mushrooms) }
+  claim if succeeds {
+    @forcings.last()?.grams == total_grams(@mushrooms) and @forcings.last()?.force == how
+  }
+
   claim if succeeds {
     every mushroom in @mushrooms {
       any flush in result { may_bear(old @wood, flush.colony, mushroom) }
@@ -181,8 +226,18 @@ pub fn BedLog.force(edit self, how: Force) -> List<Flush> {
   flushes
 }
 
+pub spec fn was_picked(before: BedLog, after: BedLog) -> Bool {
+  identical(after, BedLog {
+    ..before,
+    mushrooms: after.mushrooms,
+    grams_picked: after.grams_picked,
+  })
+    and after.mushrooms.is_empty()
+    and after.grams_picked == before.harvest()
+}
+
 pub fn BedLog.pick_all(edit self) {
-  claim @grams_picked == old @grams_picked + total_grams(old @mushrooms) and @mushrooms.is_empty()
+  claim was_picked(old self, self)
 
   @grams_picked += weight_of(@mushrooms)
   @mushrooms.clear()

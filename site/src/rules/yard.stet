@@ -1,12 +1,13 @@
 // A whole game: a stack of logs, the calendar, and the moves that the player can make.
 import json { Json }
-import ./bed_log { BedLog, Refusal }
+import ./bed_log { BedLog, Refusal, was_picked }
 import ./calendar { Month, Weather, first_month, last_month, weather_in }
 import ./climate { Stacking }
 import ./drilling { Holes, Pattern }
 import ./forcing { Force }
 import ./knock { Spot }
 import ./luck { Luck }
+import ./promises { bears_only_if_forced, concerns, has_its_effect, is_allowed }
 import ./timber { Timber }
 import ./wood { only_ages }
 
@@ -41,7 +42,28 @@ pub type Yard {
     if place is some(log) { log.month == @month }
   }
 
+  // Nothing puts fresh wood into a log that's in the stack, as by drilling over it.
+  claim every pub method {
+    every place in 0..place_count {
+      if (old @places[place]) is some(before) and @places[place] is some(after) {
+        only_ages(before.wood, after.wood)
+      }
+    }
+  }
+
+  // A mushroom is only ever new on a log that has just been forced, by the rules for that.
+  claim every pub method {
+    every place in 0..place_count { bears_only_if_forced(old @places[place], @places[place]) }
+  }
+
 pub fn Yard.new(seed: u32) -> Yard {
+  claim result.split_logs.is_empty()
+  claim every place in result.places {
+    if place is some(log) {
+      log.harvest() == 0 and log.mushrooms.is_empty() and log.forcings.is_empty()
+    }
+  }
+
   var yard = Yard { luck: Luck { seed }, month: heirloom_month }
   yard.plant(0, :oak, Pattern.diamond.holes())
   while yard.month < first_month { yard.pass_month() }
@@ -62,10 +84,34 @@ pub fn Yard.grams_picked(self) -> Int {
 }
 
 pub fn Yard.play(edit self, move: Move) {
-  // No move puts fresh wood into a log that's in the stack, as by drilling over it.
+  claim succeeds == is_allowed(move, old self)
+  claim if fails { identical(self, old self) }
+  claim @month == old @month + (if succeeds and move == :wait { 1 } else { 0 })
+  claim @stacking == if move is :restack(stacking) { stacking } else { old @stacking }
   claim every place in 0..place_count {
-    if (old @places[place]) is some(before) and @places[place] is some(after) {
-      only_ages(before.wood, after.wood)
+    if succeeds and concerns(move, place) {
+      has_its_effect(move, old @places[place], @places[place])
+    } else {
+      identical(@places[place], old @places[place])
+    }
+  }
+
+  // A split log goes on the woodpile as it was, once it's picked, and nothing there changes again.
+  claim if succeeds and move is :split(place) {
+    @split_logs.last() is some(after)
+      and (old @places[place]) is some(before)
+      and was_picked(before, after)
+      and identical(@split_logs, old @split_logs + [after])
+  } else {
+    identical(@split_logs, old @split_logs)
+  }
+
+  // No mushroom appears on a log unless the player thumped or soaked that very log.
+  claim every place in 0..place_count {
+    if @places[place] is some(after) and not (move is :force(at, _) and at == place) {
+      every mushroom in after.mushrooms {
+        (old @places[place]) is some(before) and before.mushrooms.has(mushroom)
+      }
     }
   }
 

@@ -1,0 +1,60 @@
+// What each move may do to the logs. `Yard.play` is proved against these, and no code calls them.
+import ./bed_log { BedLog, was_forced, was_knocked, was_picked, was_weighed }
+import ./calendar { is_frozen, last_month }
+import ./yard { Move, Yard }
+
+// Waiting concerns every place, restacking none, and any other move just the one that it names.
+pub spec fn concerns(move: Move, place: Int) -> Bool {
+  match move {
+    :drill(at, _, _) | :knock(at, _) | :weigh(at) | :force(at, _) | :pick(at) | :split(at) =>
+      at == place
+    :restack(_) => false
+    :wait => true
+  }
+}
+
+// What a move does to a place that it concerns.
+pub spec fn has_its_effect(move: Move, was: BedLog?, now: BedLog?) -> Bool {
+  match (move, was, now) {
+    (:drill(_, timber, holes), none, some(log)) => log.timber == timber
+      and log.holes == holes
+      and log.harvest() == 0
+      and log.mushrooms.is_empty()
+      and log.forcings.is_empty()
+    (:knock(_, spot), some(before), some(after)) => was_knocked(before, after, spot)
+    (:weigh(_), some(before), some(after)) => was_weighed(before, after)
+    (:force(_, how), some(before), some(after)) => was_forced(before, after, how)
+      and after.chalk.is_empty()
+      and after.grams_picked == before.harvest()
+    (:pick(_), some(before), some(after)) => was_picked(before, after)
+    (:split(_), some(_), none) => true
+    (:wait, some(before), some(after)) => after.month == before.month + 1
+      and after.mushrooms.is_empty()
+      and after.harvest() == before.harvest()
+      and after.forcings == before.forcings
+    (:wait, none, none) => true
+    else => false
+  }
+}
+
+// The rules refuse a move for these reasons, and for no others.
+pub spec fn is_allowed(move: Move, yard: Yard) -> Bool {
+  match move {
+    :drill(place, _, _) => yard.month < last_month and yard.places[place] is none
+    :knock(place, spot) => yard.places[place] is some(log)
+      and (log.knocks_left > 0 or log.mark_at(spot)?.month == yard.month)
+    :force(place, _) =>
+      yard.places[place] is some(log) and not is_frozen(yard.month) and not log.is_resting()
+    :weigh(place) | :pick(place) | :split(place) => yard.places[place] is not none
+    :restack(_) => true
+    :wait => yard.month < last_month
+  }
+}
+
+pub spec fn bears_only_if_forced(was: BedLog?, now: BedLog?) -> Bool {
+  after = now else return true
+  before = was else return after.mushrooms.is_empty()
+  (every mushroom in after.mushrooms { before.mushrooms.has(mushroom) })
+    or was_forced(before, after, :thump)
+    or was_forced(before, after, :soak)
+}
