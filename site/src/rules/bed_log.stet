@@ -6,8 +6,8 @@ import ./drilling { Holes, plugged_wood }
 import ./film { Frame }
 import ./forcing { Force, Forcing, shock_of }
 import ./fruiting {
-  Flush, Mushroom, crop_of, each_bears_its_own, is_ready, may_bear, only_spends, reserves,
-  standing_on, startle, total_grams, weight_of,
+  Flush, Mushroom, could_grow_on, crop_of, each_bears_its_own, is_ready, may_bear, only_spends,
+  reserves, standing_on, startle, total_grams, weight_of,
 }
 import ./growth { grow_for_a_month }
 import ./knock { Knock, Spot, is_honest, knock_on, spot_count }
@@ -51,6 +51,8 @@ pub type BedLog {
   // Only a forcing adds to the harvest or the list of forcings, and nothing takes from them.
   claim every method except [force] { @harvest() == old @harvest() and @forcings == old @forcings }
 
+  claim every method except [force, pass_month] { identical(@film, old @film) }
+
   // A mark bears the month in which it was made, and is never rewritten.
   claim every method {
     every mark in @chalk { (old @chalk).has(mark) or mark.month == old @month }
@@ -81,6 +83,7 @@ fn BedLog.luck_for(self, topic: Topic) -> Luck { @luck.about(Int(topic)) }
 pub fn BedLog.pass_month(edit self, weather: Weather, stacking: Stacking) {
   require @month < last_month
   claim @month == old @month + 1 and @mushrooms.is_empty() and @fresh_marks().is_empty()
+  claim was_filmed(old self, self) and @film.last()?.forcing is none
 
   @pick_all()
   @film.push(Frozen.of(@present()))
@@ -92,11 +95,30 @@ pub fn BedLog.pass_month(edit self, weather: Weather, stacking: Stacking) {
   @month += 1
 }
 
-fn BedLog.present(self) -> Frame { Frame { month: @month, wood: @wood, marks: @fresh_marks() } }
+fn BedLog.present(self) -> Frame { Frame(@month, @wood, @fresh_marks()) }
+
+// The film has one more frame, which has the wood as it was and all of that month's knocks.
+spec fn was_filmed(before: BedLog, after: BedLog) -> Bool {
+  after.film.last() is some(frame)
+    and identical(after.film, before.film + [frame])
+    and shows(frame.value, before)
+}
+
+spec fn shows(frame: Frame, log: BedLog) -> Bool {
+  frame.month == log.month
+    and identical(frame.wood, log.wood)
+    and frame.marks == log.chalk.filter(mark => mark.month == log.month)
+}
 
 // The frame after the last one in the film is the log as it is now.
 pub fn BedLog.frame_at(self, position: Int) -> Frame {
-  if @film.get(position) is some(frame) { Frame { ..frame } } else { @present() }
+  claim if 0 <= position < @film.size {
+    identical(result, @film[position].value)
+  } else {
+    shows(result, self)
+  }
+
+  if @film.get(position) is some(frame) { frame.value } else { @present() }
 }
 
 pub fn BedLog.mark_at(self, spot: Spot) -> Mark? { @chalk.first_where(mark => mark.spot == spot) }
@@ -168,9 +190,7 @@ pub spec fn was_forced(before: BedLog, after: BedLog, how: Force) -> Bool {
   shock = shock_of(how, before.timber, dampness_of(before.moisture), before.month)
   share = if how == :thump { 60 } else { 100 }
   only_spends(before.wood, after.wood)
-    and (every mushroom in after.mushrooms {
-      any colony in colonies(before.wood) { may_bear(before.wood, colony, mushroom) }
-    })
+    and could_grow_on(after.mushrooms, before.wood)
     and (every colony in colonies(before.wood) {
       spent = reserves(before.wood, colony) - reserves(after.wood, colony)
       grams = total_grams(standing_on(colony, after.mushrooms))
@@ -195,6 +215,13 @@ pub fn BedLog.force(edit self, how: Force) -> List<Flush> {
 
   claim if succeeds { @is_resting() and @chalk.is_empty() }
   claim if succeeds {
+    was_filmed(old self, self)
+      and @film.last() is some(frame)
+      and frame.mushrooms == @mushrooms
+      and frame.forcing == @forcings.last()
+  }
+
+  claim if succeeds {
     @forcings.last()?.grams == total_grams(@mushrooms) and @forcings.last()?.force == how
   }
 
@@ -218,7 +245,7 @@ pub fn BedLog.force(edit self, how: Force) -> List<Flush> {
 
   forcing = Forcing(@month, how, flushes)
   @forcings.push(forcing)
-  @film.push(Frozen.of(Frame { ..before, forcing, mushrooms: @mushrooms }))
+  @film.push(Frozen.of(before.forced(forcing, @mushrooms)))
   if how == :soak { @moisture = moisture_when_soaked }
 
   // The food has changed, so the old marks would mislead.

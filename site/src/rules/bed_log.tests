@@ -95,5 +95,5 @@ test "the film has each month, and the wood that each knock and forcing met" {
   forced = log.frame_at(10)
   expect forced.wood == before and forced.marks == [Mark { spot: 3, month: april, knock: heard }]
   expect forced.forcing == log.forcings[0] and forced.mushrooms == log.mushrooms
-  expect log.frame_at(11) == Frame { month: april, wood: log.wood, marks: [] }
+  expect log.frame_at(11) == Frame(april, log.wood, [])
 }

@@ -48,6 +48,12 @@ pub spec fn may_bear(wood: Wood, colony: [Cell], mushroom: Mushroom) -> Bool {
     and is_at_bark(mushroom.cell)
 }
 
+pub spec fn could_grow_on(mushrooms: [Mushroom], wood: Wood) -> Bool {
+  every mushroom in mushrooms {
+    any colony in colonies(wood) { may_bear(wood, colony, mushroom) }
+  }
+}
+
 // Ready or not, a colony loses this percent of its own food, rounded up to a whole bit.
 pub spec fn spends_its_share(before: Wood, after: Wood, share: Int, flush: Flush) -> Bool {
   flush.food_spent == (reserves(before, flush.colony) * share).ceil_div(100)
