@@ -1,6 +1,6 @@
 // How fungi enter a log, spread through it and eat it.
 import ./climate { Climate, vigor }
-import ./grid { Cell, Direction, cell_count, column_of, is_at_cut_end, neighbor, row_of }
+import ./grid { Cell, Direction, cell_count, column_of, is_at_cut_end, neighbor, row_of, touch }
 import ./luck { Luck }
 import ./wood { Fungus, Wood, only_ages }
 
@@ -24,9 +24,21 @@ pub fn grow_for_a_month(edit wood: Wood, climate: Climate, grain: Luck, luck: Lu
   for week in 0..weeks_in_a_month { grow_for_a_week(edit wood, climate, grain, luck.about(week)) }
 }
 
+// A fungus only spreads from wood that it holds, except that a wild one can land on a cut end.
+spec fn can_reach(fungus: Fungus, cell: Cell, wood: Wood) -> Bool {
+  (fungus != :shiitake and cell % 64 is 0 | 63) or any other: Cell {
+    touch(cell, other) and wood.bits[other] is :held(holder, _) and holder == fungus
+  }
+}
+
 fn grow_for_a_week(edit wood: Wood, climate: Climate, grain: Luck, luck: Luck) {
   claim only_ages(old wood, wood)
   claim wood.food_spent() >= old wood.food_spent()
+  claim every cell: Cell {
+    if (old wood).bits[cell] == :sound and wood.bits[cell] is :held(fungus, stage) {
+      stage == :threaded and can_reach(fungus, cell, old wood)
+    }
+  }
 
   // Every bit sees its neighbors as they were when the week began, so no direction has a head
   // start.
@@ -50,11 +62,7 @@ fn grow_for_a_week(edit wood: Wood, climate: Climate, grain: Luck, luck: Luck) {
 
 // Returns the fungus that reaches a sound bit this week, if any does.
 fn newcomer(wood: Wood, cell: Cell, climate: Climate, softness: F64, luck: Luck) -> Fungus? {
-  // A fungus only spreads from wood that it holds, except that a wild one can land on a cut end.
-  claim if result is some(fungus) {
-    (fungus != :shiitake and is_at_cut_end(cell))
-      or any direction: Direction { owner_beside(wood, cell, direction) == fungus }
-  }
+  claim if result is some(fungus) { can_reach(fungus, cell, wood) }
 
   // The directions share one roll, so at most one of them wins.
   var roll = luck.fraction()
