@@ -1,6 +1,7 @@
 import widgets/dialog
 import widgets/tabs
 import widgets/tooltips
+import ./sound { Speaker, WebAudio }
 import ./state/bench
 import ./state/game
 import ./state/inside
@@ -13,6 +14,8 @@ import ./views/split_panel { SplitPanel }
 import ./views/stage { Stage }
 import ./views/top_bar { TopBar }
 import ./views/woodpile { Woodpile }
+
+with Speaker = WebAudio {}
 
 view Page() {
   <div class="game dark">

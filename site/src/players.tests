@@ -1,7 +1,18 @@
 // Steps that several page tests take.
 import json
 import test_tabs { BrowserTab, css, open_tab }
+import ./rules/knock { Voice }
 import ./rules/record { Record }
+import ./rules/yard { Move }
+
+// A beech that was soaked once, and now has all four kinds of wood in it.
+pub const motley = Record {
+  seed: 1,
+  moves: [Move.split(0), :drill(0, :beech, [2, 3, 4, 18, 19])] + List.filled(11, Move.wait) + [Move.force(0, :soak), :wait, :wait],
+}
+
+// A spot on that log for each voice.
+pub const motley_spots: List<(Text, Voice)> = [("top 2", :hollow), ("top 4", :thud), ("bottom 5", :ring), ("bottom 8", :rattle)]
 
 pub fn go_to_place(tab: BrowserTab, number: Int) {
   tab.click(css("[role=tab]:nth-child({number})"))

@@ -5,6 +5,14 @@ import ./art/gesture { swing_seconds }
 import ./rules/forcing { Force }
 import ./rules/knock { Knock }
 
+// The pitch ends at `slide` times what it began at.
+pub data Tone { hertz: F64, seconds: F64, loudness: F64, delay: F64, slide: F64 }
+
+// Every sound goes through here, so that a test can listen.
+pub port Speaker {
+  play(tone: Tone)
+}
+
 live muted = storage.slot("muted", false)
 pub live is_muted = @muted.value
 
@@ -53,9 +61,20 @@ pub fn split() {
   }
 }
 
-// The pitch ends at `slide` times what it began at.
 fn tone(hertz: F64, seconds: F64, loudness: F64, delay: F64 = 0.0, slide: F64 = 1.0) {
-  if @is_muted { return }
+  if not @is_muted {
+    Speaker.play(Tone { hertz, seconds, loudness, delay, slide })
+  }
+}
+
+pub data WebAudio {}
+
+pub WebAudio is Speaker {
+  fn play(self, tone: Tone) { synthesize(tone) }
+}
+
+fn synthesize(wanted: Tone) {
+  Tone { hertz, seconds, loudness, delay, slide } = wanted
   if @audio is none and window.supports("AudioContext") { @audio = AudioContext() }
   context = @audio else return
   start = context.current_time + delay
