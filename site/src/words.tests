@@ -7,6 +7,13 @@ expect weight(999) == "999 g" and weight(1234) == "1.23 kg"
 expect [27, 30, 34, 35].map(month => fruiting_weather(month))
   == ["Ideal weather", "Too hot: 60% of a crop", "Too cold: 80% of a crop", "Frozen until March"]
 
+test knock {
+  Knock { voice: :ring, dots: 0 }   => "A clear ring of untouched wood, with no food to speak of."
+  Knock { voice: :thud, dots: 13 }  => "A dull thud of living shiitake, with 13 dots of food."
+  Knock { voice: :hollow, dots: 1 } => "A hollow boom of spent shiitake, with 1 dot of food."
+  Knock { voice: :rattle, dots: 2 } => "A dry rattle of wild fungus, with 2 dots of food."
+}
+
 expect weather(Weather { time: :january, sky: :wet }) == "-2 °C and snowy"
 
 expect [5999, 6000, 11000, 16000, 19000].map(grams => Text(rank(grams))) == [

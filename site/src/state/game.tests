@@ -1,5 +1,6 @@
-import test_tabs { open_tab }
-import ../players { text_of }
+import json
+import test_tabs { css, open_tab }
+import ../players { go_to_place, open_game, text_of }
 
 with test_tabs
 
@@ -13,6 +14,43 @@ test "a reload carries on where the game left off, with no knocks given back" {
   tab.reload()
   expect text_of(tab, "#date") == "May, year 1" and text_of(tab, "#knocks") == "4 left this month"
   expect (text_of(tab, "#harvest"), text_of(tab, "#estimate")) == (harvest, estimate)
+}
+
+// What a move does is proved. This checks that the page makes the moves that were asked for.
+test "each control makes its own move on the chosen log, and no other move" {
+  set_time_limit(2m)
+  earlier = List.filled(each(0, 28), Move.wait)
+  tab = open_game(Record { seed: 1, moves: earlier })
+  tab.set_reduced_motion(true)
+  for button in ["Crib", "Low", "Lean-to", "Knock at bottom 3", "Weigh", "Thump"] {
+    tab.click(button)
+  }
+
+  tab.click(css(".pick"))
+  go_to_place(tab, 3)
+  for button in [
+    "Birch", "Cluster", "Drill and plug", "Knock at top 8", "Weigh", "Soak", "Wait a month",
+    "Split", "Split it",
+  ] {
+    tab.click(button)
+  }
+
+  expect json.decode<Record>(tab.stored(:local, "game") else "").moves
+    == earlier + [
+      Move.restack(:crib),
+      :restack(:low),
+      :restack(:lean_to),
+      :knock(0, 10),
+      :weigh(0),
+      :force(0, :thump),
+      :pick(0),
+      :drill(2, :birch, [4, 6, 8, 10, 21, 23, 25, 27]),
+      :knock(2, 7),
+      :weigh(2),
+      :force(2, :soak),
+      :wait,
+      :split(2),
+    ]
 }
 
 test "two tabs take turns in one game" {

@@ -1,5 +1,5 @@
 import test_tabs { css, open_tab, wait }
-import ../players { go_to_place, text_of }
+import ../players { go_to_place, motley, motley_spots, open_game, text_of }
 
 with test_tabs
 
@@ -9,6 +9,35 @@ test "a log that has just been drilled rings, and has no food" {
   tab.click("Drill and plug")
   tab.click("Knock at bottom 2")
   expect text_of(tab, ".notice") == "A clear ring of untouched wood, with no food to speak of."
+  expect text_of(tab, "#estimate strong") == "about 0 dots"
+}
+
+test "each kind of wood is told in its own words, and an old mark's tip repeats them with its date" {
+  tab = open_game(motley)
+  expect text_of(tab, ".voices dt") == "ring|thud|hollow|rattle"
+  expect text_of(tab, ".voices dd") == "untouched wood|living shiitake|spent shiitake|wild fungus"
+  told = [
+    "A hollow boom of spent shiitake, with 1 dot of food.",
+    "A dull thud of living shiitake, with 2 dots of food.",
+    "A clear ring of untouched wood, with no food to speak of.",
+    "A dry rattle of wild fungus, with no food to speak of.",
+  ]
+  for index, (spot, _) in motley_spots {
+    tab.click("Knock at {spot}")
+    expect text_of(tab, ".notice") == told[index]
+    expect tab.attribute("Knock at {spot}", "data-tip") is none
+  }
+
+  // Three dots under four spots would be twelve under all sixteen.
+  expect text_of(tab, "#estimate strong") == "about 12 dots"
+  tab.click("Wait a month")
+  expect text_of(tab, ".notice") == ""
+  for index, (spot, _) in motley_spots {
+    expect tab.attribute("Knock at {spot}", "data-tip") == "May, year 2: {told[index]}"
+  }
+
+  // A new knock is all that the estimate goes by.
+  tab.click("Knock at top 8")
   expect text_of(tab, "#estimate strong") == "about 0 dots"
 }
 
