@@ -8,11 +8,15 @@ import ./rules/yard { Move }
 // A beech that was soaked once, and now has all four kinds of wood in it.
 pub const motley = Record {
   seed: 1,
-  moves: [Move.split(0), :drill(0, :beech, [2, 3, 4, 18, 19])] + List.filled(11, Move.wait) + [Move.force(0, :soak), :wait, :wait],
+  moves: [Move.split(0), :drill(0, :beech, [2, 3, 4, 18, 19])]
+    + List.filled(11, Move.wait)
+    + [Move.force(0, :soak), :wait, :wait],
 }
 
 // A spot on that log for each voice.
-pub const motley_spots: List<(Text, Voice)> = [("top 2", :hollow), ("top 4", :thud), ("bottom 5", :ring), ("bottom 8", :rattle)]
+pub const motley_spots: List<(Text, Voice)> = [
+  ("top 2", :hollow), ("top 4", :thud), ("bottom 5", :ring), ("bottom 8", :rattle),
+]
 
 pub fn go_to_place(tab: BrowserTab, number: Int) {
   tab.click(css("[role=tab]:nth-child({number})"))
@@ -27,15 +31,33 @@ pub fn brightness_at(tab: BrowserTab, x: F64, y: F64) -> Int {
 }
 
 pub fn color_at(tab: BrowserTab, x: F64, y: F64) -> (Int, Int, Int) {
-  scale = tab.bounding_box(css("#bench")).width / 960.0
-  color = tab.color_at(css("#bench"), x * scale, y * scale)
-  (Int(color.r), Int(color.g), Int(color.b))
+  colors_along(tab, [x], y)[0]
 }
+
+pub fn colors_along(tab: BrowserTab, xs: [F64], y: F64) -> List<(Int, Int, Int)> {
+  scale = tab.bounding_box(css("#bench")).width / 960.0
+  var colors = List<(Int, Int, Int)>()
+  for x in xs {
+    color = tab.color_at(css("#bench"), x * scale, y * scale)
+    colors.push((color.r, color.g, color.b))
+  }
+
+  colors
+}
+
+pub fn is_amber(color: (Int, Int, Int)) -> Bool { color.0 > 200 and color.0 - color.2 > 140 }
 
 // Opens the page on a saved game, so that a test knows what's hidden in the logs.
 pub fn open_game(saved: Record) -> BrowserTab {
   tab = open_tab("/")
   tab.store(:local, "game", json.encode(saved))
   tab.reload()
+  tab
+}
+
+// The same, with no gestures to move the picture.
+pub fn open_still(saved: Record) -> BrowserTab {
+  tab = open_game(saved)
+  tab.set_reduced_motion(true)
   tab
 }

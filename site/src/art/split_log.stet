@@ -14,6 +14,11 @@ import ./tools { draw_axe }
 const gap = 44.0
 
 pub fn draw_split_log(pen: Pen, log: BedLog, frame: Frame, motion: Motion?) {
+  // A knock is only ever laid over the wood that it was made on.
+  claim before draw_face(_, _, wood, _) { wood == frame.wood }
+  claim before draw_mark(_, mark, _) { frame.marks.has(mark) }
+  claim before draw_crop_in_section(_, mushrooms) { mushrooms == frame.mushrooms }
+
   seconds = motion?.seconds else 10.0
   opening = eased(seconds, swing_seconds, swing_seconds + 0.8)
   pen.fill_style = hex(0x120e09).faded(0.72 * opening).css()

@@ -20,6 +20,13 @@ pub fn draw_log_to_drill(pen: Pen, timber: Timber, holes: [Hole]) {
 }
 
 pub fn draw_log_on_bench(pen: Pen, log: BedLog, motion: Motion?) {
+  // Old chalk never passes for new.
+  claim before draw_mark(_, mark, is_fresh) {
+    log.chalk.has(mark) and is_fresh == (mark.month == log.month)
+  }
+
+  claim before draw_crop(_, mushrooms, _) { mushrooms == log.mushrooms }
+
   draw_trestles(pen)
   pen.translate(bench_left, bench_top)
   Motion { gesture, seconds } = motion else return draw_marked_log(pen, log)

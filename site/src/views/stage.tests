@@ -1,6 +1,6 @@
 // These read the canvas back, and compare it with what's hidden in the log.
 import test_tabs { BrowserTab, css }
-import ../players { brightness_at, color_at, open_game, text_of }
+import ../players { brightness_at, color_at, is_amber, open_still, text_of }
 import ../rules/bed_log { BedLog }
 import ../rules/record { Record }
 import ../rules/wood { Bit, Wood }
@@ -16,17 +16,9 @@ const lopsided = Record {
 
 fn hidden_log(saved: Record) -> BedLog { saved.replay().places[0] else panic("there's no log") }
 
-fn open_still(saved: Record) -> BrowserTab {
-  tab = open_game(saved)
-  tab.set_reduced_motion(true)
-  tab
-}
-
 fn bits_in(wood: Wood, left: Int, top: Int, across: Int, down: Int) -> List<Bit> {
   List.filled_by(across * down, n => wood.bits[(top + n / across) * 64 + left + n % across])
 }
-
-fn is_amber(color: (Int, Int, Int)) -> Bool { color.0 > 200 and color.0 - color.2 > 140 }
 
 test "each knock's words, its chalk dots and the estimate match the wood" {
   (wood, tab) = (hidden_log(lopsided).wood, open_still(lopsided))
