@@ -34,11 +34,11 @@ pub fn color_at(tab: BrowserTab, x: F64, y: F64) -> (Int, Int, Int) {
   colors_along(tab, [x], y)[0]
 }
 
-pub fn colors_along(tab: BrowserTab, xs: [F64], y: F64) -> List<(Int, Int, Int)> {
-  scale = tab.bounding_box(css("#bench")).width / 960.0
+pub fn colors_along(tab: BrowserTab, xs: [F64], y: F64, canvas: Str = "#bench") -> List<(Int, Int, Int)> {
+  scale = tab.bounding_box(css(canvas)).width / 960.0
   var colors = List<(Int, Int, Int)>()
   for x in xs {
-    color = tab.color_at(css("#bench"), x * scale, y * scale)
+    color = tab.color_at(css(canvas), x * scale, y * scale)
     colors.push((color.r, color.g, color.b))
   }
 

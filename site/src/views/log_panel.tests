@@ -1,5 +1,7 @@
 import test_tabs { css, open_tab, wait }
-import ../players { go_to_place, motley, motley_spots, open_game, text_of }
+import ../players { go_to_place, motley, motley_spots, open_game, open_still, text_of }
+import ../rules/record { Record }
+import ../rules/yard { Move }
 
 with test_tabs
 
@@ -89,6 +91,12 @@ test "a log that's forced too soon gives nothing" {
   tab.click("Wait a month")
   tab.click("Thump")
   wait(3s)
+  expect text_of(tab, ".notice").starts_with("Nothing comes.") and tab.count(css(".pick")) == 0
+}
+
+test "a log that fruited last month isn't said to fruit again" {
+  tab = open_still(Record { seed: 1, moves: [Move.force(0, :soak), :wait] })
+  tab.click("Thump")
   expect text_of(tab, ".notice").starts_with("Nothing comes.") and tab.count(css(".pick")) == 0
 }
 

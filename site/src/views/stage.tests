@@ -1,6 +1,8 @@
 // These read the canvas back, and compare it with what's hidden in the log.
 import test_tabs { BrowserTab, css }
-import ../players { brightness_at, color_at, is_amber, open_still, text_of }
+import ../players {
+  brightness_at, color_at, colors_along, go_to_place, is_amber, open_still, text_of,
+}
 import ../rules/bed_log { BedLog }
 import ../rules/record { Record }
 import ../rules/wood { Bit, Wood }
@@ -78,6 +80,46 @@ test "mushrooms are drawn over the colony that bore them, and go when they're pi
   tab.click(css(".pick"))
   expect drawn.all(x => brightness_at(tab, x, 368.0) == 0)
   expect text_of(tab, ".notice") == "That’s {text_of(tab, "#harvest")} for the basket."
+}
+
+test "a replay stands each mushroom on the bit of bark that bore it, in that frame alone" {
+  set_time_limit(2m)
+  thumped = Record { ..lopsided, moves: lopsided.moves + [Move.force(0, :thump)] }
+  (log, tab) = (hidden_log(thumped), open_still(thumped))
+  tab.click("Split")
+  tab.click("Split it")
+  expect stems_drawn(tab).is_empty()
+  tab.type("Moment in the log’s life", "13")
+  expect not log.mushrooms.is_empty()
+  expect stems_drawn(tab) == log.mushrooms.map(mushroom => Int(mushroom.cell)).sorted()
+}
+
+// The cells of a split log that have a pale stem just outside their bark.
+fn stems_drawn(tab: BrowserTab) -> List<Int> {
+  var cells = List<Int>()
+  for (first_cell, y) in [(0, 351.0), (960, 521.0)] {
+    for column, color in colors_along(tab, List.filled_by(64, n => 102.0 + F64(n) * 12.0), y) {
+      if color.0 > 170 { cells.push(first_cell + column) }
+    }
+  }
+
+  cells
+}
+
+// What shows just above a log that's in a crib.
+fn skyline(tab: BrowserTab, place: Int) -> List<(Int, Int, Int)> {
+  xs = List.filled_by(20, n => 404.0 + F64(n) * 8.0)
+  colors_along(tab, xs, 269.0 - F64(place) * 46.0, canvas: "#yard")
+}
+
+test "in the stack, only the log that fruited has mushrooms, and not while it's on the bench" {
+  set_time_limit(2m)
+  tab = open_still(Record { seed: 1, moves: [Move.restack(:crib), :drill(1, :birch, [4])] })
+  (oak, birch) = (skyline(tab, 0), skyline(tab, 1))
+  tab.click("Thump")
+  expect skyline(tab, 0) == oak
+  go_to_place(tab, 3)
+  expect skyline(tab, 0) != oak and skyline(tab, 1) == birch
 }
 
 fn is_bare_beech(color: (Int, Int, Int)) -> Bool {

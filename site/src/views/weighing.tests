@@ -23,6 +23,8 @@ test "a fresh beech log weighs its wood and its water, and more after a soak" {
   tab.click("Wait a month")
   expect text_of(tab, "#weight").starts_with("In April, year 1: 11.06 kg")
   tab.click("Weigh")
+  expect text_of(tab, ".notice") == text_of(tab, "#weight")
+  expect not text_of(tab, ".notice").contains("11.06 kg")
   expect tab.count(css("rect.weight[x='3']")) == 1 and tab.count(css("rect.weight[x='27']")) == 1
 }
 
