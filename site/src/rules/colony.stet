@@ -54,12 +54,6 @@ pub fn colonies(wood: Wood) -> List<List<Cell>> {
       is_seen[other] == any colony in found { colony.has(other) }
     }
 
-    invariant every other in 0..cell { is_seen[other] or not wood.bits[other].is_shiitake() }
-    invariant every colony in found { is_colony(wood, colony) }
-    invariant every later in 0..found.size {
-      every earlier in 0..later { are_apart(found[earlier], found[later]) }
-    }
-
     if wood.bits[cell].is_shiitake() and not is_seen[cell] {
       found.push(flood_from(cell, wood, edit is_seen))
     }

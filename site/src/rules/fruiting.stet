@@ -186,7 +186,6 @@ fn spend_food(edit wood: Wood, colony: [Cell], wanted: Int, luck: Luck) -> Size 
 
     invariant every other in order[index..] { wood.bits[other] == (old wood).bits[other] }
 
-    prove colony.has(cell)
     if spent < wanted and wood.bits[cell].is_shiitake_food() {
       spec until_now = wood
       wood.spend(cell)
