@@ -13,8 +13,8 @@ when to startle it into fruiting.
 
 It works with a mouse, a finger or a keyboard, and saves after every move.
 
-It's written in Stet, whose pages are experimental. It has only been tried in Chromium, and its
-sounds haven't been checked by any test. Running it needs Node 22.15 or later.
+It's written in Stet, whose pages are experimental. It has only been tried in Chromium, and nobody
+has listened to its sounds. Running it needs Node 22.15 or later.
 
     stet run --watch    # serves it at http://127.0.0.1:8080
     stet prove          # proves the claims
@@ -26,25 +26,58 @@ sounds haven't been checked by any test. Running it needs Node 22.15 or later.
 A log is modeled as the slice that the axe opens, 64 bits of wood long and 16 deep.
 
 **Each bit belongs to at most one fungus, and is digested only once.** A bit's type has room for one
-owner. It's proved that a bit never changes hands, that digested wood never grows back, and that
-spent food never returns. It's also proved that all the mushrooms a log ever gives weigh no more
-than its spent shiitake wood can feed.
+owner. It's proved that, whatever the player does, a bit never changes hands, digested wood never
+grows back, and spent food never returns. In a week's growth, a fungus only takes a bit that touches
+one of its own, except that a wild one can land on a cut end. How fast fungi spread and digest is
+only tested.
 
 **Mushrooms appear only where a connected colony has enough food and reaches the bark.** It's proved
-that mushrooms appear only when a log is thumped or soaked, and that each then stands on a bit at
-the bark, in a connected patch of shiitake that had food in at least 150 bits. The other direction
-is only tested: that whole colonies are found, and that a ready one does fruit, with the right
-weight.
+that mushrooms appear on a log only by a move that thumps or soaks that very log. Each then stands
+on a bit at the bark, in a connected colony of shiitake that had food in at least 150 bits. It's
+also proved that every colony is found, whole and only once, and that each ready one does fruit.
+
+**Forcing a crop too soon wastes its reserves.** It's proved that a thump takes 60% of each colony's
+food, rounded up, and a soak takes all of it, whether or not the colony is ready. Nothing else in
+the wood changes. A colony that isn't ready gets nothing. The mushrooms on a ready one weigh what
+that colony itself spent, times a rate that's never more than the timber can feed. How the weather
+and the damp set that rate is only tested. All the mushrooms that a log ever gives weigh no more
+than its spent shiitake wood can feed, and none is lost or counted twice when it's picked.
 
 **Every knock is honest.** It's proved that a knock gives the commonest of four kinds of wood among
-the 64 bits beneath it, and the shiitake's food there to the nearest dot of five bits. It's proved
-that knocking leaves the wood as it was, and that this month's chalk marks are true of the wood as
-it is now. Older marks fade, and forcing a log wipes them all. The estimate for the whole log is
-only a guess from the spots that you chose.
+the 64 bits beneath it, with ties settled as below, and the shiitake's food there to the nearest dot
+of five bits. This month's chalk marks are true of the wood as it is now, an older mark is never
+rewritten, and forcing a log wipes them all. Each frame of a replay holds only knocks that are true
+of that frame's wood and were made in its month, and only mushrooms that could grow on that wood.
+The estimate for the whole log is only a guess from the spots that you chose.
 
-The rest is only tested: how fungi enter and spread, the weather, weighing, saving, and all that the
-page says and draws. Those tests read the chalk dots, the mushrooms and the split face back from the
-canvas. One plays whole games, to check that listening pays better than thumping blindly.
+**A move does only its own job.** It's proved that a knock changes only its log's chalk and count of
+knocks, and a weighing only its log's notebook. Restacking changes no log, and no move but waiting
+touches a log that it doesn't name. A log that has been split never changes again, and a move that's
+refused changes nothing.
+
+### Where the proofs stop
+
+They're about the game in rules/, and say nothing of a call that panics or never ends. In
+particular, they assume that the search for colonies ends.
+
+A few claims go on into the picture, and rest on Stet's experimental model of a page. The bench
+only draws its own log's marks and mushrooms, and asks for a mark to be bright only if it's this
+month's. A replay only draws the wood, marks and mushrooms of the frame that it's given. These don't
+say that anything is drawn, or how it looks.
+
+The rest is only tested:
+
+- **What the player is told of a knock.** For each of the four voices, tests check the sentence and
+  the tones, and read the chalk's word and color back from the canvas. They also read back the dots,
+  the fading of old chalk, and the marks on a replay's frames. The tones are heard at a port, so no
+  test checks what Web Audio makes of them.
+- **The rest of the page.** Tests check that each control makes just its own move, and that each
+  spot's button lies over its wood. They read the mushrooms and the split face back from the canvas.
+- **The weather, weights, the harvest's total, saving and the game's balance.** One test plays whole
+  games, to check that listening pays better than thumping blindly.
+
+A save is checked at run time. One that can't be read gives a new game, and a move in it that the
+rules refuse is left out.
 
 ## Choices where the brief is silent
 
@@ -59,8 +92,9 @@ canvas. One plays whole games, to check that listening pays better than thumping
 
 ## The code
 
-It's all in site/src. rules/ is the game and its claims, with no vars or views. art/ draws on the
-canvas, state/ has what the page remembers, and views/ has the markup.
+It's all in site/src. rules/ is the game and its claims, with no vars or views, and
+rules/promises.stet says what each move may do. art/ draws on the canvas, state/ has what the page
+remembers, and views/ has the markup.
 
 The page uses Stet's look, icons, tabs, dialogs, tooltips and data table. It leaves out toasts,
 since its one message has to stay beside the log until the next move, and shortcuts, since every

@@ -30,11 +30,14 @@ pub fn brightness_at(tab: BrowserTab, x: F64, y: F64) -> Int {
   (red + green + blue) / 3
 }
 
-pub fn color_at(tab: BrowserTab, x: F64, y: F64) -> (Int, Int, Int) {
-  colors_along(tab, [x], y)[0]
-}
+pub fn color_at(tab: BrowserTab, x: F64, y: F64) -> (Int, Int, Int) { colors_along(tab, [x], y)[0] }
 
-pub fn colors_along(tab: BrowserTab, xs: [F64], y: F64, canvas: Str = "#bench") -> List<(Int, Int, Int)> {
+pub fn colors_along(
+  tab: BrowserTab,
+  xs: [F64],
+  y: F64,
+  canvas: Str = "#bench",
+) -> List<(Int, Int, Int)> {
   scale = tab.bounding_box(css(canvas)).width / 960.0
   var colors = List<(Int, Int, Int)>()
   for x in xs {
