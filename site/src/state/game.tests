@@ -1,5 +1,5 @@
 import json
-import test_tabs { css, open_tab }
+import test_tabs { BrowserTab, css, open_tab }
 import ../players { go_to_place, open_game, text_of }
 
 with test_tabs
@@ -35,7 +35,7 @@ test "each control makes its own move on the chosen log, and no other move" {
     tab.click(button)
   }
 
-  expect json.decode<Record>(tab.stored(:local, "game") else "").moves
+  expect saved_game(tab).moves
     == earlier + [
       Move.restack(:crib),
       :restack(:low),
@@ -61,6 +61,21 @@ test "two tabs take turns in one game" {
   first.click("Knock at top 4")
   expect text_of(first, "#date") == "August, year 1"
   expect text_of(second, "#estimate") == text_of(first, "#estimate")
+}
+
+// A tab that's frozen, or kept for the Back button, can miss what another tab saves.
+fn save_unheard(tab: BrowserTab, key: Str, text: Str) {
+  tab.store(:local, key, text, is_heard: false)
+}
+
+fn saved_game(tab: BrowserTab) -> Record { json.decode<Record>(tab.stored(:local, "game") else "") }
+
+test "a tab that slept through a year of play doesn't erase it" {
+  tab = open_game(Record { seed: 1 })
+  later = Record { seed: 1, moves: List.filled(12, Move.wait) }
+  save_unheard(tab, "game", json.encode(later))
+  tab.click("Weigh")
+  expect saved_game(tab) == later and text_of(tab, "#date") == "April, year 2"
 }
 
 test "a question about splitting is dropped if another tab changes the game" {
