@@ -1,6 +1,6 @@
 import json
 import test_tabs { BrowserTab, css, open_tab }
-import ../players { go_to_place, open_game, text_of }
+import ../players { go_to_place, open_game, open_still, text_of }
 
 with test_tabs
 
@@ -76,6 +76,50 @@ test "a tab that slept through a year of play doesn't erase it" {
   save_unheard(tab, "game", json.encode(later))
   tab.click("Weigh")
   expect saved_game(tab) == later and text_of(tab, "#date") == "April, year 2"
+}
+
+const finished = List.filled(32, Move.wait)
+
+// Every way to change the save, each with the moves that bring its control on screen.
+const ways_to_save: List<(List<Move>, List<Text>)> = [
+  ([], ["Knock at top 1"]),
+  ([], ["Weigh"]),
+  ([], ["Thump"]),
+  ([], ["Soak"]),
+  ([], ["Crib"]),
+  ([], ["Wait a month"]),
+  ([], ["Wait three"]),
+  ([], ["Split", "Split it"]),
+  ([], ["New game", "Start over"]),
+  ([:force(0, :thump)], ["Pick 27 mushrooms"]),
+  ([:split(0)], ["Drill and plug"]),
+  (finished, ["Split"]),
+  (finished, ["Play again"]),
+]
+
+test "no press changes a game that the player hasn't seen, and the next carries on from it" {
+  set_time_limit(5m)
+  for (moves, buttons) in ways_to_save {
+    tab = open_still(Record { seed: 1, moves })
+    unseen = Record { seed: 2, moves: [Move.force(0, :soak), :wait] }
+    save_unheard(tab, "game", json.encode(unseen))
+    for button in buttons { tab.click(button) }
+    expect saved_game(tab) == unseen and text_of(tab, "#date") == "May, year 1"
+    expect text_of(tab, ".notice").starts_with("The game had moved on in another tab")
+
+    tab.click("Weigh")
+    expect saved_game(tab) == Record { ..unseen, moves: unseen.moves + [Move.weigh(0)] }
+    tab.close()
+  }
+}
+
+test "the best harvest is the best of any tab's" {
+  // This game's harvest is 2225 grams.
+  (theirs, higher) = each(("2224", "2225"), ("2226", "2226"))
+  tab = open_game(Record { seed: 1, moves: [Move.force(0, :soak)] + finished[1..] })
+  save_unheard(tab, "best-grams", theirs)
+  tab.click("Wait a month")
+  expect tab.stored(:local, "best-grams") == higher
 }
 
 test "a question about splitting is dropped if another tab changes the game" {
