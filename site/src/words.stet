@@ -118,6 +118,8 @@ pub table refusal(reason: Refusal) -> Str {
   :game_over      => "Your three years are up."
 }
 
+pub const overtaken = "The game had moved on in another tab, and this is how it stands now."
+
 pub table about_stacking(stacking: Stacking) -> Str {
   :crib    => "Airy. Few wild spores get in, but the logs dry out in summer."
   :lean_to => "The middle way, for both damp and spores."

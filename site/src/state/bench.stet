@@ -36,22 +36,32 @@ pub fn clear() {
 
 // Makes a move, or else says why it can't be made and returns false.
 fn attempt(move: Move) -> Bool {
-  refusal = game.play(move)
-  @notice = if refusal is some(reason) { words.refusal(reason) } else { "" }
-  refusal is none
+  outcome = game.play(move)
+  @notice = match outcome {
+    :made => ""
+    :refused(reason) => words.refusal(reason)
+    :overtaken => words.overtaken
+  }
+
+  outcome == :made
 }
 
 pub fn wait(months: Int) {
   choose(@place)
   picked_before = game.current.grams_picked()
-  for _ in 0..min(months, game.current.months_left()) { _ = attempt(:wait) }
+  for _ in 0..min(months, game.current.months_left()) {
+    if not attempt(:wait) { return }
+  }
+
   picked = game.current.grams_picked() - picked_before
   if picked > 0 {
     @notice = "You picked the {words.weight(picked)} that was still on the logs."
   }
 }
 
-pub fn restack(stacking: Stacking) { _ = game.play(:restack(stacking)) }
+pub fn restack(stacking: Stacking) {
+  if game.play(:restack(stacking)) == :overtaken { @notice = words.overtaken }
+}
 
 pub fn toggle_hole(hole: Hole) {
   @notice = if draft.toggle(hole) { "" } else { "All eight plugs are in. Take one out to move it." }
@@ -116,7 +126,8 @@ pub action start_over() {
   skip if running
 
   cost = "These logs and their harvest will be lost."
-  if await is_sure("Start a new game?", cost, "Start over") { game.start_over() }
+  if not await is_sure("Start a new game?", cost, "Start over") { return }
+  if not game.start_over() { @notice = words.overtaken }
 }
 
 // Once the game is over there's nothing to lose, so there's no need to ask.

@@ -23,19 +23,41 @@ pub live best_grams = @best.value
 
 fn new_record() -> Record { Record { seed: u32(Random.below(1_000_000_000)) } }
 
-// Returns the reason if the move isn't allowed.
-pub fn play(move: Move) -> Refusal? {
-  @current.play(move) catch refusal { return refusal }
-  @history.moves.push(move)
-  @saved.set(@history)
+// A move is overtaken if another tab has changed the game, and this one hadn't heard. It isn't
+// made, since the player chose it for logs that are no longer like that.
+pub type Outcome = made | refused(Refusal) | overtaken
+
+pub fn play(move: Move) -> Outcome {
+  @current.play(move) catch refusal { return :refused(refusal) }
+  if not save(Record { ..@history, moves: @history.moves + [move] }) { return :overtaken }
   @revision += 1
-  if @current.is_over() { @best.set(max(@best_grams, @current.grams_picked())) }
-  none
+  if @current.is_over() {
+    grams = @current.grams_picked()
+    @best.change(it => it = max(it, grams))
+  }
+
+  :made
 }
 
-pub fn start_over() {
-  switch_to(new_record())
-  @saved.set(@history)
+// Returns false if it was overtaken, as a move can be.
+pub fn start_over() -> Bool {
+  if not save(new_record()) { return false }
+  switch_to(@history)
+  true
+}
+
+// Only replaces the game that's on the screen. If another has been saved, this shows that one and
+// returns false.
+fn save(next: Record) -> Bool {
+  shown = copy @history
+  is_saved = @saved.change(it => {
+    is_shown = it == shown
+    if is_shown { it = next }
+    is_shown
+  })
+
+  if is_saved { @history = next } else { load() }
+  is_saved
 }
 
 // Another tab has made a move.
