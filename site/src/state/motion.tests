@@ -72,3 +72,19 @@ test "rain shows only while motion is welcome, however often that changes" {
     expect shows_rain(tab) == not is_reduced
   }
 }
+
+test "a thump that takes over from a knock still keeps its secret" {
+  tab = open_game(Record { seed: 1 })
+  tab.set_frame_rate(5)
+  tab.click("Knock at top 4")
+  always(
+    () => not text_of(tab, ".notice").contains("flush"),
+    () => {
+      tab.click("Thump")
+      wait(1s)
+    },
+  )
+
+  wait(2s)
+  expect text_of(tab, ".notice").contains("flush")
+}

@@ -50,10 +50,11 @@ pub view Stage() {
   }
 
   task paint_air {
-    while motion.is_welcome() {
+    loop {
+      await motion.until_welcome()
       milliseconds = await Window.next_frame()
       pen = blank_pen("canvas#air") else return
-      draw_air(pen, game.current.weather(), milliseconds / 1000.0)
+      if motion.is_welcome() { draw_air(pen, game.current.weather(), milliseconds / 1000.0) }
     }
   }
 
