@@ -58,6 +58,15 @@ test "the page fits a phone" {
   expect not tab.overflows_horizontally(css("html"))
 }
 
+test "in a narrow window, tabbing back to Soak brings it out from under the picture" {
+  tab = open_tab("/")
+  tab.resize(640, 700)
+  tab.focus("Low")
+  for _ in 0..4 { tab.press("shift+tab") }
+  expect tab.is_focused("Soak")
+  expect not tab.bounding_box("Soak").overlaps(tab.bounding_box(css(".scene")))
+}
+
 test "pressing things at random never breaks the page" {
   set_time_limit(5m)
   tab = open_tab("/")
