@@ -1,4 +1,6 @@
-import test_tabs { css, open_tab }
+import test_tabs { BrowserTab, css, open_tab }
+import ./players { open_still }
+import ./rules/record { Record }
 
 with test_tabs
 
@@ -65,6 +67,34 @@ test "in a narrow window, tabbing back to Soak brings it out from under the pict
   for _ in 0..4 { tab.press("shift+tab") }
   expect tab.is_focused("Soak")
   expect not tab.bounding_box("Soak").overlaps(tab.bounding_box(css(".scene")))
+}
+
+// Tabs through the controls that come after the picture, to the end and back again.
+fn expect_focus_in_view(tab: BrowserTab, height: F64) {
+  focused = css(":is(aside, .woodpile) :focus")
+  tab.focus(css("aside"))
+  for key in ["tab", "shift+tab"] {
+    if key == "shift+tab" { tab.focus("Look inside") }
+    tab.press(key)
+    expect tab.count(focused) == 1
+    while tab.count(focused) == 1 {
+      box = tab.bounding_box(focused)
+      expect not box.overlaps(tab.bounding_box(css(".scene"))) and 0.0 <= box.y < height - 10.0
+      tab.press(key)
+    }
+  }
+}
+
+test "the picture never hides the control that has the keyboard's focus" {
+  set_time_limit(5m)
+  (width, height) = each((640, 700), (360, 700), (1280, 800))
+  tab = open_still(Record { seed: 1 })
+  tab.resize(width, height)
+  tab.click("Split")
+  for button in ["Split it", "Back to the stack", "Drill and plug"] {
+    tab.press_in(button, "enter")
+    expect_focus_in_view(tab, F64(height))
+  }
 }
 
 test "pressing things at random never breaks the page" {
