@@ -88,4 +88,7 @@ html, body { background: #171511 }
   .game > main { display: flex; flex-direction: column; align-items: stretch; gap: 4px }
   .scene { position: sticky; top: 0; z-index: 5; padding: 4px 0 6px; background: #171511 }
   .woodpile { margin-top: 6px }
+
+  /* The keyboard's focus has to stop below the picture, its tabs and the longest notice. */
+  .game :is(aside, .woodpile) * { scroll-margin-top: calc(62.5vw + 180px) }
 }
