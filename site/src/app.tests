@@ -50,7 +50,7 @@ test "pressing a place in the stack brings it to the bench" {
 test "the page fits a phone" {
   set_time_limit(2m)
   tab = open_tab("/")
-  tab.resize(360, 740)
+  tab.resize(each(360, 320), 740)
   expect not tab.overflows_horizontally(css("html"))
   tab.click("Split")
   tab.click("Split it")
