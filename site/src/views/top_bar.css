@@ -25,6 +25,7 @@ p span { font-size: 13px; color: var(--muted-foreground) }
 
 @media (max-width: 900px) {
   .top-bar { display: grid; grid-template-columns: 1fr auto; gap: 6px 12px }
+  h1 { grid-area: 1 / 1 / 2 / -1 }
   h1 span { font-size: 23px }
   .extras { grid-area: 1 / 2; justify-content: end }
   .calendar { grid-column: 1 / -1 }
