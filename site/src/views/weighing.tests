@@ -16,6 +16,7 @@ test "a fresh beech log weighs its wood and its water, and more after a soak" {
   expect text_of(tab, "#weight") == "9.39 kg and damp. Fungi have taken 0% of what they can eat."
   expect tab.attribute(css("rect.weight.damp"), "height") == "93"
   tab.click("Soak")
+  expect text_of(tab, "#weight").starts_with("Before the soak: 9.39 kg and damp.")
   tab.click("Weigh")
   expect text_of(tab, "#weight") == "11.06 kg and sodden. Fungi have taken 0% of what they can eat."
   expect tab.count(css("rect.weight")) == 1
