@@ -1,5 +1,5 @@
 import test_tabs { css, open_tab }
-import ../players { go_to_place, open_game, text_of }
+import ../players { go_to_place, open_game, open_still, text_of }
 import ../rules/record { Record }
 
 with test_tabs
@@ -27,6 +27,27 @@ test "a fresh beech log weighs its wood and its water, and more after a soak" {
   expect text_of(tab, ".notice") == text_of(tab, "#weight")
   expect not text_of(tab, ".notice").contains("11.06 kg")
   expect tab.count(css("rect.weight[x='3']")) == 1 and tab.count(css("rect.weight[x='27']")) == 1
+}
+
+test "after any move, the weight that's shown is still true, or says when it was" {
+  set_time_limit(2m)
+  tab = open_still(Record { seed: 1 })
+  tab.click("Weigh")
+  for (button, when) in [
+    ("Knock at top 1", ""),
+    ("Crib", ""),
+    ("Thump", "Before the thump: "),
+    (css(".pick"), ""),
+    ("Wait a month", "In April, year 1: "),
+    ("Soak", "Before the soak: "),
+    ("Wait three", "In May, year 1: "),
+  ] {
+    earlier = text_of(tab, "#weight")
+    tab.click(button)
+    expect text_of(tab, "#weight") == "{when}{earlier}"
+    tab.click("Weigh")
+    expect (text_of(tab, "#weight") == earlier) == when.is_empty()
+  }
 }
 
 test "the outline over an old log's bar is the wood that has been eaten" {
