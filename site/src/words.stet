@@ -70,6 +70,15 @@ pub fn weighing(reading: Weighing) -> Text {
   "{weight(reading.grams)} and {reading.dampness.name}. Fungi have taken {reading.percent_eaten}% of what they can eat."
 }
 
+// The last weight in a log's notebook. If it's no longer true, this says when it was.
+pub fn notebook(log: BedLog) -> Text {
+  latest = log.weighings.last() else return "A log gets lighter as it dries, and as it’s eaten."
+  if latest.month < log.month { return "In {date(latest.month)}: {weighing(latest)}" }
+  if latest == log.reading() { return weighing(latest) }
+  forcing = log.forcings.last() else panic("only a forcing changes a weight within a month")
+  "Before the {forcing.force.name}: {weighing(latest)}"
+}
+
 pub fn outcome(forcing: Forcing) -> Text {
   if forcing.grams > 0 { return "A week later, a flush of {weight(forcing.grams)}!" }
   "Nothing comes. No colony was ready, and whatever food they spent is gone."

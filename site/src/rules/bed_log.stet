@@ -171,11 +171,14 @@ pub spec fn was_weighed(before: BedLog, after: BedLog) -> Bool {
     and after.weighings.last() == weigh_wood(after.wood, after.timber, after.moisture, after.month)
 }
 
+// What the scale would say now.
+pub fn BedLog.reading(self) -> Weighing { weigh_wood(@wood, @timber, @moisture, @month) }
+
 // The notebook keeps one weight for each month.
 pub fn BedLog.weigh(edit self) -> Weighing {
   claim was_weighed(old self, self)
 
-  (month, reading) = (@month, weigh_wood(@wood, @timber, @moisture, @month))
+  (month, reading) = (@month, @reading())
   @weighings.retain(earlier => earlier.month != month)
   @weighings.push(reading)
   reading

@@ -17,13 +17,7 @@ pub view Scale(log: BedLog) {
       <button class="small" on.click={bench.weigh()}><Icon name={icons.weight}/>"Weigh"</button>
     </div>
     <Chart weighings={log.weighings}/>
-    <p class="hint" id="weight">
-      match log.weighings.last() {
-        some(latest) if latest.month == log.month => "{words.weighing(latest)}"
-        some(latest) => "In {words.date(latest.month)}: {words.weighing(latest)}"
-        none => "A log gets lighter as it dries, and as it’s eaten."
-      }
-    </p>
+    <p class="hint" id="weight">{words.notebook(log)}</p>
   </div>
 }
 
