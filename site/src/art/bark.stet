@@ -38,8 +38,22 @@ pub fn draw_fresh_log(pen: Pen, timber: Timber, holes: [Hole]) {
   for hole in holes { draw_plug(pen, hole) }
 }
 
-pub fn draw_bed_log(pen: Pen, log: BedLog) {
-  draw_bark(pen, log.timber, log.luck, moss: (log.month - log.drilled_in) / 3)
+// All that can be seen of a log before it's split. `stains` has the owner of each bit at the cut
+// end that faces the player, which is the one glimpse inside that's free.
+pub type Outside { timber: Timber, luck: Luck, moss: Int, holes: List<Hole>, stains: List<Fungus?> }
+
+pub fn Outside.new(log: BedLog) -> Outside {
+  Outside {
+    timber: log.timber,
+    luck: log.luck,
+    moss: (log.month - log.drilled_in) / 3,
+    holes: log.holes,
+    stains: List.filled_by(rows, row => log.wood.bits[cell_at(columns - 1, row)].owner()),
+  }
+}
+
+pub fn draw_outside(pen: Pen, log: Outside) {
+  draw_bark(pen, log.timber, log.luck, moss: log.moss)
   draw_cut_end(pen, log.timber)
   draw_end_stains(pen, log)
   for hole in log.holes { draw_plug(pen, hole) }
@@ -160,14 +174,13 @@ fn draw_cut_end(pen: Pen, timber: Timber) {
   }
 }
 
-// A fungus that has reached the cut end shows there, which is the one glimpse that's free.
-fn draw_end_stains(pen: Pen, log: BedLog) {
+fn draw_end_stains(pen: Pen, log: Outside) {
   pen.save()
   pen.begin_path()
   pen.ellipse(end_center, radius, end_bulge * 0.94, radius * 0.94, 0, 0, tau)
   pen.clip()
-  for row in 0..rows {
-    fungus = log.wood.bits[cell_at(columns - 1, row)].owner() else continue
+  for row, stain in log.stains {
+    fungus = stain else continue
     for index in 0..9 {
       blot = log.luck.about(row).about(index)
       (x, y) = (

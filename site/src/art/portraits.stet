@@ -3,7 +3,7 @@
 import browser
 import ../rules/bed_log { BedLog }
 import ../rules/yard { place_count }
-import ./bark { draw_bed_log }
+import ./bark { Outside, draw_outside }
 import ./brush { Pen }
 import ./layout { log_girth, log_length }
 
@@ -18,21 +18,21 @@ pub fn draw_log(pen: Pen, log: BedLog) {
   id = "{log.luck.seed} {log.timber.name} {log.month}"
   if not @portraits.has(id) {
     if @portraits.size > place_count { @portraits.clear() }
-    @portraits[id] = portrait_of(log)
+    @portraits[id] = portrait_of(Outside(log))
   }
 
   pen.image_smoothing_quality = :high
   pen.draw_image(@portraits[id], -margin, 0, width, log_girth)
 }
 
-fn portrait_of(log: BedLog) -> HTMLCanvasElement {
+fn portrait_of(outside: Outside) -> HTMLCanvasElement {
   canvas = document.create_element("canvas")
   canvas.width = (width * pixels_per_unit).to_int_clamped()
   canvas.height = (log_girth * pixels_per_unit).to_int_clamped()
   if canvas.get_context("2d") is some(pen) {
     pen.scale(pixels_per_unit, pixels_per_unit)
     pen.translate(margin, 0)
-    draw_bed_log(pen, log)
+    draw_outside(pen, outside)
   }
 
   canvas
