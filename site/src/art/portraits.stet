@@ -12,17 +12,17 @@ const margin = 40.0
 const width = log_length + 2.0 * margin
 const pixels_per_unit = 2.0
 
-var portraits = Map<Text, HTMLCanvasElement>()
+var portraits = Map<Outside, HTMLCanvasElement>()
 
 pub fn draw_log(pen: Pen, log: BedLog) {
-  id = "{log.luck.seed} {log.timber.name} {log.month}"
-  if not @portraits.has(id) {
+  outside = Outside(log)
+  if not @portraits.has(outside) {
     if @portraits.size > place_count { @portraits.clear() }
-    @portraits[id] = portrait_of(Outside(log))
+    @portraits[outside] = portrait_of(outside)
   }
 
   pen.image_smoothing_quality = :high
-  pen.draw_image(@portraits[id], -margin, 0, width, log_girth)
+  pen.draw_image(@portraits[outside], -margin, 0, width, log_girth)
 }
 
 fn portrait_of(outside: Outside) -> HTMLCanvasElement {
