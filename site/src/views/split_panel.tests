@@ -58,3 +58,19 @@ test "a split log's life can be scrubbed through, replayed and paused" {
   wait(2s)
   expect text_of(tab, "#frame-date") == "July, year 1" and tab.is_visible("Replay")
 }
+
+test "from a split log, pressing any place goes to it, even the one that it came from" {
+  set_time_limit(2m)
+  tab = open_tab("/")
+  tab.set_reduced_motion(true)
+  tab.click("Split")
+  tab.click("Split it")
+  for number in 1..=4 {
+    for _ in 0..2 {
+      expect text_of(tab, "aside h2") == "Grandmother’s oak, split"
+      go_to_place(tab, number)
+      expect text_of(tab, "aside h2") == "A new log"
+      tab.click("Look inside")
+    }
+  }
+}
