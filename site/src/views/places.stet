@@ -4,9 +4,13 @@ import ../rules/climate { Stacking }
 import ../rules/yard { Place }
 import ../state/bench
 import ../state/game
+import ../state/inside
 import ../words
 
-const places: List<Place> = [0, 1, 2, 3]
+const places: List<Int> = [0, 1, 2, 3]
+
+// A split log isn't in any place, so no tab is selected while one is open.
+const no_place = -1
 
 pub view PlaceTabs() {
   <tabs.Tabs
@@ -14,7 +18,7 @@ pub view PlaceTabs() {
     class="places"
     aria-label="Logs"
     items={places}
-    selected={bench.place}
+    selected={if inside.index is none { Int(bench.place) } else { no_place }}
     on.select={bench.choose(value)}
   >
     view label(place) {
