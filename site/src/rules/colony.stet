@@ -45,6 +45,8 @@ spec fn are_all_colonies(wood: Wood, found: [List<Cell>]) -> Bool {
 }
 
 pub fn colonies(wood: Wood) -> List<List<Cell>> {
+  claim terminates
+  claim never panics
   claim are_all_colonies(wood, result)
 
   var found = List<List<Cell>>()
@@ -78,6 +80,9 @@ fn flood_from(start: Cell, wood: Wood, edit is_seen: [Bool; cell_count]) -> List
   var cells: List<Cell> = [start], next = 0
   is_seen[start] = true
   while next < cells.size {
+    // Each cell that's listed has been marked as seen, so the list can't outgrow the log.
+    decreases cell_count - next
+    invariant cells.size <= is_seen.count(seen => seen)
     invariant every cell in cells { not (old is_seen)[cell] }
     invariant every cell: Cell { is_seen[cell] == ((old is_seen)[cell] or cells.has(cell)) }
     invariant every index in 0..next {

@@ -57,6 +57,7 @@ pub type Yard {
   }
 
 pub fn Yard.new(seed: u32) -> Yard {
+  claim terminates
   claim result.split_logs.is_empty()
   claim every place in result.places {
     if place is some(log) {
@@ -84,6 +85,7 @@ pub fn Yard.grams_picked(self) -> Int {
 }
 
 pub fn Yard.play(edit self, move: Move) {
+  claim terminates
   claim succeeds == is_allowed(move, old self)
   claim if fails { identical(self, old self) }
   claim @month == old @month + (if succeeds and move == :wait { 1 } else { 0 })
