@@ -61,6 +61,9 @@ pub type BedLog {
   // However it's treated, a log never gives more than the wood that its shiitake has used up.
   claim @grams_picked + total_grams(@mushrooms) <= @wood.food_spent() * @timber.richness
 
+  // A log can't be resting from a forcing that's still to come.
+  claim every forcing in @forcings { forcing.month <= @month }
+
   // This month's chalk is true of the wood as it is now.
   claim every mark in @chalk {
     mark.month < @month or (mark.month == @month and is_honest(mark.knock, @wood, mark.spot))
@@ -68,6 +71,7 @@ pub type BedLog {
 
 pub fn BedLog.new(timber: Timber, holes: Holes, month: Month, luck: Luck) -> BedLog {
   claim result.mushrooms.is_empty() and result.harvest() == 0
+  claim result.knocks_left == 5 and not result.is_resting()
 
   BedLog { timber, holes, luck, drilled_in: month, month, wood: plugged_wood(holes) }
 }
@@ -80,10 +84,19 @@ type Topic = grain | growth | fruiting
 
 fn BedLog.luck_for(self, topic: Topic) -> Luck { @luck.about(Int(topic)) }
 
+// A new month brings five knocks and ends any rest, and the player's notes are all still there.
+pub spec fn starts_afresh(before: BedLog, after: BedLog) -> Bool {
+  after.knocks_left == 5
+    and not after.is_resting()
+    and after.chalk == before.chalk
+    and after.weighings == before.weighings
+}
+
 pub fn BedLog.pass_month(edit self, weather: Weather, stacking: Stacking) {
   require @month < last_month
   claim @month == old @month + 1 and @mushrooms.is_empty() and @fresh_marks().is_empty()
   claim was_filmed(old self, self) and @film.last()?.forcing is none
+  claim starts_afresh(old self, self)
 
   @pick_all()
   @film.push(Frozen.of(@present()))
@@ -140,10 +153,14 @@ pub fn BedLog.estimated_dots(self) -> Int? {
   marks.sum(mark => Int(mark.knock.dots)) * spot_count / marks.size
 }
 
-// The page reads a knock back by `mark_at`, so that's where the truth has to be. Nothing else has
-// changed but the count of knocks.
+// The page reads a knock back by `mark_at`, so that's where the truth has to be. A knock costs one
+// unless it's a repeat, and leaves the other spots' marks alone.
 pub spec fn was_knocked(before: BedLog, after: BedLog, spot: Spot) -> Bool {
+  is_repeat = before.mark_at(spot)?.month == before.month
   identical(after, BedLog { ..before, chalk: after.chalk, knocks_left: after.knocks_left })
+    and after.knocks_left == before.knocks_left - (if is_repeat { 0 } else { 1 })
+    and (every other in before.chalk { other.spot == spot or after.chalk.has(other) })
+    and (every other in after.chalk { other.spot == spot or before.chalk.has(other) })
     and after.mark_at(spot) is some(mark)
     and mark.month == after.month
     and is_honest(mark.knock, after.wood, spot)
@@ -169,6 +186,9 @@ pub fn BedLog.knock(edit self, spot: Spot) -> Knock {
 pub spec fn was_weighed(before: BedLog, after: BedLog) -> Bool {
   identical(after, BedLog { ..before, weighings: after.weighings })
     and after.weighings.last() == weigh_wood(after.wood, after.timber, after.moisture, after.month)
+    and (every earlier in before.weighings {
+      earlier.month == before.month or after.weighings.has(earlier)
+    })
 }
 
 // What the scale would say now.
@@ -186,7 +206,13 @@ pub fn BedLog.weigh(edit self) -> Weighing {
 
 pub fn BedLog.flush_count(self) -> Size { @forcings.count(forcing => forcing.grams > 0) }
 
-pub fn BedLog.is_resting(self) -> Bool { @forcings.last()?.month == @month }
+pub fn BedLog.is_resting(self) -> Bool {
+  claim if result {
+    any forcing in @forcings { forcing.month == @month }
+  }
+
+  @forcings.last()?.month == @month
+}
 
 // What a thump or a soak does to each colony, judged only by the log before and after it.
 pub spec fn was_forced(before: BedLog, after: BedLog, how: Force) -> Bool {
@@ -217,6 +243,7 @@ pub fn BedLog.force(edit self, how: Force) -> List<Flush> {
   }
 
   claim if succeeds { @is_resting() and @chalk.is_empty() }
+  claim @knocks_left == old @knocks_left and @weighings == old @weighings
   claim if succeeds {
     was_filmed(old self, self)
       and @film.last() is some(frame)

@@ -1,5 +1,5 @@
 // What each move may do to the logs. `Yard.play` is proved against these, and no code calls them.
-import ./bed_log { BedLog, was_forced, was_knocked, was_picked, was_weighed }
+import ./bed_log { BedLog, starts_afresh, was_forced, was_knocked, was_picked, was_weighed }
 import ./calendar { is_frozen, last_month }
 import ./yard { Move, Yard }
 
@@ -21,10 +21,13 @@ pub spec fn has_its_effect(move: Move, was: BedLog?, now: BedLog?) -> Bool {
       and log.harvest() == 0
       and log.mushrooms.is_empty()
       and log.forcings.is_empty()
+      and log.knocks_left == 5
     (:knock(_, spot), some(before), some(after)) => was_knocked(before, after, spot)
     (:weigh(_), some(before), some(after)) => was_weighed(before, after)
     (:force(_, how), some(before), some(after)) => was_forced(before, after, how)
       and after.chalk.is_empty()
+      and after.knocks_left == before.knocks_left
+      and after.weighings == before.weighings
       and after.grams_picked == before.harvest()
     (:pick(_), some(before), some(after)) => was_picked(before, after)
     (:split(_), some(_), none) => true
@@ -32,6 +35,7 @@ pub spec fn has_its_effect(move: Move, was: BedLog?, now: BedLog?) -> Bool {
       and after.mushrooms.is_empty()
       and after.harvest() == before.harvest()
       and after.forcings == before.forcings
+      and starts_afresh(before, after)
     (:wait, none, none) => true
     else => false
   }
