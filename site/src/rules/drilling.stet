@@ -31,11 +31,31 @@ pub fn plug_corner(hole: Hole) -> Cell {
   cell_at(hole % holes_in_a_row * 4 + 1, if hole < holes_in_a_row { 0 } else { rows - plug_depth })
 }
 
+// The claims have their own idea of where a plug goes: two bits wide, and three in from the bark.
+spec fn is_in_plug(cell: Int, hole: Int) -> Bool {
+  cell % 64 - hole % 16 * 4 is 1 | 2 and if hole < 16 { cell < 3 * 64 } else { cell >= 13 * 64 }
+}
+
+// There's shiitake in these holes, which has no food yet, and the rest of the wood is untouched.
+pub spec fn is_just_plugged(wood: Wood, holes: [Hole]) -> Bool {
+  every cell: Cell {
+    wood.bits[cell]
+      == if holes.any(hole => is_in_plug(cell, hole)) {
+        :held(:shiitake, :threaded)
+      } else {
+        :sound
+      }
+  }
+}
+
 pub fn plugged_wood(holes: [Hole]) -> Wood {
   claim result.food_spent() == 0
+  claim is_just_plugged(result, holes)
 
   var wood = Wood()
-  for hole in holes {
+  for index, hole in holes {
+    invariant is_just_plugged(wood, holes[..index])
+
     for down in 0..plug_depth {
       for along in 0..plug_width {
         wood.settle(plug_corner(hole) + cell_at(along, down), :shiitake)

@@ -1,8 +1,8 @@
 // How fungi enter a log, spread through it and eat it.
 import ./climate { Climate, vigor }
-import ./grid { Cell, Direction, cell_count, column_of, is_at_cut_end, neighbor, row_of, touch }
+import ./grid { Cell, Direction, cell_count, column_of, is_at_cut_end, neighbor, row_of }
 import ./luck { Luck }
-import ./wood { Fungus, Wood, only_ages }
+import ./wood { Fungus, Wood, can_reach, only_ages }
 
 const weeks_in_a_month = 4
 
@@ -22,13 +22,6 @@ pub fn grow_for_a_month(edit wood: Wood, climate: Climate, grain: Luck, luck: Lu
   claim wood.food_spent() >= old wood.food_spent()
 
   for week in 0..weeks_in_a_month { grow_for_a_week(edit wood, climate, grain, luck.about(week)) }
-}
-
-// A fungus only spreads from wood that it holds, except that a wild one can land on a cut end.
-spec fn can_reach(fungus: Fungus, cell: Cell, wood: Wood) -> Bool {
-  (fungus != :shiitake and cell % 64 is 0 | 63) or any other: Cell {
-    touch(cell, other) and wood.bits[other] is :held(holder, _) and holder == fungus
-  }
 }
 
 fn grow_for_a_week(edit wood: Wood, climate: Climate, grain: Luck, luck: Luck) {

@@ -1,6 +1,7 @@
 // What each move may do to the logs. `Yard.play` is proved against these, and no code calls them.
 import ./bed_log { BedLog, starts_afresh, was_forced, was_knocked, was_picked, was_weighed }
 import ./calendar { is_frozen, last_month }
+import ./drilling { is_just_plugged }
 import ./yard { Move, Yard }
 
 // Waiting concerns every place, restacking none, and any other move just the one that it names.
@@ -18,6 +19,7 @@ pub spec fn has_its_effect(move: Move, was: BedLog?, now: BedLog?) -> Bool {
   match (move, was, now) {
     (:drill(_, timber, holes), none, some(log)) => log.timber == timber
       and log.holes == holes
+      and is_just_plugged(log.wood, holes)
       and log.harvest() == 0
       and log.mushrooms.is_empty()
       and log.forcings.is_empty()

@@ -1,6 +1,6 @@
 // The inside of a log. Only this file can change a bit of wood, so its claims hold for the whole
 // game.
-import ./grid { Cell, cell_count }
+import ./grid { Cell, cell_count, touch }
 
 pub table Fungus | label: Str {
   shiitake       | "Shiitake"
@@ -61,8 +61,17 @@ pub fn Wood.food_spent(self) -> Size {
   @bits.count(bit => bit.is_spent_shiitake())
 }
 
+// A fungus only spreads from wood that it holds, except that a wild one can land on a cut end.
+pub spec fn can_reach(fungus: Fungus, cell: Cell, wood: Wood) -> Bool {
+  (fungus != :shiitake and cell % 64 is 0 | 63) or any other: Cell {
+    touch(cell, other) and wood.bits[other] is :held(holder, _) and holder == fungus
+  }
+}
+
 // Gives a bit to a fungus, unless another got there first.
 pub fn Wood.settle(edit self, cell: Cell, fungus: Fungus) {
+  // Only the shiitake can be planted, so no code can bring in a wild fungus but by a cut end.
+  proved require fungus == :shiitake or can_reach(fungus, cell, self)
   claim @food_spent() == old @food_spent()
 
   if @bits[cell] == :sound { @bits[cell] = :held(fungus, :threaded) }
