@@ -2,6 +2,7 @@
 import ./bed_log { BedLog, starts_afresh, was_forced, was_knocked, was_picked, was_weighed }
 import ./calendar { is_frozen, last_month }
 import ./drilling { is_just_plugged }
+import ./fruiting { total_grams }
 import ./yard { Move, Yard }
 
 // Waiting concerns every place, restacking none, and any other move just the one that it names.
@@ -41,6 +42,19 @@ pub spec fn has_its_effect(move: Move, was: BedLog?, now: BedLog?) -> Bool {
     (:wait, none, none) => true
     else => false
   }
+}
+
+// What a move adds to the harvest, which is all the mushrooms that were on the logs it clears.
+pub spec fn picked_by(move: Move, yard: Yard) -> Int {
+  match move {
+    :force(place, _) | :pick(place) | :split(place) => grams_on(yard.places[place])
+    :wait => yard.places.sum(place => grams_on(place))
+    else => 0
+  }
+}
+
+spec fn grams_on(place: BedLog?) -> Int {
+  if place is some(log) { total_grams(log.mushrooms) } else { 0 }
 }
 
 // The rules refuse a move for these reasons, and for no others.

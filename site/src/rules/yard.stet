@@ -7,7 +7,7 @@ import ./drilling { Holes, Pattern }
 import ./forcing { Force }
 import ./knock { Spot }
 import ./luck { Luck }
-import ./promises { bears_only_if_forced, concerns, has_its_effect, is_allowed }
+import ./promises { bears_only_if_forced, concerns, has_its_effect, is_allowed, picked_by }
 import ./timber { Timber }
 import ./wood { only_ages }
 
@@ -86,6 +86,8 @@ pub fn Yard.grams_picked(self) -> Int {
 
 pub fn Yard.play(edit self, move: Move) {
   claim terminates
+  claim @grams_picked()
+    == old @grams_picked() + (if succeeds { picked_by(move, old self) } else { 0 })
   claim succeeds == is_allowed(move, old self)
   claim if fails { identical(self, old self) }
   claim @month == old @month + (if succeeds and move == :wait { 1 } else { 0 })
