@@ -1,6 +1,7 @@
 // A game is saved as its seed and its moves, so even a save that was edited by hand can only hold
 // a yard that the rules allow.
 import json { Json }
+import ./drilling { Pattern }
 import ./yard { Move, Yard }
 
 pub data Record { seed: u32, moves: List<Move> = [] }
@@ -37,4 +38,27 @@ test "a saved game still comes out as it did when it was played" {
   planting = [Move.drill(1, :birch, [2, 9, 22, 28]), :restack(:low)] + List.filled(6, Move.wait)
   saved = Record { seed: 9, moves: planting + [Move.force(0, :soak), :force(1, :thump), :wait] }
   expect saved.replay().all_logs().map(log => log.grams_picked) == [3153, 525]
+}
+
+// This takes in every timber and stacking, with a thump or a soak of one log each month.
+test "a whole saved game comes out as it did, however its logs were stacked" {
+  (stacking, harvests) = each(
+    (Move.restack(:crib), [2703, 1803, 1703, 628]),
+    (Move.restack(:lean_to), [3241, 3263, 1648, 951]),
+    (Move.restack(:low), [3234, 2674, 1978, 705]),
+  )
+
+  holes = Pattern.diamond.holes()
+  var moves: List<Move> = [
+    stacking,
+    :drill(1, :oak, holes),
+    :drill(2, :beech, holes),
+    :drill(3, :birch, holes),
+  ]
+  for month in 0..32 {
+    moves.push(:force((month + month / 12 + 3) % 4, if month % 7 == 0 { :soak } else { :thump }))
+    moves.push(:wait)
+  }
+
+  expect Record { seed: 9, moves }.replay().all_logs().map(log => log.grams_picked) == harvests
 }
