@@ -76,7 +76,7 @@ pub fn drill() {
 
 pub fn knock(spot: Spot) {
   if not attempt(:knock(@place, spot)) { return }
-  mark = @log?.mark_at(spot) else return
+  mark = @log?.mark_at(spot) else panic("a knock leaves a mark")
   @notice = words.knock(mark.knock)
   sound.knock(mark.knock)
   motion.perform(:knock(spot))
@@ -84,14 +84,14 @@ pub fn knock(spot: Spot) {
 
 pub fn weigh() {
   if not attempt(:weigh(@place)) { return }
-  reading = @log?.weighings.last() else return
+  reading = @log?.weighings.last() else panic("a weighing is noted")
   @notice = words.weighing(reading)
   motion.perform(:weigh(reading.grams))
 }
 
 pub fn force(how: Force) {
   if not attempt(:force(@place, how)) { return }
-  forcing = @log?.forcings.last() else return
+  forcing = @log?.forcings.last() else panic("a forcing is noted")
   @notice = words.outcome(forcing)
   sound.force(how)
   motion.perform(if how == :thump { :thump } else { :soak })
