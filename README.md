@@ -21,15 +21,28 @@ has listened to its sounds. Running it needs Node 22.15 or later.
     stet test           # runs the tests, of which the page's need Chromium
     stet release        # writes the site to site/dist
 
+## Questions for the owner
+
+- **Should a race for one bit be even?** Where two fungi could both take it in the same week and
+  both are fast, the one on the left is favored. In warm, damp birch the shiitake wins such a bit
+  from turkey tail about two times in three from the left, and one in twenty from the right. Making
+  it even would change the games that people have saved.
+- **Should the player be told when a save can't be read?** They get a new game without a word. Once
+  they move, the old text is kept under "game.unread", but the page has no way back to it.
+- **Should a saved game outlast a change to the rules?** It's replayed by the new rules, so its
+  harvest can change and some of its moves can be left out, again without a word. The alternative is
+  to number the rules, and keep the old ones or say that the game can't go on.
+
 ## The rules that it keeps
 
 A log is modeled as the slice that the axe opens, 64 bits of wood long and 16 deep.
 
 **Each bit belongs to at most one fungus, and is digested only once.** A bit's type has room for one
 owner. It's proved that, whatever the player does, a bit never changes hands, digested wood never
-grows back, and spent food never returns. In a week's growth, a fungus only takes a bit that touches
-one of its own, except that a wild one can land on a cut end. How fast fungi spread and digest is
-only tested.
+grows back, and spent food never returns. A log that you drill holds just your plugs. A wild fungus
+only ever takes a bit that's at a cut end or touches one of its own, and in a week's growth the
+shiitake only takes a bit that touches its own. That fungi spread and digest at all, and how fast,
+is only tested.
 
 **Mushrooms appear only where a connected colony has enough food and reaches the bark.** It's proved
 that mushrooms appear on a log only by a move that thumps or soaks that very log. Each then stands
@@ -41,43 +54,49 @@ food, rounded up, and a soak takes all of it, whether or not the colony is ready
 the wood changes. A colony that isn't ready gets nothing. The mushrooms on a ready one weigh what
 that colony itself spent, times a rate that's never more than the timber can feed. How the weather
 and the damp set that rate is only tested. All the mushrooms that a log ever gives weigh no more
-than its spent shiitake wood can feed, and none is lost or counted twice when it's picked.
+than its spent shiitake wood can feed. None is lost or counted twice when it's picked, and the
+harvest's total grows by just what each move picks.
 
 **Every knock is honest.** It's proved that a knock gives the commonest of four kinds of wood among
 the 64 bits beneath it, with ties settled as below, and the shiitake's food there to the nearest dot
-of five bits. This month's chalk marks are true of the wood as it is now, an older mark is never
-rewritten, and forcing a log wipes them all. Each frame of a replay holds only knocks that are true
-of that frame's wood and were made in its month, and only mushrooms that could grow on that wood.
-The estimate for the whole log is only a guess from the spots that you chose.
+of five bits. This month's chalk marks are true of the wood as it is now. An older mark stays as it
+was until you knock on that spot again, or force the log, which wipes them all. Each frame of a
+replay holds only knocks that are true of that frame's wood and were made in its month, and only
+mushrooms that could grow on that wood. The estimate for the whole log is only a guess from the
+spots that you chose.
 
-**A move does only its own job.** It's proved that a knock changes only its log's chalk and count of
-knocks, and a weighing only its log's notebook. Restacking changes no log, and no move but waiting
-touches a log that it doesn't name. A log that has been split never changes again, and a move that's
-refused changes nothing.
+**A move does only its own job.** It's proved that a knock changes only its own spot's mark, and
+costs one of the log's knocks unless it's a repeat. A weighing changes only its log's notebook, and
+keeps the earlier months' weights. Restacking changes no log, and no move but waiting touches a log
+that it doesn't name. Each new month gives every log five knocks and ends its rest. A log that has
+been split never changes again, and a move that's refused changes nothing.
 
 ### Where the proofs stop
 
-They're about the game in rules/, and say nothing of a call that panics or never ends. In
-particular, they assume that the search for colonies ends.
+They're about the game in rules/. Every move is proved to end, but they say nothing of one that
+panics, as it would if a sum of grams overflowed.
 
 A few claims go on into the picture, and rest on Stet's experimental model of a page. The bench
-only draws its own log's marks and mushrooms, and asks for a mark to be bright only if it's this
-month's. A replay only draws the wood, marks and mushrooms of the frame that it's given. These don't
-say that anything is drawn, or how it looks.
+only draws its own log's marks and standing mushrooms, and asks for a mark to be bright only if it's
+this month's. A replay only draws the wood, marks and mushrooms of the frame that it's given. These
+don't say that anything is drawn, where or how it looks, and they leave out the mushrooms that hop
+to the basket.
 
 The rest is only tested:
 
 - **What the player is told of a knock.** For each of the four voices, tests check the sentence and
   the tones, and read the chalk's word and color back from the canvas. They also read back the dots,
   the fading of old chalk, and the marks on a replay's frames. The tones are heard at a port, so no
-  test checks what Web Audio makes of them.
+  test checks what Web Audio makes of them. The words are told apart as Liberation Serif draws them,
+  so that test can fail on a machine that has Georgia, or neither.
 - **The rest of the page.** Tests check that each control makes just its own move, and that each
   spot's button lies over its wood. They read the mushrooms and the split face back from the canvas.
-- **The weather, weights, the harvest's total, saving and the game's balance.** One test plays whole
-  games, to check that listening pays better than thumping blindly.
+- **The weather, weights, saving and the game's balance.** One test plays whole games, to check that
+  listening pays better than thumping blindly.
 
 A save is checked at run time. One that can't be read gives a new game, and a move in it that the
-rules refuse is left out.
+rules refuse is left out. Tabs share one game. If a tab has missed another's moves, its next press
+only brings it up to date.
 
 ## Choices where the brief is silent
 
@@ -87,8 +106,8 @@ rules refuse is left out.
 - A tie between kinds of wood gives the knock with the worse news. From worst to best, that's rattle
   (wild fungus), hollow (spent shiitake), ring (untouched wood) and thud (living shiitake).
 - Wild fungi never fruit. They only stain the cut end.
-- A save is a seed and a list of moves, so a change to the rules changes saved games too. A test in
-  rules/record.stet notices that.
+- A save is a seed and a list of moves, so a change to the rules changes saved games too. The tests
+  in rules/record.stet notice most such changes, but not all.
 
 ## The code
 

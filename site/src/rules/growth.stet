@@ -33,8 +33,8 @@ fn grow_for_a_week(edit wood: Wood, climate: Climate, grain: Luck, luck: Luck) {
     }
   }
 
-  // Every bit sees its neighbors as they were when the week began, so no direction has a head
-  // start.
+  // Every bit sees its neighbors as they were when the week began, so a fungus moves at most one
+  // bit a week in any direction.
   before = copy wood
   for cell in 0..cell_count {
     roll = luck.about(cell)
@@ -57,7 +57,8 @@ fn grow_for_a_week(edit wood: Wood, climate: Climate, grain: Luck, luck: Luck) {
 fn newcomer(wood: Wood, cell: Cell, climate: Climate, softness: F64, luck: Luck) -> Fungus? {
   claim if result is some(fungus) { can_reach(fungus, cell, wood) }
 
-  // The directions share one roll, so at most one of them wins.
+  // The directions share one roll, so at most one of them wins. Where their chances add up to more
+  // than 1, as they can in birch, that favors the fungus on the left.
   var roll = luck.fraction()
   for direction in Direction.all {
     fungus = owner_beside(wood, cell, direction) else continue
