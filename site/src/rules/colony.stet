@@ -83,6 +83,8 @@ fn flood_from(start: Cell, wood: Wood, edit is_seen: [Bool; cell_count]) -> List
     // Each cell that's listed has been marked as seen, so the list can't outgrow the log.
     decreases cell_count - next
     invariant cells.size <= is_seen.count(seen => seen)
+
+    // The listed cells are just those that this search has marked.
     invariant every cell in cells { not (old is_seen)[cell] }
     invariant every cell: Cell { is_seen[cell] == ((old is_seen)[cell] or cells.has(cell)) }
     invariant every index in 0..next {
