@@ -100,6 +100,14 @@ test "a log that fruited last month isn't said to fruit again" {
   expect text_of(tab, ".notice").starts_with("Nothing comes.") and tab.count(css(".pick")) == 0
 }
 
+test "March is too cold for a full crop" {
+  tab = open_still(Record { seed: 9, moves: List.filled(11, Move.wait) })
+  expect text_of(tab, "#date") == "March, year 2"
+  expect text_of(tab, "#fruiting") == "Too cold: 80% of a crop"
+  tab.click("Thump")
+  expect text_of(tab, ".notice") == "A week later, a flush of 1.72 kg!"
+}
+
 test "nothing can be forced in winter" {
   tab = open_tab("/")
   for _ in 0..3 { tab.click("Wait three") }
