@@ -43,3 +43,46 @@ test "moves that the rules refuse are counted, until the player has moved" {
   expect notice_of(tab) == "" and text_of(tab, "#harvest") == "2.00 kg"
   expect tab.stored(:local, "best-grams") == "2225"
 }
+
+// Each kind of save, with the date that it opens at and the notice that it needs.
+const saves: List<(Text, Text, Text)> = [
+  (`{"seed":9,"moves":["wait","wait"]}`, "June, year 1", ""),
+  (cut_short, "April, year 1", unreadable),
+  ("", "April, year 1", unreadable),
+  (`{"seed":9,"moves":["wait",{"knock":[9,0]}]}`, "April, year 1", unreadable),
+  (`{"seed":9,"movez":["wait","wait"]}`, "April, year 1", unreadable),
+  (two_refused, "June, year 1", two_left_out),
+  (
+    `{"seed":9,"moves":["wait",{"weigh":2}]}`,
+    "May, year 1",
+    "1 move was left out of your saved game, because the rules don’t allow it.",
+  ),
+]
+
+// A save is there when the page opens, or another tab writes it, which this one may not hear.
+type Arrival = on_opening | heard | unheard
+
+test "however a save arrives, the player is told just when some of it is lost" {
+  set_time_limit(5m)
+  arrival = each(Arrival.on_opening, :heard, :unheard)
+  tab = open_tab("/")
+  tab.set_reduced_motion(true)
+  for (saved, date, notice) in saves {
+    // Until its first move, a new game looks just like the one that a damaged save gives.
+    for key in ["game", "game.unread"] { tab.store(:local, key, none, is_heard: false) }
+    tab.reload()
+    expect notice_of(tab) == ""
+
+    tab.store(:local, "game", saved, is_heard: arrival == :heard)
+    if arrival == :on_opening { tab.reload() }
+    if arrival == :unheard { tab.click("Weigh") }
+    expect (text_of(tab, "#date"), notice_of(tab)) == (date, notice)
+    expect tab.stored(:local, "game") == saved
+
+    tab.click("Weigh")
+    expect notice_of(tab) == ""
+    tab.reload()
+    expect (text_of(tab, "#date"), notice_of(tab)) == (date, "")
+    expect tab.stored(:local, "game.unread") == if date == "April, year 1" { saved } else { none }
+  }
+}
