@@ -27,8 +27,6 @@ has listened to its sounds. Running it needs Node 22.15 or later.
   both are fast, the one on the left is favored. In warm, damp birch the shiitake wins such a bit
   from turkey tail about two times in three from the left, and one in twenty from the right. Making
   it even would change the games that people have saved.
-- **Should the player be told when a save can't be read?** They get a new game without a word. Once
-  they move, the old text is kept under "game.unread", but the page has no way back to it.
 - **Should a saved game outlast a change to the rules?** It's replayed by the new rules, so its
   harvest can change and some of its moves can be left out, again without a word. The alternative is
   to number the rules, and keep the old ones or say that the game can't go on.
@@ -94,9 +92,26 @@ The rest is only tested:
 - **The weather, weights, saving and the game's balance.** One test plays whole games, to check that
   listening pays better than thumping blindly.
 
-A save is checked at run time. One that can't be read gives a new game, and a move in it that the
-rules refuse is left out. Tabs share one game. If a tab has missed another's moves, its next press
-only brings it up to date.
+## Saved games
+
+A save is a seed and a list of moves, which are replayed when the page opens. Tabs share one game.
+If a tab has missed another's moves, its next press only brings it up to date.
+
+**The player is told whenever the game that opens isn't all of the game that was saved.**
+
+- A save that can't be read gives a new game. At the next move its text is set aside under
+  "game.unread", and the page has no way back to it. That includes a save that has no moves but has
+  an unknown field, which may be its moves under a damaged name.
+- A move that the rules refuse is left out, and the notice says how many were. The next move saves
+  the game without them.
+- The notice stays until it's dismissed, or the player moves or starts a new game in any tab.
+  Dismissing it saves nothing, so a reload brings it back until then.
+- The best harvest is saved apart from the game, and is kept in every case.
+
+It's proved that a save opens with no loss to report only if the game's record is the very one that
+was saved, and that the count of moves left out is how many that record lacks. That the yard is the
+one that those moves make, and that the page shows the notice, are only tested. Damage that leaves
+another sound game, such as a changed digit in the seed, can't be noticed.
 
 ## Choices where the brief is silent
 
@@ -115,7 +130,7 @@ It's all in site/src. rules/ is the game and its claims, with no vars or views, 
 rules/promises.stet says what each move may do. art/ draws on the canvas, state/ has what the page
 remembers, and views/ has the markup.
 
-The page uses Stet's look, icons, tabs, dialogs, tooltips and data table. It leaves out toasts,
-since its one message has to stay beside the log until the next move, and shortcuts, since every
-move is a button. It leaves out zoomable, since the picture is made to be seen whole and a press on
-it is a knock.
+The page uses Stet's look, icons, tabs, dialogs, tooltips and data table, and a toast for the notice
+about a save. The message about a move isn't a toast, since it has to stay beside the log. The page
+leaves out shortcuts, since every move is a button, and zoomable, since the log is made to be seen
+whole and a press on it is a knock.

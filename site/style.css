@@ -33,6 +33,9 @@ html, body { background: #171511 }
   align-items: start;
 }
 
+/* On the right, a toast would cover the last panel's buttons. */
+.toasts { --toasts-inset: auto auto 1rem 1rem }
+
 .scene { display: grid; gap: 10px; min-width: 0 }
 
 .scene > [role=tabpanel] { position: relative; padding: 0 }

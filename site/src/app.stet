@@ -10,6 +10,7 @@ import ./views/ending { EndPanel }
 import ./views/log_panel { LogPanel }
 import ./views/notice { Notice }
 import ./views/places { PlaceTabs, StackingPanel }
+import ./views/save_notice { SaveNotice }
 import ./views/split_panel { SplitPanel }
 import ./views/stage { Stage }
 import ./views/top_bar { TopBar }
@@ -19,6 +20,7 @@ with Speaker = WebAudio {}
 
 view Page() {
   <div class="game dark">
+    <SaveNotice/>
     <TopBar/>
     <main>
       <div class="scene">

@@ -6,6 +6,7 @@ import ./rules/drilling { Pattern }
 import ./rules/film { Frame }
 import ./rules/forcing { Forcing }
 import ./rules/knock { Knock, food_per_dot }
+import ./rules/opening { Loss }
 import ./rules/survey { most_dots }
 import ./rules/timber { Timber }
 import ./rules/weighing { Weighing }
@@ -128,6 +129,15 @@ pub table refusal(reason: Refusal) -> Str {
 }
 
 pub const overtaken = "The game had moved on in another tab, and this is how it stands now."
+
+pub fn loss(lost: Loss) -> Text {
+  match lost {
+    :unreadable => "Your saved game couldn’t be read, so a new game has begun."
+    :left_out(1) => "1 move was left out of your saved game, because the rules don’t allow it."
+    :left_out(moves) =>
+      "{moves} moves were left out of your saved game, because the rules don’t allow them."
+  }
+}
 
 pub table about_stacking(stacking: Stacking) -> Str {
   :crib    => "Airy. Few wild spores get in, but the logs dry out in summer."

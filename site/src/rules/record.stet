@@ -8,14 +8,21 @@ pub data Record { seed: u32, moves: List<Move> = [] }
 
 pub Record is Json
 
+// A yard, and the record of just the moves that made it.
+pub data Game { yard: Yard, record: Record }
+
 // Any move that the rules refuse is left out.
-pub fn Record.replay(self) -> Yard {
-  var yard = Yard(@seed)
+pub fn Record.replay(self) -> Game {
+  claim result.record.seed == @seed and result.record.moves.size <= @moves.size
+  claim if result.record.moves.size == @moves.size { result.record == self }
+
+  var yard = Yard(@seed), made = List<Move>()
   for move in @moves {
     yard.play(move) catch _ { continue }
+    made.push(move)
   }
 
-  yard
+  Game { yard, record: Record { ..self, moves: made } }
 }
 
 test "a game that's saved and replayed is the same game" {
@@ -30,14 +37,14 @@ test "a game that's saved and replayed is the same game" {
   var played = Yard(9)
   for move in moves { played.play(move) }
   text = json.encode(Record { seed: 9, moves: [Move.split(3)] + moves })
-  expect json.decode<Record>(text).replay() == played
+  expect json.decode<Record>(text).replay().yard == played
 }
 
 // If a change to the rules breaks this, it also changes every game that people have saved.
 test "a saved game still comes out as it did when it was played" {
   planting = [Move.drill(1, :birch, [2, 9, 22, 28]), :restack(:low)] + List.filled(6, Move.wait)
   saved = Record { seed: 9, moves: planting + [Move.force(0, :soak), :force(1, :thump), :wait] }
-  expect saved.replay().all_logs().map(log => log.grams_picked) == [3153, 525]
+  expect saved.replay().yard.all_logs().map(log => log.grams_picked) == [3153, 525]
 }
 
 // This takes in every timber and stacking, with a thump or a soak of one log each month.
@@ -60,5 +67,5 @@ test "a whole saved game comes out as it did, however its logs were stacked" {
     moves.push(:wait)
   }
 
-  expect Record { seed: 9, moves }.replay().all_logs().map(log => log.grams_picked) == harvests
+  expect Record { seed: 9, moves }.replay().yard.all_logs().map(log => log.grams_picked) == harvests
 }

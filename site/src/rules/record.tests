@@ -22,7 +22,7 @@ test "each month has the weather that saved games were played in" {
 
 fn first_crop(waits: Int, how: Force) -> Int {
   moves = List.filled(waits, Move.wait) + [Move.force(0, how), :pick(0)]
-  Record { seed: 9, moves }.replay().grams_picked()
+  Record { seed: 9, moves }.replay().yard.grams_picked()
 }
 
 test "a thump in the first March gives what it did" { expect first_crop(11, :thump) == 1724 }

@@ -1,19 +1,28 @@
 // The game that's being played, which is saved after every move.
 import storage
 import ../rules/bed_log { Refusal }
+import ../rules/opening { open, read_record }
 import ../rules/record { Record }
 import ../rules/yard { Move }
 import ./bench
 
-// This is only used until something has been saved.
-var unsaved = new_record()
+const save_key = "game"
 
-live saved = storage.slot("game", @unsaved, on.outside_change: load())
+// The slot writes the save, and sets aside one that can't be read. To the slot, a damaged save
+// looks the same as none, so the reading and watching go by the text itself.
+live slot = storage.slot(save_key, Record { seed: 0 }, from_text: read_record)
+live other_tabs = storage.watch(save_key, on.outside_change: _ = catch_up())
 
-// The moves are kept here too, so that the game goes on even if the browser can't save them.
-var history = @saved.value
+// The text that this tab last read or wrote.
+var known_text = saved_text()
 
-pub var current = @history.replay()
+// The game is kept here too, so that it goes on even if the browser can't save it.
+var opened = open(@known_text, new_seed())
+
+pub live current = @opened.game.yard
+
+// What was lost of the save, until the player dismisses that or makes a move.
+pub live loss = @opened.loss
 
 // This goes up whenever `current` changes, and is much quicker to compare.
 pub var revision = 0
@@ -21,16 +30,19 @@ pub var revision = 0
 live best = storage.slot("best-grams", 0)
 pub live best_grams = @best.value
 
-fn new_record() -> Record { Record { seed: u32(Random.below(1_000_000_000)) } }
+fn new_seed() -> u32 { u32(Random.below(1_000_000_000)) }
+
+fn saved_text() -> Text? { Storage.get(:local, save_key) }
 
 // A move is overtaken if another tab has changed the game, and this one hadn't heard. It isn't
 // made, since the player chose it for logs that are no longer like that.
 pub type Outcome = made | refused(Refusal) | overtaken
 
 pub fn play(move: Move) -> Outcome {
-  @current.play(move) catch refusal { return :refused(refusal) }
-  if not save(Record { ..@history, moves: @history.moves + [move] }) { return :overtaken }
-  @revision += 1
+  if catch_up() { return :overtaken }
+  @opened.game.yard.play(move) catch refusal { return :refused(refusal) }
+  @opened.game.record.moves.push(move)
+  save()
   if @current.is_over() {
     grams = @current.grams_picked()
     @best.change(it => it = max(it, grams))
@@ -41,31 +53,29 @@ pub fn play(move: Move) -> Outcome {
 
 // Returns false if it was overtaken, as a move can be.
 pub fn start_over() -> Bool {
-  if not save(new_record()) { return false }
-  switch_to(@history)
+  if catch_up() { return false }
+  @opened = open(none, new_seed())
+  save()
+  bench.clear()
   true
 }
 
-// Only replaces the game that's on the screen. If another has been saved, this shows that one and
-// returns false.
-fn save(next: Record) -> Bool {
-  shown = copy @history
-  is_saved = @saved.change(it => {
-    is_shown = it == shown
-    if is_shown { it = next }
-    is_shown
-  })
+pub fn dismiss_loss() { @opened.loss = none }
 
-  if is_saved { @history = next } else { load() }
-  is_saved
+fn save() {
+  @slot.set(@opened.game.record)
+  @known_text = saved_text()
+  @revision += 1
+  dismiss_loss()
 }
 
-// Another tab has made a move.
-fn load() { switch_to(@saved.value) }
-
-fn switch_to(other: Record) {
-  @history = other
-  @current = other.replay()
+// If another tab has changed the save, this shows the game that's there now and returns true.
+fn catch_up() -> Bool {
+  text = saved_text()
+  if text == @known_text { return false }
+  @known_text = text
+  @opened = open(text, new_seed())
   @revision += 1
   bench.clear()
+  true
 }

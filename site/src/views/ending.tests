@@ -9,7 +9,7 @@ with test_tabs
 test "the end gives the harvest and a rank, and the best harvest outlasts a new game" {
   set_time_limit(2m)
   saved = Record { seed: 1, moves: [Move.force(0, :soak)] + List.filled(31, Move.wait) }
-  harvest = words.weight(saved.replay().grams_picked())
+  harvest = words.weight(saved.replay().yard.grams_picked())
   tab = open_game(saved)
   expect not tab.is_visible("Play again")
   tab.click("Wait a month")

@@ -1,7 +1,10 @@
-import test_tabs { BrowserTab, css, open_tab }
-import ../players { text_of }
+import test_tabs { BrowserTab, css, open_tab, wait }
+import ../players { go_to_place, text_of }
 
 with test_tabs
+
+const sound = `{"seed":9,"moves":[{"drill":[1,"birch",[2,9,22,28]]},{"restack":"low"},`
+  + `"wait","wait","wait","wait","wait","wait",{"force":[0,"soak"]},{"force":[1,"thump"]},"wait"]}`
 
 const cut_short = `{"seed":9,"moves":["wait","wait",{"kno`
 
@@ -85,4 +88,41 @@ test "however a save arrives, the player is told just when some of it is lost" {
     expect (text_of(tab, "#date"), notice_of(tab)) == (date, "")
     expect tab.stored(:local, "game.unread") == if date == "April, year 1" { saved } else { none }
   }
+}
+
+test "a first visit and a sound save get no notice" {
+  expect notice_of(open_tab("/")) == ""
+  tab = open_text(sound)
+  expect text_of(tab, "#date") == "November, year 1" and text_of(tab, "#harvest") == "3.68 kg"
+  expect notice_of(tab) == ""
+}
+
+test "the notice is in view, and stays until it's dismissed" {
+  set_time_limit(2m)
+  (width, height, button) = each((1280, 800, "OK"), (390, 800, "Dismiss"), (320, 568, "OK"))
+  tab = open_text(two_refused)
+  tab.set_reduced_motion(true)
+  tab.resize(width, height)
+  box = tab.bounding_box(css("[role=alert] .toast"))
+  expect 0.0 <= box.x and box.x + box.width <= F64(width)
+  expect 0.0 <= box.y and box.y + box.height <= F64(height)
+
+  go_to_place(tab, 2)
+  wait(10m)
+  expect notice_of(tab) == two_left_out
+  tab.click(button)
+  expect notice_of(tab) == "" and tab.stored(:local, "game") == two_refused
+
+  // Nothing has been saved since, so the same moves are left out again.
+  tab.reload()
+  expect notice_of(tab) == two_left_out
+}
+
+test "a move in one tab settles the game, and takes the notice from both" {
+  set_time_limit(2m)
+  (first, second) = (open_text(cut_short), open_tab("/"))
+  expect notice_of(first) == unreadable and notice_of(second) == unreadable
+  second.click("Wait a month")
+  expect text_of(first, "#date") == "May, year 1"
+  expect notice_of(first) == "" and notice_of(second) == ""
 }

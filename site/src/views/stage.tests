@@ -16,7 +16,9 @@ const lopsided = Record {
   moves: [Move.split(0), :drill(0, :beech, [3, 5, 7, 9, 20, 22, 24])] + List.filled(13, Move.wait),
 }
 
-fn hidden_log(saved: Record) -> BedLog { saved.replay().places[0] else panic("there's no log") }
+fn hidden_log(saved: Record) -> BedLog {
+  saved.replay().yard.places[0] else panic("there's no log")
+}
 
 fn bits_in(wood: Wood, left: Int, top: Int, across: Int, down: Int) -> List<Bit> {
   List.filled_by(across * down, n => wood.bits[(top + n / across) * 64 + left + n % across])

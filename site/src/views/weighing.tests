@@ -52,7 +52,7 @@ test "after any move, the weight that's shown is still true, or says when it was
 
 test "the outline over an old log's bar is the wood that has been eaten" {
   saved = Record { seed: 1 }
-  log = saved.replay().places[0] else panic("there's no log")
+  log = saved.replay().yard.places[0] else panic("there's no log")
   tab = open_game(saved)
   tab.click("Weigh")
 

@@ -1,0 +1,47 @@
+// Which game a saved text opens as, and what's lost of it on the way.
+import json
+import ./record { Game, Record }
+
+pub type Loss = unreadable | left_out(moves: Int)
+
+pub data Opening { game: Game, loss: Loss? }
+
+pub fn read_record(text: Str) -> Record? {
+  record = try json.try_decode<Record>(text)
+
+  // A game that seems to have no moves may have them under a name that's damaged.
+  if record.moves.is_empty() {
+    _ = json.decode_strict<Record>(text) catch _ { return none }
+  }
+
+  record
+}
+
+// `spare_seed` is for a new game, if there's none to carry on.
+pub fn open(saved: Str?, spare_seed: u32) -> Opening {
+  // A game only opens without a word if it's all of the one that was saved.
+  claim if saved is some(text) and result.loss is none {
+    json.try_decode<Record>(text) == result.game.record
+  }
+
+  claim if saved is some(text) and read_record(text) is some(record) {
+    missing = record.moves.size - result.game.record.moves.size
+    result.game.record.seed == record.seed
+      and if result.loss is some(loss) {
+        loss is :left_out(count) and count == missing > 0
+      } else {
+        missing == 0
+      }
+  } else {
+    result.game.record.moves.is_empty()
+      and result.loss == if saved is none { none } else { some(Loss.unreadable) }
+  }
+
+  text = saved else return afresh(spare_seed, none)
+  record = read_record(text) else return afresh(spare_seed, :unreadable)
+  game = record.replay()
+  left_out = record.moves.size - game.record.moves.size
+  Opening { game, loss: if left_out == 0 { none } else { :left_out(left_out) } }
+}
+
+fn afresh(seed: u32, loss: Loss?) -> Opening { Opening { game: Record { seed }.replay(), loss } }

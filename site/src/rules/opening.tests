@@ -1,0 +1,36 @@
+import ./yard { Move, Yard }
+
+test "a save opens with just the moves that the rules allow, and the rest are counted" (
+  seed: u32,
+  moves: List<Move>,
+) {
+  var yard = Yard(seed), allowed = List<Move>(), refused = 0
+  for move in moves {
+    yard.play(move) catch _ {
+      refused += 1
+      continue
+    }
+
+    allowed.push(move)
+  }
+
+  opening = open(json.encode(Record { seed, moves }), 0)
+  expect opening.game == Game { yard, record: Record { seed, moves: allowed } }
+  expect opening.loss == if refused == 0 { none } else { some(Loss.left_out(refused)) }
+
+  // What's kept is saved with the next move, and then has nothing left to lose.
+  expect open(json.encode(opening.game.record), 0) == Opening { ..opening, loss: none }
+}
+
+test "a save that's cut short anywhere can't be read" {
+  text = `{"seed":9,"moves":["wait",{"force":[0,"soak"]}]}`
+  expect open(text, 0).loss is none
+  for size in 0..text.size { expect open(text.first_bytes(size), 0).loss == :unreadable }
+}
+
+test "a save whose list of moves is damaged isn't taken for a game that has none" {
+  expect open(each(`{"seed":9,"movez":["wait"]}`, `{"seed":9,"moves":null}`), 0).loss == :unreadable
+  for text in [`{"seed":9}`, `{"seed":9,"moves":[]}`, `{"seed":9,"moves":["wait"],"name":"Ada"}`] {
+    expect open(text, 0).loss is none and open(text, 0).game.record.seed == 9
+  }
+}
