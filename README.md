@@ -21,16 +21,6 @@ has listened to its sounds. Running it needs Node 22.15 or later.
     stet test           # runs the tests, of which the page's need Chromium
     stet release        # writes the site to site/dist
 
-## Questions for the owner
-
-- **Should a race for one bit be even?** Where two fungi could both take it in the same week and
-  both are fast, the one on the left is favored. In warm, damp birch the shiitake wins such a bit
-  from turkey tail about two times in three from the left, and one in twenty from the right. Making
-  it even would change the games that people have saved.
-- **Should a saved game outlast a change to the rules?** It's replayed by the new rules, so its
-  harvest can change and some of its moves can be left out, again without a word. The alternative is
-  to number the rules, and keep the old ones or say that the game can't go on.
-
 ## The rules that it keeps
 
 A log is modeled as the slice that the axe opens, 64 bits of wood long and 16 deep.
@@ -94,14 +84,17 @@ The rest is only tested:
 
 ## Saved games
 
-A save is a seed and a list of moves, which are replayed when the page opens. Tabs share one game.
-If a tab has missed another's moves, its next press only brings it up to date.
+A save is a seed, the number of its rules and a list of moves, which are replayed when the page
+opens. Tabs share one game. If a tab has missed another's moves, its next press only brings it up to
+date.
 
 **The player is told whenever the game that opens isn't all of the game that was saved.**
 
 - A save that can't be read gives a new game. At the next move its text is set aside under
   "game.unread", and the page has no way back to it. That includes a save that has no moves but has
   an unknown field, which may be its moves under a damaged name.
+- So does a save whose "rules" is a number that this page doesn't have, but its notice says that
+  it's from another version. A save with no number is 1.
 - A move that the rules refuse is left out, and the notice says how many were. The next move saves
   the game without them.
 - The notice stays until it's dismissed, or the player moves or starts a new game in any tab.
@@ -113,6 +106,21 @@ was saved, and that the count of moves left out is how many that record lacks. T
 one that those moves make, and that the page shows the notice, are only tested. Damage that leaves
 another sound game, such as a changed digit in the seed, can't be noticed.
 
+**A game is never replayed by rules other than those that it was played by.** It's proved that only
+a record with this page's number is ever replayed. That the number goes up when it should is up to
+you.
+
+**Raise `rules_number` in rules/record.stet** whenever the same seed and moves could come out
+differently: other wood, knocks, weights or crops, or a move that's newly allowed or refused. Nearly
+any change to a number, a table or the use of luck in rules/ does that. Raise it for a new kind of
+move too. Words, pictures and sounds don't count. Never use a number twice, and leave the default
+for a save with no number at 1. The page has only one set of rules, so raising it ends every game in
+progress, with a notice.
+
+The tests in rules/record.stet and rules/record.tests pin rules 1: every month's weather, the crop
+in each month, and some whole games. If one fails, raise the number before you change the test. They
+notice most changes outside the calendar, but not all.
+
 ## Choices where the brief is silent
 
 - Any log can be split, since telling when one is spent is part of the game. The page asks first.
@@ -121,8 +129,10 @@ another sound game, such as a changed digit in the seed, can't be noticed.
 - A tie between kinds of wood gives the knock with the worse news. From worst to best, that's rattle
   (wild fungus), hollow (spent shiitake), ring (untouched wood) and thud (living shiitake).
 - Wild fungi never fruit. They only stain the cut end.
-- A save is a seed and a list of moves, so a change to the rules changes saved games too. The tests
-  in rules/record.stet notice most such changes, but not all.
+- Where two fast fungi could take the same bit in the same week, the one on the left is favored. In
+  warm, damp birch the shiitake wins such a bit from turkey tail about two times in three from the
+  left, and one in twenty from the right. In the owner's model, plugs bunched on the left and their
+  mirror image gave mean harvests within 0.4% of each other, so it stays.
 
 ## The code
 

@@ -1,13 +1,14 @@
 // Which game a saved text opens as, and what's lost of it on the way.
-import json
-import ./record { Game, Record }
+import json { Json }
+import ./record { Game, Record, rules_number }
 
-pub type Loss = unreadable | left_out(moves: Int)
+pub type Loss = unreadable | other_version | left_out(moves: Int)
 
 pub data Opening { game: Game, loss: Loss? }
 
 pub fn read_record(text: Str) -> Record? {
   record = try json.try_decode<Record>(text)
+  if record.rules != rules_number { return none }
 
   // A game that seems to have no moves may have them under a name that's damaged.
   if record.moves.is_empty() {
@@ -17,8 +18,19 @@ pub fn read_record(text: Str) -> Record? {
   record
 }
 
+// Another version's save may have moves that this one has never heard of, so only its number is
+// read.
+data Numbered is Json { rules: F64 = 1.0 }
+
+fn why_unread(text: Str) -> Loss {
+  numbered = json.try_decode<Numbered>(text) else return :unreadable
+  if numbered.rules == F64(rules_number) { :unreadable } else { :other_version }
+}
+
 // `spare_seed` is for a new game, if there's none to carry on.
 pub fn open(saved: Str?, spare_seed: u32) -> Opening {
+  claim result.game.record.rules == rules_number
+
   // A game only opens without a word if it's all of the one that was saved.
   claim if saved is some(text) and result.loss is none {
     json.try_decode<Record>(text) == result.game.record
@@ -34,14 +46,20 @@ pub fn open(saved: Str?, spare_seed: u32) -> Opening {
       }
   } else {
     result.game.record.moves.is_empty()
-      and result.loss == if saved is none { none } else { some(Loss.unreadable) }
+      and if saved is none {
+        result.loss is none
+      } else {
+        result.loss is some(:unreadable | :other_version)
+      }
   }
 
   text = saved else return afresh(spare_seed, none)
-  record = read_record(text) else return afresh(spare_seed, :unreadable)
+  record = read_record(text) else return afresh(spare_seed, why_unread(text))
   game = record.replay()
   left_out = record.moves.size - game.record.moves.size
   Opening { game, loss: if left_out == 0 { none } else { :left_out(left_out) } }
 }
 
-fn afresh(seed: u32, loss: Loss?) -> Opening { Opening { game: Record { seed }.replay(), loss } }
+fn afresh(seed: u32, loss: Loss?) -> Opening {
+  Opening { game: Record { seed, rules: rules_number }.replay(), loss }
+}

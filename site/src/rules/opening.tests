@@ -34,3 +34,24 @@ test "a save whose list of moves is damaged isn't taken for a game that has none
     expect open(text, 0).loss is none and open(text, 0).game.record.seed == 9
   }
 }
+
+test "a save with no number has the first rules" {
+  expect open(`{"seed":9,"moves":["wait"]}`, 0) == open(`{"seed":9,"rules":1,"moves":["wait"]}`, 0)
+}
+
+test "a save with any other number isn't played, whatever else it holds" {
+  number = each("0", "2", "99", "-1", "1.5", "99999999999999999999")
+  rest = each(`"seed":9,"moves":["wait"]`, `"seed":9,"moves":["prune"]`, `"turns":3`)
+  expect open("\{{rest},\"rules\":{number}}", 5)
+    == Opening { ..open(none, 5), loss: :other_version }
+}
+
+test "a save that's damaged isn't blamed on another version" {
+  text = each(
+    `{"seed":9,"rules":1,"moves":["prune"]}`,
+    `{"seed":9,"rules":"two","moves":["wait"]}`,
+    `{"seed":9,"rules":null,"moves":["wait"]}`,
+    `{}`,
+  )
+  expect open(text, 0).loss == :unreadable
+}

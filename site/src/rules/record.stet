@@ -4,7 +4,11 @@ import json { Json }
 import ./drilling { Pattern }
 import ./yard { Move, Yard }
 
-pub data Record { seed: u32, moves: List<Move> = [] }
+// The rules that this page has. README.md says when the number has to go up.
+pub const rules_number = 1
+
+// Saves from before the rules were numbered are 1, so that default stays when the number goes up.
+pub data Record { seed: u32, rules: Int = 1, moves: List<Move> = [] }
 
 pub Record is Json
 
@@ -13,6 +17,9 @@ pub data Game { yard: Yard, record: Record }
 
 // Any move that the rules refuse is left out.
 pub fn Record.replay(self) -> Game {
+  // A game is never replayed by rules other than those that it was played by.
+  proved require @rules == rules_number
+  claim result.record.rules == @rules
   claim result.record.seed == @seed and result.record.moves.size <= @moves.size
   claim if result.record.moves.size == @moves.size { result.record == self }
 
@@ -40,7 +47,7 @@ test "a game that's saved and replayed is the same game" {
   expect json.decode<Record>(text).replay().yard == played
 }
 
-// If a change to the rules breaks this, it also changes every game that people have saved.
+// If a change breaks this, it also changes saved games, so `rules_number` has to go up.
 test "a saved game still comes out as it did when it was played" {
   planting = [Move.drill(1, :birch, [2, 9, 22, 28]), :restack(:low)] + List.filled(6, Move.wait)
   saved = Record { seed: 9, moves: planting + [Move.force(0, :soak), :force(1, :thump), :wait] }

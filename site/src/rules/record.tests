@@ -1,4 +1,5 @@
-// These pin the rules. If a change breaks one, it also changes games that people have saved.
+// These pin the rules. If a change breaks one, it also changes games that people have saved, so
+// `rules_number` has to go up.
 import ./calendar { MonthOfYear, Season }
 import ./forcing { Force }
 

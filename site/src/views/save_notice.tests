@@ -11,7 +11,13 @@ const cut_short = `{"seed":9,"moves":["wait","wait",{"kno`
 const two_refused =
   `{"seed":9,"moves":["wait",{"split":3},{"force":[0,"thump"]},{"force":[0,"soak"]},"wait"]}`
 
+const other_rules = `{"seed":9,"rules":99,"moves":["wait","wait"]}`
+
 const unreadable = "Your saved game couldn’t be read, so a new game has begun."
+
+const other_version =
+  "Your saved game is from another version of the game, so a new game has begun."
+
 const two_left_out = "2 moves were left out of your saved game, because the rules don’t allow them."
 
 fn open_text(saved: Str) -> BrowserTab {
@@ -54,6 +60,7 @@ const saves: List<(Text, Text, Text)> = [
   ("", "April, year 1", unreadable),
   (`{"seed":9,"moves":["wait",{"knock":[9,0]}]}`, "April, year 1", unreadable),
   (`{"seed":9,"movez":["wait","wait"]}`, "April, year 1", unreadable),
+  (other_rules, "April, year 1", other_version),
   (two_refused, "June, year 1", two_left_out),
   (
     `{"seed":9,"moves":["wait",{"weigh":2}]}`,
@@ -95,6 +102,22 @@ test "a first visit and a sound save get no notice" {
   tab = open_text(sound)
   expect text_of(tab, "#date") == "November, year 1" and text_of(tab, "#harvest") == "3.68 kg"
   expect notice_of(tab) == ""
+
+  tab.click("Weigh")
+  expect (tab.stored(:local, "game") else "").starts_with(`{"seed":9,"rules":1,"moves":[{"drill"`)
+}
+
+test "another version's save ends the game that's being played, and outlasts it until a move" {
+  is_heard = each(true, false)
+  tab = open_text(sound)
+  tab.store(:local, "game", other_rules, is_heard: is_heard)
+  if not is_heard { tab.click("Wait three") }
+  expect text_of(tab, "#date") == "April, year 1" and notice_of(tab) == other_version
+  expect tab.stored(:local, "game") == other_rules
+
+  tab.click("Wait a month")
+  expect tab.stored(:local, "game.unread") == other_rules
+  expect tab.stored(:local, "best-grams") == "2225"
 }
 
 test "the notice is in view, and stays until it's dismissed" {
