@@ -79,6 +79,8 @@ The rest is only tested:
   so that test can fail on a machine that has Georgia, or neither.
 - **The rest of the page.** Tests check that each control makes just its own move, and that each
   spot's button lies over its wood. They read the mushrooms and the split face back from the canvas.
+- **The weight chart.** Tests read the bars against the scale, the years and the key, and the list
+  of weighings that a screen reader gets. Nothing has been tried with a real screen reader.
 - **The weather, weights, saving and the game's balance.** One test plays whole games, to check that
   listening pays better than thumping blindly.
 

@@ -133,7 +133,8 @@ pub const overtaken = "The game had moved on in another tab, and this is how it 
 pub fn loss(lost: Loss) -> Text {
   match lost {
     :unreadable => "Your saved game couldn’t be read, so a new game has begun."
-    :other_version => "Your saved game is from another version of the game, so a new game has begun."
+    :other_version =>
+      "Your saved game is from another version of the game, so a new game has begun."
     :left_out(1) => "1 move was left out of your saved game, because the rules don’t allow it."
     :left_out(moves) =>
       "{moves} moves were left out of your saved game, because the rules don’t allow them."
