@@ -93,5 +93,5 @@ html, body { background: #171511 }
   .woodpile { margin-top: 6px }
 
   /* The keyboard's focus has to stop below the picture, its tabs and the longest notice. */
-  .game :is(aside, .woodpile) * { scroll-margin-top: calc(62.5vw + 180px) }
+  .game :is(aside, .woodpile) * { scroll-margin-top: calc(66.7vw + 180px) }
 }

@@ -3,7 +3,7 @@ import browser
 import ../rules/bed_log { Mark }
 import ../rules/knock { Voice, spot_count }
 import ./brush { Color, Pen, fill, hex, line, oval, white }
-import ./layout { log_girth, log_length, spot_area }
+import ./layout { log_girth, log_length, scene_height, scene_width, spot_area }
 
 pub table voice_color(voice: Voice) -> Color {
   :ring   => hex(0xbfe0f5)
@@ -36,21 +36,30 @@ pub fn draw_mark(pen: Pen, mark: Mark, is_fresh: Bool) {
   height = 30.0 + F64(dots.ceil_div(dots_in_a_row)) * 12.0
   top = y - height / 2.0
 
+  // A mark is widened as much as the picture is heightened, so its type keeps its shape.
   pen.save()
+  pen.translate(x, 0)
+  pen.scale(heightening(pen), 1)
   pen.global_alpha = if is_fresh { 1.0 } else { 0.45 }
   pen.begin_path()
-  pen.round_rect(x - 39.0, top, 78.0, height, 9)
+  pen.round_rect(-39.0, top, 78.0, height, 9)
   fill(pen, hex(0x17120d).faded(0.8))
   pen.font = "italic bold 21px Georgia, 'Liberation Serif', serif"
   pen.text_align = :center
   pen.fill_style = voice_color(mark.knock.voice).css()
-  pen.fill_text(mark.knock.voice.name, x, top + 22.0, 70)
+  pen.fill_text(mark.knock.voice.name, 0, top + 22.0, 70)
   for dot in 0..dots {
     row = dot / dots_in_a_row
     in_row = min(dots - row * dots_in_a_row, dots_in_a_row)
     along = F64(dot % dots_in_a_row) - F64(in_row - 1) / 2.0
-    oval(pen, x + along * 12.5, top + 32.0 + F64(row) * 12.0, 4.4, 4.4, food_color)
+    oval(pen, along * 12.5, top + 32.0 + F64(row) * 12.0, 4.4, 4.4, food_color)
   }
 
   pen.restore()
+}
+
+// How much taller the page shows the picture than it was painted, which is 1 except on a phone.
+fn heightening(pen: Pen) -> F64 {
+  shown = pen.canvas.get_bounding_client_rect()
+  shown.height / shown.width * scene_width / scene_height
 }

@@ -1,5 +1,5 @@
 // These read the chalk back from the canvas, as a player would.
-import test_tabs { BrowserTab, css }
+import test_tabs { BrowserTab, css, wait }
 import ../players { color_at, colors_along, is_amber, motley, motley_spots, open_still, text_of }
 import ../rules/knock { Voice }
 import ../rules/record { Record }
@@ -117,12 +117,28 @@ test "each spot's button lies over the wood that it knocks on" {
   tab = open_still(motley)
   tab.resize(each(1280, 390), 800)
   picture = tab.bounding_box(css("#bench"))
-  scale = picture.width / 960.0
+  (across, down) = (picture.width / 960.0, picture.height / 600.0)
   for spot in 0..16 {
     button = tab.bounding_box("Knock at {if spot < 8 { "top" } else { "bottom" }} {spot % 8 + 1}")
     (x, y) = middle_of(spot, bench)
-    expect (button.x - picture.x).is_near((x - 48.0) * scale, 1.0)
-    expect (button.y - picture.y).is_near((y - 40.0) * scale, 1.0)
-    expect button.width.is_near(96.0 * scale, 1.0) and button.height.is_near(80.0 * scale, 1.0)
+    expect (button.x - picture.x).is_near((x - 48.0) * across, 1.0)
+    expect (button.y - picture.y).is_near((y - 40.0) * down, 1.0)
+    expect button.width.is_near(96.0 * across, 1.0) and button.height.is_near(80.0 * down, 1.0)
   }
+}
+
+// In type of 11 pixels, "hollow" is 30 pixels long, and its first letter is 7.5 tall.
+test "on a phone, the chalk's type is at least 11 pixels each way" {
+  set_time_limit(2m)
+  tab = open_still(motley)
+  tab.click("Knock at top 2")
+  tab.resize(390, 800)
+  wait(1s)
+  picture = tab.bounding_box(css("#bench"))
+  (x, y) = middle_of(1, bench)
+  (middle, foot) = (x * picture.width / 960.0, (y + 1.0) * picture.height / 600.0)
+  offsets = List.filled_by(81, n => F64(n) / 2.0 - 20.0)
+  inked = offsets.filter(along => tab.color_at(css("#bench"), middle + along, foot - 3.0).r > 130)
+  expect (inked.last() else 0.0) - (inked.first() else 0.0) >= 30.0
+  expect offsets.any(along => tab.color_at(css("#bench"), middle + along, foot - 7.5).r > 130)
 }

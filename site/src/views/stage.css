@@ -1,3 +1,17 @@
 .stage { position: relative; aspect-ratio: 8 / 5; overflow: hidden; border-radius: 14px; background: #2c3d22 }
 
-canvas { position: absolute; inset: 0; width: 100%; height: 100% }
+.picture, canvas { position: absolute; inset: 0; width: 100%; height: 100% }
+
+/* A phone shows just the log and the stack, from edge to edge. That's 846 by 470 of the picture's
+   960 by 600 units, from (58, 126). Eight spots only fit across a phone at 44 pixels, so the picture
+   is also drawn a fifth taller, which makes them square. */
+@media (max-width: 540px) {
+  .stage { aspect-ratio: 846 / 564; margin-inline: -10px; overflow: clip; border-radius: 0 }
+
+  .picture {
+    left: calc(-100% * 58 / 846);
+    top: calc(-100% * 126 / 470);
+    width: calc(100% * 960 / 846);
+    height: calc(100% * 600 / 470);
+  }
+}

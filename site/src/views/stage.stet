@@ -14,6 +14,7 @@ import ../state/draft
 import ../state/game
 import ../state/inside
 import ../state/motion
+import ../state/screen
 import ./hotspots { Crop, DrillSites, KnockSpots, StackedLogs }
 
 pub view Stage() {
@@ -34,7 +35,8 @@ pub view Stage() {
       draft.holes,
       motion.current,
       inside.index,
-      inside.position
+      inside.position,
+      screen.is_phone
 
     await next_draw()
     pen = blank_pen("canvas#bench") else return
@@ -59,26 +61,28 @@ pub view Stage() {
   }
 
   <div class="stage">
-    <canvas id="yard" width="1920" height="1200" aria-hidden="true"></canvas>
-    <canvas id="air" width="960" height="600" aria-hidden="true"></canvas>
-    <canvas
-      id="bench"
-      width="1920"
-      height="1200"
-      role="img"
-      aria-label={
-        if inside.index is none { "Log {bench.place + 1}, on the bench" } else { "A split log" }
+    <div class="picture">
+      <canvas id="yard" width="1920" height="1200" aria-hidden="true"></canvas>
+      <canvas id="air" width="960" height="600" aria-hidden="true"></canvas>
+      <canvas
+        id="bench"
+        width="1920"
+        height="1200"
+        role="img"
+        aria-label={
+          if inside.index is none { "Log {bench.place + 1}, on the bench" } else { "A split log" }
+        }
+      ></canvas>
+      if inside.index is none { <StackedLogs/> }
+      match bench.log {
+        _ if inside.index is not none => {}
+        none if game.current.is_over() => {}
+        none => <DrillSites/>
+        some(_) if motion.is_suspenseful or motion.is_picking => {}
+        some(log) if log.mushrooms.is_empty() => <KnockSpots log={log}/>
+        some(log) => <Crop count={log.mushrooms.size}/>
       }
-    ></canvas>
-    if inside.index is none { <StackedLogs/> }
-    match bench.log {
-      _ if inside.index is not none => {}
-      none if game.current.is_over() => {}
-      none => <DrillSites/>
-      some(_) if motion.is_suspenseful or motion.is_picking => {}
-      some(log) if log.mushrooms.is_empty() => <KnockSpots log={log}/>
-      some(log) => <Crop count={log.mushrooms.size}/>
-    }
+    </div>
   </div>
 }
 

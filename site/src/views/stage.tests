@@ -171,3 +171,26 @@ test "a split log shows each fungus and the food where they really are" {
   tab.type("Moment in the log’s life", "0")
   expect is_bare_beech(color_at(tab, 102.0, 436.0)) and is_bare_beech(color_at(tab, 102.0, 232.0))
 }
+
+test "on a phone, the whole log shows, and each spot is at least 40 pixels each way" {
+  tab = open_still(Record { seed: 9 })
+  width = each(390, 360)
+  tab.resize(width, 800)
+  spots = tab.bounding_boxes(css("[aria-label^=Knock]"))
+  expect spots.size == 16 and spots.all(spot => spot.width >= 40.0 and spot.height >= 40.0)
+
+  // With its rounded ends, the log runs from 64 to 897 in the picture's units.
+  (frame, picture) = (tab.bounding_box(css(".stage")), tab.bounding_box(css("#bench")))
+  expect frame.x == 0.0 and frame.width == F64(width)
+  expect picture.x + picture.width * 64.0 / 960.0 >= 0.0
+  expect picture.x + picture.width * 897.0 / 960.0 <= frame.width
+  expect spots.all(spot => frame.y <= spot.y and spot.y + spot.height <= frame.y + frame.height)
+}
+
+test "a wide window shows all of the picture, in its own shape" {
+  tab = open_still(Record { seed: 9 })
+  tab.resize(each(1280, 600), 800)
+  picture = tab.bounding_box(css("#bench"))
+  expect picture == tab.bounding_box(css(".stage"))
+  expect picture.height.is_near(picture.width * 600.0 / 960.0, 0.1)
+}
