@@ -79,6 +79,9 @@ The rest is only tested:
   so that test can fail on a machine that has Georgia, or neither.
 - **The rest of the page.** Tests check that each control makes just its own move, and that each
   spot's button lies over its wood. They read the mushrooms and the split face back from the canvas.
+- **A phone's screen.** At 390 by 800 pixels, tests check that each spot is at least 40 each way and
+  the chalk's type at least 11, and that the log, the message, the knocks left, Thump and Soak are
+  all in view. The longest message leaves little room, so a wider font could push those buttons down.
 - **The weight chart.** Tests read the bars against the scale, the years and the key, and the list
   of weighings that a screen reader gets. Nothing has been tried with a real screen reader.
 - **The weather, weights, saving and the game's balance.** One test plays whole games, to check that
@@ -130,6 +133,8 @@ notice most changes outside the calendar, but not all.
 - Every colony spends food when it's startled, ready or not, and a little food is lost each month.
 - A tie between kinds of wood gives the knock with the worse news. From worst to best, that's rattle
   (wild fungus), hollow (spent shiitake), ring (untouched wood) and thud (living shiitake).
+- A window up to 540 pixels wide is a phone's. There the picture is cropped to the log and the
+  stack, and is a fifth taller so that each spot is square. The weight comes after Thump and Soak.
 - Wild fungi never fruit. They only stain the cut end.
 - Where two fast fungi could take the same bit in the same week, the one on the left is favored. In
   warm, damp birch the shiitake wins such a bit from turkey tail about two times in three from the

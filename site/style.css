@@ -86,6 +86,14 @@ html, body { background: #171511 }
   .place-name small { display: none }
 }
 
+/* A phone has to show everything down to Thump and Soak at once, even under a long message. */
+@media (max-width: 540px) {
+  .game { gap: 4px; padding-top: 6px }
+  .scene { gap: 6px }
+  .panel { gap: 8px; padding-block: 10px }
+  .panel .step { gap: 5px; padding-top: 8px }
+}
+
 /* On a tall phone the picture stays in view while the controls scroll under it. */
 @media (max-width: 640px) and (min-height: 700px) {
   .game > main { display: flex; flex-direction: column; align-items: stretch; gap: 4px }

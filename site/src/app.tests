@@ -1,5 +1,5 @@
-import test_tabs { BrowserTab, css, open_tab }
-import ./players { open_still }
+import test_tabs { BrowserTab, becomes_true, css, open_blank_tab, open_tab }
+import ./players { open_still, text_of }
 import ./rules/record { Record }
 
 with test_tabs
@@ -60,6 +60,52 @@ test "the page fits a phone" {
   expect not tab.overflows_horizontally(css("html"))
 }
 
+// Each of these is whole on an unscrolled screen, and below the one before it.
+fn expect_play_in_view(tab: BrowserTab) {
+  var bottom = tab.bounding_box(css("h1")).y
+  expect bottom >= 0.0
+  for part in [".stage", ".scene [role=status]", "#knocks", ".forces button:first-child"] {
+    box = tab.bounding_box(css(part))
+    expect box.y >= bottom and box.x >= 0.0 and box.x + box.width <= 390.0
+    bottom = box.y + box.height
+  }
+
+  expect bottom <= 800.0 and tab.bounding_box("Soak").y == tab.bounding_box("Thump").y
+}
+
+test "a phone shows the log, the message, the knocks left, Thump and Soak without scrolling" {
+  set_time_limit(2m)
+  tab = open_blank_tab()
+  if each(false, true) { tab.add_touch_screen() }
+  tab.resize(390, 800)
+  tab.set_reduced_motion(true)
+  tab.visit("/")
+  expect_play_in_view(tab)
+
+  // This brings the longest message, which has the longest advice under it.
+  tab.store(:local, "game", `{"seed":9}`, is_heard: false)
+  tab.click("Knock at top 2")
+  expect text_of(tab, ".notice").starts_with("The game had moved on")
+  expect text_of(tab, ".advice").starts_with("Your grandmother")
+  expect_play_in_view(tab)
+
+  tab.click("Knock at top 2")
+  expect text_of(tab, "#knocks") == "4 left this month"
+  expect_play_in_view(tab)
+  for button in ["Knock at top 3", "Knock at top 4", "Thump", "Wait three"] {
+    tab.click(button)
+    expect_play_in_view(tab)
+  }
+}
+
+test "only a phone has the weight after Thump and Soak" {
+  tab = open_tab("/")
+  for (width, headings) in [(540, "Knock|Startle|Weight"), (541, "Knock|Weight|Startle")] {
+    tab.resize(width, 800)
+    expect becomes_true(1s, () => text_of(tab, ".step h3") == headings)
+  }
+}
+
 test "in a narrow window, tabbing back to Soak brings it out from under the picture" {
   tab = open_tab("/")
   tab.resize(640, 700)
@@ -87,7 +133,7 @@ fn expect_focus_in_view(tab: BrowserTab, height: F64) {
 
 test "the picture never hides the control that has the keyboard's focus" {
   set_time_limit(5m)
-  (width, height) = each((640, 700), (360, 700), (1280, 800))
+  (width, height) = each((640, 700), (540, 700), (360, 700), (1280, 800))
   tab = open_still(Record { seed: 1 })
   tab.resize(width, height)
   tab.click("Split")

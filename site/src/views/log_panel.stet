@@ -7,6 +7,7 @@ import ../rules/fruiting { enough_dots }
 import ../rules/knock { Voice }
 import ../state/bench
 import ../state/game
+import ../state/screen
 import ../words
 import ./weighing { Scale }
 
@@ -17,8 +18,10 @@ pub view LogPanel(log: BedLog) {
   <section class="panel">
     <Knocking log={log}/>
     if not game.current.is_over() {
-      <Scale log={log}/>
+      // A phone has no room for the chart above Thump and Soak.
+      if not screen.is_phone { <Scale log={log}/> }
       <Startling log={log}/>
+      if screen.is_phone { <Scale log={log}/> }
     }
     <div class="step">
       <div class="heading">

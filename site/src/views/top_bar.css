@@ -30,3 +30,8 @@ p span { font-size: 13px; color: var(--muted-foreground) }
   .extras { grid-area: 1 / 2; justify-content: end }
   .calendar { grid-column: 1 / -1 }
 }
+
+@media (max-width: 540px) {
+  .top-bar { row-gap: 4px }
+  .basket span { line-height: 1 }
+}
