@@ -49,8 +49,10 @@ test "pressing a place in the stack brings it to the bench" {
 
 test "the page fits a phone" {
   set_time_limit(2m)
-  tab = open_tab("/")
+  tab = open_blank_tab()
+  if each(false, true) { tab.add_touch_screen() }
   tab.resize(each(360, 320), 740)
+  tab.visit("/")
   expect not tab.overflows_horizontally(css("html"))
   tab.click("Split")
   tab.click("Split it")
