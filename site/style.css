@@ -88,7 +88,7 @@ html, body { background: #171511 }
 
 /* A phone has to show everything down to Thump and Soak at once, even under a long message. */
 @media (max-width: 540px) {
-  .game { gap: 4px; padding-top: 6px }
+  .game { grid-template-columns: minmax(0, 1fr); gap: 4px; padding-top: 6px }
   .scene { gap: 6px }
   .panel { gap: 8px; padding-block: 10px }
   .panel .step { gap: 5px; padding-top: 8px }

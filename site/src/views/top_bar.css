@@ -32,6 +32,7 @@ p span { font-size: 13px; color: var(--muted-foreground) }
 }
 
 @media (max-width: 540px) {
-  .top-bar { row-gap: 4px }
+  .top-bar { gap: 4px 8px }
   .basket span { line-height: 1 }
+  .waiting button { padding-inline: 8px }
 }
