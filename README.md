@@ -81,7 +81,7 @@ The rest is only tested:
   spot's button lies over its wood. They read the mushrooms and the split face back from the canvas.
 - **A phone's screen.** At 390 by 800 pixels, tests check that each spot is at least 40 each way and
   the chalk's type at least 11, and that the log, the message, the knocks left, Thump and Soak are
-  all in view. The longest message leaves little room, so a wider font could push those buttons down.
+  all in view. The longest message leaves little room, so a wider font could push the buttons off.
 - **The weight chart.** Tests read the bars against the scale, the years and the key, and the list
   of weighings that a screen reader gets. Nothing has been tried with a real screen reader.
 - **The weather, weights, saving and the game's balance.** One test plays whole games, to check that
@@ -96,10 +96,10 @@ date.
 **The player is told whenever the game that opens isn't all of the game that was saved.**
 
 - A save that can't be read gives a new game. At the next move its text is set aside under
-  "game.unread", and the page has no way back to it. That includes a save that has no moves but has
-  an unknown field, which may be its moves under a damaged name.
-- So does a save whose "rules" is a number that this page doesn't have, but its notice says that
-  it's from another version. A save with no number is 1.
+  "game.unread", and the page has no way back to it. A save with no moves and an unknown field
+  counts as unreadable, since that may be its moves under a damaged name.
+- A save whose "rules" is a number that this page doesn't have is treated the same, but its notice
+  says that it's from another version. A save with no number is 1.
 - A move that the rules refuse is left out, and the notice says how many were. The next move saves
   the game without them.
 - The notice stays until it's dismissed, or the player moves or starts a new game in any tab.
@@ -107,13 +107,13 @@ date.
 - The best harvest is saved apart from the game, and is kept in every case.
 
 It's proved that a save opens with no loss to report only if the game's record is the very one that
-was saved, and that the count of moves left out is how many that record lacks. That the yard is the
-one that those moves make, and that the page shows the notice, are only tested. Damage that leaves
-another sound game, such as a changed digit in the seed, can't be noticed.
+was saved, and that the count of moves left out is how many that record lacks. It's only tested that
+a sound save is accepted, that the yard is the one that the record's moves make, and that the page
+shows the right notice. Damage that leaves another sound game, such as a changed digit in the seed,
+can't be noticed.
 
 **A game is never replayed by rules other than those that it was played by.** It's proved that only
-a record with this page's number is ever replayed. That the number goes up when it should is up to
-you.
+a record with this page's number is ever replayed. No proof makes the number go up when it should.
 
 **Raise `rules_number` in rules/record.stet** whenever the same seed and moves could come out
 differently: other wood, knocks, weights or crops, or a move that's newly allowed or refused. Nearly
