@@ -149,3 +149,12 @@ test "a move in one tab settles the game, and takes the notice from both" {
   expect text_of(first, "#date") == "May, year 1"
   expect notice_of(first) == "" and notice_of(second) == ""
 }
+
+test "one damaged save after another gets a notice of its own, even once the first is dismissed" {
+  tab = open_text(cut_short)
+  tab.store(:local, "game", other_rules)
+  expect notice_of(tab) == other_version
+  tab.click("OK")
+  tab.store(:local, "game", other_rules.replace("99", "98"))
+  expect notice_of(tab) == other_version
+}
