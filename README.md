@@ -10,6 +10,8 @@ when to startle it into fruiting.
 - **Thump** or **soak** it when you think that one colony has 30 dots of food. If you're too soon,
   the food is wasted.
 - **Split** it to see the borders, and replay its life with your knocks laid over the truth.
+- **Promise** a crop to the village, up to three months ahead. A filled order pays far more than the
+  gate does, and a missed one is fined. Your rank goes by your purse.
 
 It works with a mouse, a finger or a keyboard, and saves after every move.
 
@@ -58,6 +60,21 @@ costs one of the log's knocks unless it's a repeat. A weighing changes only its 
 keeps the earlier months' weights. Restacking changes no log, and no move but waiting touches a log
 that it doesn't name. Each new month gives every log five knocks and ends its rest. A log that has
 been split never changes again, and a move that's refused changes nothing.
+
+**Every gram picked in a finished month is sold exactly once, in that month.** The purse is the sum
+of the ledger. Each taken order is paid or fined exactly once, when its month ends. It gets exactly
+its weight and pays in full, or gets nothing and costs half its pay. The rest goes at the gate, for a
+coin per full 100 g. An order can be taken one to three months before it's due, and never given back.
+
+**Logs differ.** Each run of three drillings has a slow, a steady and a lively log, whose shiitake
+spreads and digests at half, the same and twice the usual pace. Grandmother's oak is steady. Only
+splitting a log that's at least six months old names its vigor.
+
+**Forecasts, tabs and advice tell nothing about a log's inside that you haven't heard, weighed or
+seen.** A forecast goes by this month's knocks and weighing, as if the estimate were one colony.
+
+**Every game under rules 1 comes out exactly as it did.** It has no orders, purse or vigor. New games
+have rules 2.
 
 ### Where the proofs stop
 
