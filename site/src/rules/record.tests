@@ -1,7 +1,11 @@
 // These pin the rules. If a change breaks one, it also changes games that people have saved, so
 // `rules_number` has to go up.
 import ./calendar { MonthOfYear, Season }
+import ./climate { Stacking }
 import ./forcing { Force }
+import ./luck { Luck }
+import ./timber { Timber }
+import ./wood { Bit }
 
 // A game can't show a change that's too small to tip any of its rolls, so this has the rows too.
 test "each month has the weather that saved games were played in" {
@@ -35,4 +39,65 @@ test "a saved game has the crop that it had, in whichever month it was forced" {
     (Force.soak, [2635, 2832, 2370, 1834, 1867, 3171, 3171, 2499, 0, 0, 0, 2441]),
   )
   expect List.filled_by(12, waits => first_crop(waits, how)) == crops
+}
+
+fn move_by(luck: Luck) -> Move {
+  (place, choice) = (luck.about(0).below(4), luck.about(1))
+  match luck.below(24) {
+    0..=3 =>
+      :drill(place, Timber.all[choice.below(3)], Pattern.all[choice.about(0).below(3)].holes())
+    4..=8 => :knock(place, choice.below(16))
+    9..=11 => :weigh(place)
+    12..=14 => :force(place, Force.all[choice.below(2)])
+    15 => :pick(place)
+    16 => :split(place)
+    17 => :restack(Stacking.all[choice.below(3)])
+    else => :wait
+  }
+}
+
+fn code_of(bit: Bit) -> Int {
+  if bit is :held(fungus, stage) { 1 + Int(fungus) * 3 + Int(stage) } else { 0 }
+}
+
+// A hash of every log's wood, knocks and mushrooms in every month, and of its weights and harvest.
+fn fingerprint(yard: Yard) -> u32 {
+  var hash = Luck { seed: 0 }
+  for log in yard.all_logs() {
+    hash = hash.about(log.grams_picked)
+    for weighing in log.weighings { hash = hash.about(weighing.grams) }
+    for position in 0..=log.film.size {
+      frame = log.frame_at(position)
+      for bit in frame.wood.bits { hash = hash.about(code_of(bit)) }
+      for mark in frame.marks {
+        hash = hash.about(Int(mark.knock.voice)).about(mark.knock.dots)
+      }
+
+      for mushroom in frame.mushrooms { hash = hash.about(mushroom.cell).about(mushroom.grams) }
+    }
+  }
+
+  hash.seed
+}
+
+// How many of 160 random moves are allowed, the harvest, and the fingerprint.
+fn random_game(seed: u32, rules: Int) -> (Int, Int, u32) {
+  moves = List.filled_by(160, turn => move_by(Luck { seed }.about(turn)))
+  game = Record { seed, rules, moves }.replay()
+  (game.record.moves.size, game.yard.grams_picked(), fingerprint(game.yard))
+}
+
+// These figures were taken from the page when rules 1 were all that it had.
+test "random games under rules 1 come out as they did, down to each bit of wood" {
+  (seed, outcome) = each(
+    (1, (99, 3577, u32(3363382429))),
+    (2, (99, 2547, u32(676232401))),
+    (3, (90, 5065, u32(2512845998))),
+    (4, (95, 4241, u32(2478757348))),
+    (5, (87, 1470, u32(3577010438))),
+    (6, (98, 5372, u32(1130451729))),
+    (7, (88, 3910, u32(3080434640))),
+    (8, (108, 967, u32(4237556433))),
+  )
+  expect random_game(u32(seed), 1) == outcome
 }
