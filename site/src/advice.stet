@@ -40,7 +40,7 @@ fn first_lesson(yard: Yard, log: BedLog) -> Str {
 }
 
 test "the first month leads the player from a knock to a full stack" {
-  var yard = Yard(1)
+  var yard = Yard(1, 1)
   expect advice(yard, 0).starts_with("Your grandmother")
   yard.play(:knock(0, 1))
   expect advice(yard, 0).starts_with("One spot")
@@ -55,7 +55,7 @@ test "the first month leads the player from a knock to a full stack" {
 }
 
 test "a spent log is only pointed out once it has been weighed" {
-  var yard = Yard(1)
+  var yard = Yard(1, 1)
   for _ in 0..17 { yard.play(:wait) }
   yard.play(:force(0, :soak))
   yard.play(:pick(0))

@@ -30,7 +30,7 @@ pub fn log_name(log: BedLog) -> Text {
 }
 
 pub fn age(log: BedLog) -> Text {
-  months = log.month - log.drilled_in
+  months = log.age()
   if months == 0 { "Just drilled" } else { months.with_noun("month old", "months old") }
 }
 

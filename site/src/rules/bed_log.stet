@@ -13,6 +13,7 @@ import ./growth { grow_for_a_month }
 import ./knock { Knock, Spot, is_honest, knock_on, spot_count }
 import ./luck { Luck }
 import ./timber { Timber }
+import ./vigor { Vigor }
 import ./weighing { Weighing, weigh_wood }
 import ./wood { Wood, only_ages }
 
@@ -29,6 +30,7 @@ pub type BedLog {
   pub readonly timber: Timber,
   pub readonly holes: Holes,
   pub readonly luck: Luck,
+  pub readonly vigor: Vigor,
   pub readonly drilled_in: Month,
   pub readonly month: Month,
   pub readonly wood: Wood,
@@ -42,6 +44,7 @@ pub type BedLog {
   pub readonly film: List<Frozen<Frame>> = [],
 }
   claim every method { only_ages(old @wood, @wood) and @timber == old @timber }
+  claim every method { @vigor == old @vigor and @drilled_in == old @drilled_in }
 
   // Mushrooms appear only when a log is forced.
   claim every method except [force] {
@@ -69,12 +72,14 @@ pub type BedLog {
     mark.month < @month or (mark.month == @month and is_honest(mark.knock, @wood, mark.spot))
   }
 
-pub fn BedLog.new(timber: Timber, holes: Holes, month: Month, luck: Luck) -> BedLog {
+pub fn BedLog.new(timber: Timber, holes: Holes, month: Month, luck: Luck, vigor: Vigor) -> BedLog {
   claim result.mushrooms.is_empty() and result.harvest() == 0
   claim result.knocks_left == 5 and not result.is_resting()
 
-  BedLog { timber, holes, luck, drilled_in: month, month, wood: plugged_wood(holes) }
+  BedLog { timber, holes, luck, vigor, drilled_in: month, month, wood: plugged_wood(holes) }
 }
+
+pub fn BedLog.age(self) -> Int { @month - @drilled_in }
 
 // All that the log has borne, whether or not it has been picked.
 pub spec fn BedLog.harvest(self) -> Int { @grams_picked + total_grams(@mushrooms) }
@@ -100,7 +105,7 @@ pub fn BedLog.pass_month(edit self, weather: Weather, stacking: Stacking) {
 
   @pick_all()
   @film.push(Frozen.of(@present()))
-  climate = Climate(@timber, @moisture, weather, stacking)
+  climate = Climate(@timber, @moisture, weather, stacking, @vigor)
   (grain, luck) = (@luck_for(:grain), @luck_for(:growth).about(@month))
   grow_for_a_month(edit @wood, climate, grain, luck)
   @moisture = moisture_after(@moisture, @timber, weather, stacking)

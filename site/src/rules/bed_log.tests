@@ -4,7 +4,7 @@ const april = 27
 const fine_weather = Weather { time: :may, sky: :mild }
 
 fn log_after(months: Int, timber: Timber = :beech, seed: u32 = 1) -> BedLog {
-  var log = BedLog(timber, Pattern.diamond.holes(), april - months, Luck { seed })
+  var log = BedLog(timber, Pattern.diamond.holes(), april - months, Luck { seed }, :steady)
   for _ in 0..months { log.pass_month(fine_weather, :lean_to) }
   log
 }
@@ -81,7 +81,7 @@ test "a soak makes a log heavier, and the month's weight is replaced" {
 }
 
 test "a frozen log can't be forced" {
-  var log = BedLog(:oak, [0], each(35, 36, 37), Luck { seed: 1 })
+  var log = BedLog(:oak, [0], each(35, 36, 37), Luck { seed: 1 }, :steady)
   expect log.force(:thump) fails Refusal.frozen
 }
 

@@ -2,6 +2,7 @@
 import json { Json }
 import ./calendar { Percent, Weather }
 import ./timber { Timber }
+import ./vigor { Vigor }
 import ./wood { Fungus }
 
 // The nearer the ground, the damper the logs stay, and the more wild spores reach them.
@@ -23,7 +24,7 @@ pub table dampness_of(moisture: Percent) -> Dampness {
 }
 
 // Each wild fungus has weather in which it outgrows the shiitake.
-pub table vigor(fungus: Fungus, dampness: Dampness) -> F64 {
+pub table liking(fungus: Fungus, dampness: Dampness) -> F64 {
   :shiitake    | :parched => 0.35
   :shiitake    | :dry     => 0.75
   :shiitake    | :damp    => 1.0
@@ -38,22 +39,34 @@ pub table vigor(fungus: Fungus, dampness: Dampness) -> F64 {
   :green_mold  | _        => 0.3
 }
 
-pub data Climate { pace: F64, dampness: Dampness, spores: F64 }
+pub data Climate { pace: F64, dampness: Dampness, spores: F64, vigor: Vigor = :steady }
 
 pub fn Climate.new(
   timber: Timber,
   moisture: Percent,
   weather: Weather,
   stacking: Stacking,
+  vigor: Vigor,
 ) -> Climate {
   Climate {
     pace: timber.pace * weather.warmth(),
     dampness: dampness_of(moisture),
     spores: stacking.spores * weather.warmth(),
+    vigor,
   }
 }
 
-pub fn Climate.pace_of(self, fungus: Fungus) -> F64 { @pace * vigor(fungus, @dampness) }
+// How fast a fungus spreads and digests. A log's vigor is its shiitake's alone.
+pub fn Climate.pace_of(self, fungus: Fungus) -> F64 {
+  usual = @pace * liking(fungus, @dampness)
+  if fungus == :shiitake { usual * @vigor.pace } else { usual }
+}
+
+test "vigor halves or doubles the shiitake's pace, and no wild fungus's" {
+  (vigor, pace) = each((Vigor.slow, 0.5), (Vigor.steady, 1.0), (Vigor.lively, 2.0))
+  climate = Climate { pace: 1.0, dampness: :damp, spores: 0.0, vigor }
+  expect Fungus.all.map(fungus => climate.pace_of(fungus)) == [pace, 1.9, 1.3, 1.6]
+}
 
 pub fn moisture_after(
   moisture: Percent,

@@ -1,5 +1,5 @@
 // How fungi enter a log, spread through it and eat it.
-import ./climate { Climate, vigor }
+import ./climate { Climate, liking }
 import ./grid { Cell, Direction, cell_count, column_of, is_at_cut_end, neighbor, row_of }
 import ./luck { Luck }
 import ./wood { Fungus, Wood, can_reach, only_ages }
@@ -76,7 +76,7 @@ fn owner_beside(wood: Wood, cell: Cell, direction: Direction) -> Fungus? {
 
 fn spore(climate: Climate, luck: Luck) -> Fungus? {
   fungus = [Fungus.turkey_tail, :split_gill, :green_mold][luck.about(0).below(3)]
-  chance = spore_chance * climate.spores * vigor(fungus, climate.dampness)
+  chance = spore_chance * climate.spores * liking(fungus, climate.dampness)
   if luck.happens(chance) { fungus } else { none }
 }
 

@@ -1,4 +1,6 @@
 import ./grid { cell_at }
+import ./samples { fill }
+import ./vigor { Vigor }
 
 const warm = Climate { pace: 1.0, dampness: :damp, spores: 0.0 }
 
@@ -52,4 +54,18 @@ test "a colony that's left alone fills the log, and in the end lives off its own
   wood = grown(with_one_thread(), warm, 50, 1)
   expect wood.bits.all(bit => bit.is_shiitake())
   expect wood.food_spent() > 500
+}
+
+test "a slow colony digests about half as much in a week as a steady one, and a lively one twice" {
+  (vigor, expected) = each((Vigor.slow, 328), (Vigor.steady, 655), (Vigor.lively, 1311))
+  var digested = 0
+  for week in 0..20 {
+    var wood = Wood()
+    fill(edit wood, (0, 64), (0, 16), :shiitake, :threaded)
+    luck = Luck { seed: 1 }.about(week)
+    grow_for_a_week(edit wood, Climate { ..warm, vigor }, luck, luck)
+    digested += wood.bits.count(bit => bit.is_digested())
+  }
+
+  expect (digested - expected).abs() < expected / 10
 }

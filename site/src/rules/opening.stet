@@ -1,6 +1,7 @@
 // Which game a saved text opens as, and what's lost of it on the way.
 import json { Json }
-import ./record { Game, Record, rules_number }
+import ./record { Game, Record }
+import ./yard { Rules, newest_rules }
 
 pub type Loss = unreadable | other_version | left_out(moves: Int)
 
@@ -8,7 +9,7 @@ pub data Opening { game: Game, loss: Loss? }
 
 pub fn read_record(text: Str) -> Record? {
   record = try json.try_decode<Record>(text)
-  if record.rules != rules_number { return none }
+  if Rules.of(record.rules) is none { return none }
 
   // A game that seems to have no moves may have them under a name that's damaged.
   if record.moves.is_empty() {
@@ -24,12 +25,16 @@ data Numbered is Json { rules: F64 = 1.0 }
 
 fn why_unread(text: Str) -> Loss {
   numbered = json.try_decode<Numbered>(text) else return :unreadable
-  if numbered.rules == F64(rules_number) { :unreadable } else { :other_version }
+  for rules in 1..=newest_rules {
+    if numbered.rules == F64(rules) { return :unreadable }
+  }
+
+  :other_version
 }
 
 // `spare_seed` is for a new game, if there's none to carry on.
 pub fn open(saved: Str?, spare_seed: u32) -> Opening {
-  claim result.game.record.rules == rules_number
+  claim result.game.record.rules == result.game.yard.rules
 
   // A game only opens without a word if it's all of the one that was saved.
   claim if saved is some(text) and result.loss is none {
@@ -39,6 +44,7 @@ pub fn open(saved: Str?, spare_seed: u32) -> Opening {
   claim if saved is some(text) and read_record(text) is some(record) {
     missing = record.moves.size - result.game.record.moves.size
     result.game.record.seed == record.seed
+      and result.game.record.rules == record.rules
       and if result.loss is some(loss) {
         loss is :left_out(count) and count == missing > 0
       } else {
@@ -46,6 +52,7 @@ pub fn open(saved: Str?, spare_seed: u32) -> Opening {
       }
   } else {
     result.game.record.moves.is_empty()
+      and result.game.record.rules == newest_rules
       and if saved is none {
         result.loss is none
       } else {
@@ -61,5 +68,5 @@ pub fn open(saved: Str?, spare_seed: u32) -> Opening {
 }
 
 fn afresh(seed: u32, loss: Loss?) -> Opening {
-  Opening { game: Record { seed, rules: rules_number }.replay(), loss }
+  Opening { game: Record { seed, rules: newest_rules }.replay(), loss }
 }

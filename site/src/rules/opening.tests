@@ -2,9 +2,10 @@ import ./yard { Move, Yard }
 
 test "a save opens with just the moves that the rules allow, and the rest are counted" (
   seed: u32,
+  rules: Rules,
   moves: List<Move>,
 ) {
-  var yard = Yard(seed), allowed = List<Move>(), refused = 0
+  var yard = Yard(seed, rules), allowed = List<Move>(), refused = 0
   for move in moves {
     yard.play(move) catch _ {
       refused += 1
@@ -14,8 +15,8 @@ test "a save opens with just the moves that the rules allow, and the rest are co
     allowed.push(move)
   }
 
-  opening = open(json.encode(Record { seed, moves }), 0)
-  expect opening.game == Game { yard, record: Record { seed, moves: allowed } }
+  opening = open(json.encode(Record { seed, rules, moves }), 0)
+  expect opening.game == Game { yard, record: Record { seed, rules, moves: allowed } }
   expect opening.loss == if refused == 0 { none } else { some(Loss.left_out(refused)) }
 
   // What's kept is saved with the next move, and then has nothing left to lose.
@@ -39,8 +40,15 @@ test "a save with no number has the first rules" {
   expect open(`{"seed":9,"moves":["wait"]}`, 0) == open(`{"seed":9,"rules":1,"moves":["wait"]}`, 0)
 }
 
+test "a new game has rules 2, and a saved one keeps its own" {
+  expect open(none, 0).game.yard.rules == 2
+  rules = each(1, 2)
+  opening = open(json.encode(Record { seed: 9, rules }), 0)
+  expect opening.loss is none and opening.game.yard.rules == opening.game.record.rules == rules
+}
+
 test "a save with any other number isn't played, whatever else it holds" {
-  number = each("0", "2", "99", "-1", "1.5", "99999999999999999999")
+  number = each("0", "3", "99", "-1", "1.5", "99999999999999999999")
   rest = each(`"seed":9,"moves":["wait"]`, `"seed":9,"moves":["prune"]`, `"turns":3`)
   expect open("\{{rest},\"rules\":{number}}", 5)
     == Opening { ..open(none, 5), loss: :other_version }
@@ -49,6 +57,7 @@ test "a save with any other number isn't played, whatever else it holds" {
 test "a save that's damaged isn't blamed on another version" {
   text = each(
     `{"seed":9,"rules":1,"moves":["prune"]}`,
+    `{"seed":9,"rules":2,"moves":["prune"]}`,
     `{"seed":9,"rules":"two","moves":["wait"]}`,
     `{"seed":9,"rules":null,"moves":["wait"]}`,
     `{}`,

@@ -2,10 +2,7 @@
 // a yard that the rules allow.
 import json { Json }
 import ./drilling { Pattern }
-import ./yard { Move, Yard }
-
-// The rules that this page has. README.md says when the number has to go up.
-pub const rules_number = 1
+import ./yard { Move, Yard, newest_rules }
 
 // Saves from before the rules were numbered are 1, so that default stays when the number goes up.
 pub data Record { seed: u32, rules: Int = 1, moves: List<Move> = [] }
@@ -18,12 +15,12 @@ pub data Game { yard: Yard, record: Record }
 // Any move that the rules refuse is left out.
 pub fn Record.replay(self) -> Game {
   // A game is never replayed by rules other than those that it was played by.
-  proved require @rules == rules_number
-  claim result.record.rules == @rules
+  proved require 1 <= @rules <= newest_rules
+  claim result.record.rules == @rules and result.yard.rules == @rules
   claim result.record.seed == @seed and result.record.moves.size <= @moves.size
   claim if result.record.moves.size == @moves.size { result.record == self }
 
-  var yard = Yard(@seed), made = List<Move>()
+  var yard = Yard(@seed, @rules), made = List<Move>()
   for move in @moves {
     yard.play(move) catch _ { continue }
     made.push(move)
@@ -41,13 +38,14 @@ test "a game that's saved and replayed is the same game" {
     :force(0, :soak),
     :weigh(1),
   ]
-  var played = Yard(9)
+  rules = each(1, 2)
+  var played = Yard(9, rules)
   for move in moves { played.play(move) }
-  text = json.encode(Record { seed: 9, moves: [Move.split(3)] + moves })
+  text = json.encode(Record { seed: 9, rules, moves: [Move.split(3)] + moves })
   expect json.decode<Record>(text).replay().yard == played
 }
 
-// If a change breaks this, it also changes saved games, so `rules_number` has to go up.
+// If a change breaks this, it also changes saved games, so it needs new rules.
 test "a saved game still comes out as it did when it was played" {
   planting = [Move.drill(1, :birch, [2, 9, 22, 28]), :restack(:low)] + List.filled(6, Move.wait)
   saved = Record { seed: 9, moves: planting + [Move.force(0, :soak), :force(1, :thump), :wait] }

@@ -1,5 +1,5 @@
-// These pin the rules. If a change breaks one, it also changes games that people have saved, so
-// `rules_number` has to go up.
+// These pin the rules. If a change breaks one, it also changes games that people have saved, so it
+// belongs under a new number.
 import ./calendar { MonthOfYear, Season }
 import ./climate { Stacking }
 import ./forcing { Force }

@@ -9,9 +9,15 @@ import ./knock { Spot }
 import ./luck { Luck }
 import ./promises { bears_only_if_forced, concerns, has_its_effect, is_allowed, picked_by }
 import ./timber { Timber }
+import ./vigor { Vigor, months_to_tell, vigor_for }
 import ./wood { only_ages }
 
 pub const place_count = 4
+
+// New games have these rules, and older ones keep theirs. README.md says when this has to go up.
+pub const newest_rules = 2
+
+pub type Rules = Int where 1 <= it <= newest_rules
 
 // The player inherits a log that was drilled in this month, so there's one to thump at once.
 const heirloom_month = 7
@@ -31,12 +37,17 @@ pub type Move =
 pub Move is Json
 
 pub type Yard {
+  pub readonly rules: Rules,
   pub readonly luck: Luck,
   pub readonly month: Month,
   pub readonly stacking: Stacking = :lean_to,
   pub readonly places: [BedLog?; place_count] = [none; place_count],
   pub readonly split_logs: List<BedLog> = [],
+  // How many logs the player has drilled, which leaves out the inherited one.
+  pub readonly drillings: Size = 0,
 }
+  claim every pub method { @rules == old @rules and @luck == old @luck }
+
   // Every log in the stack keeps the yard's time.
   claim every place in @places {
     if place is some(log) { log.month == @month }
@@ -56,17 +67,21 @@ pub type Yard {
     every place in 0..place_count { bears_only_if_forced(old @places[place], @places[place]) }
   }
 
-pub fn Yard.new(seed: u32) -> Yard {
+pub fn Yard.new(seed: u32, rules: Rules) -> Yard {
   claim terminates
+  claim result.rules == rules and result.drillings == 0
   claim result.split_logs.is_empty()
   claim every place in result.places {
     if place is some(log) {
-      log.harvest() == 0 and log.mushrooms.is_empty() and log.forcings.is_empty()
+      log.harvest() == 0
+        and log.mushrooms.is_empty()
+        and log.forcings.is_empty()
+        and log.vigor == :steady
     }
   }
 
-  var yard = Yard { luck: Luck { seed }, month: heirloom_month }
-  yard.plant(0, :oak, Pattern.diamond.holes())
+  var yard = Yard { rules, luck: Luck { seed }, month: heirloom_month }
+  yard.plant(0, :oak, Pattern.diamond.holes(), :steady)
   while yard.month < first_month { yard.pass_month() }
   yard
 }
@@ -82,6 +97,18 @@ pub fn Yard.all_logs(self) -> List<BedLog> { @places.filter_map(place => place) 
 
 pub fn Yard.grams_picked(self) -> Int {
   @places.sum(place => place?.grams_picked else 0) + @split_logs.sum(log => log.grams_picked)
+}
+
+// What the player is told of the vigor of a log on the woodpile.
+pub fn Yard.named_vigor(self, index: Int) -> Vigor? {
+  claim if @rules != 1 and @split_logs.get(index) is some(log) and log.month - log.drilled_in >= 6 {
+    result == log.vigor
+  } else {
+    result is none
+  }
+
+  log = try @split_logs.get(index)
+  if @rules == 1 or log.age() < months_to_tell { none } else { log.vigor }
 }
 
 pub fn Yard.play(edit self, move: Move) {
@@ -119,11 +146,21 @@ pub fn Yard.play(edit self, move: Move) {
     }
   }
 
+  // Each drilling gets the next vigor in its run, except under rules 1.
+  claim if succeeds and move is :drill(place, _, _) {
+    @drillings == old @drillings + 1
+      and @places[place]?.vigor
+        == if @rules == 1 { Vigor.steady } else { vigor_for(old @drillings, @luck.about(-2)) }
+  } else {
+    @drillings == old @drillings
+  }
+
   match move {
     :drill(place, timber, holes) => {
       if @is_over() { fail Refusal.game_over }
       if @places[place] is not none { fail Refusal.place_taken }
-      @plant(place, timber, holes)
+      @plant(place, timber, holes, @next_vigor())
+      @drillings += 1
     }
     :knock(place, spot) => _ = @log_at(place).knock(spot)
     :weigh(place) => _ = @log_at(place).weigh()
@@ -142,10 +179,14 @@ fn Yard.log_at(self, place: Place) -> edit BedLog fails Refusal {
   @places[place] else fail Refusal.no_log
 }
 
-fn Yard.plant(edit self, place: Place, timber: Timber, holes: Holes) {
+fn Yard.next_vigor(self) -> Vigor {
+  if @rules == 1 { :steady } else { vigor_for(@drillings, @luck.about(-2)) }
+}
+
+fn Yard.plant(edit self, place: Place, timber: Timber, holes: Holes, vigor: Vigor) {
   // No two logs share their luck, even if one replaces another in the same month.
   luck = @luck.about(place).about(@split_logs.size)
-  @places[place] = BedLog(timber, holes, @month, luck)
+  @places[place] = BedLog(timber, holes, @month, luck, vigor)
 }
 
 fn Yard.split(edit self, place: Place) {

@@ -3,23 +3,23 @@ import ./fruiting { weight_of }
 fn heirloom(yard: Yard) -> BedLog { yard.places[0] else panic("the first place is empty") }
 
 test "the inherited log is ready to fruit, whatever the seed" {
-  var yard = Yard(u32(each(0..40)))
+  var yard = Yard(u32(each(0..40)), newest_rules)
   yard.play(:force(0, :thump))
   expect not heirloom(yard).mushrooms.is_empty()
 }
 
 test "a move on an empty place is refused, and so is drilling in a full one" {
-  var yard = Yard(1)
+  var yard = Yard(1, newest_rules)
   for move in [Move.knock(1, 0), :weigh(1), :force(1, :soak), :pick(1), :split(1)] {
     expect yard.play(move) fails Refusal.no_log
   }
 
   expect yard.play(:drill(0, :birch, [3])) fails Refusal.place_taken
-  expect yard == Yard(1)
+  expect yard == Yard(1, newest_rules)
 }
 
 test "splitting a log frees its place, and keeps its harvest" {
-  var yard = Yard(1)
+  var yard = Yard(1, newest_rules)
   yard.play(:force(0, :soak))
   crop = weight_of(heirloom(yard).mushrooms)
   expect yard.grams_picked() == 0
@@ -30,7 +30,7 @@ test "splitting a log frees its place, and keeps its harvest" {
 }
 
 test "after 32 months the game is over, though logs can still be split" {
-  var yard = Yard(1)
+  var yard = Yard(1, newest_rules)
   for _ in 0..32 { yard.play(:wait) }
   expect yard.is_over()
   expect yard.play(:wait) fails Refusal.game_over
@@ -38,9 +38,54 @@ test "after 32 months the game is over, though logs can still be split" {
   yard.play(:split(0))
 }
 
+fn with_three_oaks_split(rules: Rules, months: Int) -> Yard {
+  var yard = Yard(9, rules)
+  for place in 1..4 { yard.play(:drill(place, :oak, Pattern.diamond.holes())) }
+  for _ in 0..months { yard.play(:wait) }
+  for place in 1..4 { yard.play(:split(place)) }
+  yard
+}
+
+test "of three oaks, one is slow, one is lively, and one grows just as it would under rules 1" {
+  (yard, before) = (with_three_oaks_split(2, 6), with_three_oaks_split(1, 6))
+  for index, log in yard.split_logs {
+    expect yard.named_vigor(index) == log.vigor
+    expect (log.wood == before.split_logs[index].wood) == (log.vigor == :steady)
+  }
+
+  by_territory = yard.split_logs.sorted_by(log => log.wood.bits.count(bit => bit.is_shiitake()))
+  by_food = yard.split_logs.sorted_by(log => log.wood.bits.count(bit => bit.is_shiitake_food()))
+  expect by_territory.map(log => log.vigor) == [Vigor.slow, :steady, :lively]
+  expect by_food == by_territory and heirloom(yard) == heirloom(before)
+}
+
+test "no vigor is named at five months, or under rules 1" {
+  (rules, months) = each((2, 5), (1, 6))
+  yard = with_three_oaks_split(rules, months)
+  for index in 0..3 { expect yard.named_vigor(index) is none }
+}
+
+test "the runs of three go by drillings, wherever they are and whatever is refused or split" {
+  var yard = Yard(each(1, 2, 3), 2), vigors = List<Vigor>()
+  yard.play(:split(0))
+  for place in [0, 0, 3, 1, 1, 1, 2, 0, 3] {
+    if yard.places[place] is not none { yard.play(:split(place)) }
+    yard.play(:drill(place, :oak, [0]))
+    expect yard.play(:drill(place, :oak, [0])) fails Refusal.place_taken
+    vigors.push(yard.log_at(place).vigor)
+  }
+
+  for run in vigors.chunks(3) { expect Set.of(run).size == 3 }
+  expect yard.named_vigor(0) == :steady
+}
+
 // Generated moves are mostly refused or idle, so each is followed by a month of growth.
-test "in any game, no bit changes hands or is digested twice" (seed: u32, moves: List<Move>) {
-  var yard = Yard(seed)
+test "in any game, no bit changes hands or is digested twice" (
+  seed: u32,
+  rules: Rules,
+  moves: List<Move>,
+) {
+  var yard = Yard(seed, rules)
   for move in moves[..min(moves.size, 6)] {
     for step in [move, :wait] {
       before = copy yard
@@ -61,7 +106,7 @@ type Style = by_ear | every_month | never_startles
 
 // Plays a whole game with four beech logs, knowing only what a player could know.
 fn harvest_of(style: Style, seed: u32) -> Int {
-  var yard = Yard(seed)
+  var yard = Yard(seed, 1)
   while not yard.is_over() {
     for place in 0..place_count { tend(edit yard, place, style) }
     yard.play(:wait)
