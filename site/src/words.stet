@@ -9,6 +9,7 @@ import ./rules/knock { Knock, food_per_dot }
 import ./rules/opening { Loss }
 import ./rules/survey { most_dots }
 import ./rules/timber { Timber }
+import ./rules/vigor { Vigor }
 import ./rules/weighing { Weighing }
 
 pub fn date(month: Month) -> Text {
@@ -151,6 +152,12 @@ pub table about_timber(timber: Timber) -> Str {
   :oak   => "Slow, but the richest by far. It holds its water, and can crop for all three years."
   :beech => "A fair crop at a fair pace. It’s spent in a year and a half or so."
   :birch => "Quick and lean. It dries fast, and is spent in about a year."
+}
+
+pub table about_vigor(vigor: Vigor) -> Str {
+  :slow   => "A slow log. Its shiitake grew at half the usual pace."
+  :steady => "A steady log. Its shiitake grew at the usual pace."
+  :lively => "A lively log. Its shiitake grew at twice the usual pace."
 }
 
 pub table about_pattern(pattern: Pattern?) -> Str {

@@ -2,6 +2,7 @@
 // it shows.
 import ../rules/bed_log { BedLog }
 import ../rules/film { Frame }
+import ../rules/vigor { Vigor }
 import ./game
 
 pub var index: Int? = none
@@ -12,6 +13,8 @@ pub live log: BedLog? = if @index is some(index) {
 } else {
   none
 }
+
+pub live vigor: Vigor? = if @index is some(index) { game.current.named_vigor(index) } else { none }
 
 pub live last_position = @log?.film.size else 0
 pub live frame: Frame? = @log?.frame_at(@position)

@@ -17,6 +17,7 @@ pub view SplitPanel(log: BedLog) {
     <div>
       <h2>"{words.log_name(log)}, split"</h2>
       <p class="hint" id="life">{words.life(log)}</p>
+      if inside.vigor is some(vigor) { <p id="vigor">{words.about_vigor(vigor)}</p> }
     </div>
     if inside.frame is some(frame) {
       <Projector frame={frame}/>

@@ -1,5 +1,8 @@
-import test_tabs { open_tab, wait }
-import ../players { go_to_place, text_of }
+import test_tabs { css, open_tab, wait }
+import ../players { go_to_place, open_still, text_of }
+import ../rules/drilling { Pattern }
+import ../rules/record { Record }
+import ../rules/yard { Move }
 
 with test_tabs
 
@@ -72,5 +75,30 @@ test "from a split log, pressing any place goes to it, even the one that it came
       expect text_of(tab, "aside h2") == "A new log"
       tab.click("Look inside")
     }
+  }
+}
+
+test "splitting names a log's vigor at six months, but not at five or under rules 1" {
+  set_time_limit(2m)
+  (rules, months, is_named) = each((2, 6, true), (2, 5, false), (1, 6, false))
+  drillings = [1, 2, 3].map(place => Move.drill(place, :oak, Pattern.diamond.holes()))
+  saved = Record { seed: 9, rules, moves: drillings + List.filled(months, Move.wait) }
+  (hidden, tab) = (saved.replay().yard.all_logs()[1..], open_still(saved))
+  expect Set.of(hidden.map(log => log.vigor)).size == if rules == 1 { 1 } else { 3 }
+  var told = List<Text>()
+  for index, log in hidden {
+    go_to_place(tab, index + 2)
+    expect not tab.screen().contains(log.vigor.name)
+    tab.click("Split")
+    tab.click("Split it")
+    expect tab.screen().contains(log.vigor.name) == is_named
+    expect text_of(tab, "#vigor").starts_with("A {log.vigor.name} log.") == is_named
+    told.push(text_of(tab, "#vigor"))
+  }
+
+  tab.reload()
+  for index, sentence in told {
+    tab.click(css(".woodpile tr[aria-rowindex='{index + 2}'] button"))
+    expect text_of(tab, "#vigor") == sentence
   }
 }
