@@ -127,6 +127,7 @@ pub table refusal(reason: Refusal) -> Str {
   :no_log         => "There’s no log there."
   :place_taken    => "There’s a log there already."
   :game_over      => "Your three years are up."
+  :not_on_offer   => "That order can’t be taken now."
 }
 
 pub const overtaken = "The game had moved on in another tab, and this is how it stands now."

@@ -24,7 +24,14 @@ const moisture_when_soaked = 100
 // A knock, chalked on the bark.
 pub data Mark { spot: Spot, month: Month, knock: Knock }
 
-pub type Refusal = no_knocks_left | frozen | resting | no_log | place_taken | game_over
+pub type Refusal =
+  | no_knocks_left
+  | frozen
+  | resting
+  | no_log
+  | place_taken
+  | game_over
+  | not_on_offer
 
 pub type BedLog {
   pub readonly timber: Timber,

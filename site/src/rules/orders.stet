@@ -2,15 +2,15 @@
 import ./calendar { Month, MonthOfYear, month_of_year }
 
 pub table Order | due: MonthOfYear | buyer: Str | grams: Size | coins: Size {
-  baker   | :march     | "baker"   | 1000 | 40
-  school  | :april     | "school"  | 1500 | 50
-  inn     | :may       | "inn"     | 2000 | 70
-  temple  | :june      | "temple"  | 1000 | 40
-  doctor  | :july      | "doctor"  | 600  | 30
-  miller  | :august    | "miller"  | 600  | 30
-  grocer  | :september | "grocer"  | 1500 | 50
-  fair    | :october   | "fair"    | 2500 | 90
-  pickler | :november  | "pickler" | 1000 | 40
+  baker         | :march           | "baker"    | 1000        | 40
+  school        | :april           | "school"   | 1500        | 50
+  inn           | :may             | "inn"      | 2000        | 70
+  temple        | :june            | "temple"   | 1000        | 40
+  doctor        | :july            | "doctor"   | 600         | 30
+  miller        | :august          | "miller"   | 600         | 30
+  grocer        | :september       | "grocer"   | 1500        | 50
+  fair          | :october         | "fair"     | 2500        | 90
+  pickler       | :november        | "pickler"  | 1000        | 40
 }
 
 pub fn Order.fine(self) -> Size { @coins / 2 }

@@ -1,16 +1,18 @@
-// What each move may do to the logs. `Yard.play` is proved against these, and no code calls them.
+// What each move may do. `Yard.play` is proved against these, and no code calls them.
 import ./bed_log { BedLog, starts_afresh, was_forced, was_knocked, was_picked, was_weighed }
 import ./calendar { is_frozen, last_month }
 import ./drilling { is_just_plugged }
 import ./fruiting { total_grams }
+import ./market { is_on_offer, was_closed }
 import ./yard { Move, Yard }
 
-// Waiting concerns every place, restacking none, and any other move just the one that it names.
+// Waiting concerns every place, restacking and taking an order none, and any other move just the
+// one that it names.
 pub spec fn concerns(move: Move, place: Int) -> Bool {
   match move {
     :drill(at, _, _) | :knock(at, _) | :weigh(at) | :force(at, _) | :pick(at) | :split(at) =>
       at == place
-    :restack(_) => false
+    :restack(_) | :take_order(_) => false
     :wait => true
   }
 }
@@ -57,6 +59,20 @@ spec fn grams_on(place: BedLog?) -> Int {
   if place is some(log) { total_grams(log.mushrooms) } else { 0 }
 }
 
+// Only waiting sells or fines, and it sells all that's been picked since the last wait.
+pub spec fn trades_as_promised(move: Move, was: Yard, now: Yard) -> Bool {
+  match (move, was.market, now.market) {
+    (:wait, some(before), some(after)) => was_closed(
+      before,
+      after,
+      now.grams_picked() - before.grams_sold(),
+    ) and after.grams_sold() == now.grams_picked()
+    (:take_order(due), some(before), some(after)) =>
+      after.taken == before.taken + [due] and after.ledger == before.ledger
+    else => identical(now.market, was.market)
+  }
+}
+
 // The rules refuse a move for these reasons, and for no others.
 pub spec fn is_allowed(move: Move, yard: Yard) -> Bool {
   match move {
@@ -67,6 +83,7 @@ pub spec fn is_allowed(move: Move, yard: Yard) -> Bool {
       yard.places[place] is some(log) and not is_frozen(yard.month) and not log.is_resting()
     :weigh(place) | :pick(place) | :split(place) => yard.places[place] is not none
     :restack(_) => true
+    :take_order(due) => yard.market is some(market) and is_on_offer(market, due)
     :wait => yard.month < last_month
   }
 }

@@ -101,3 +101,61 @@ test "random games under rules 1 come out as they did, down to each bit of wood"
   )
   expect random_game(u32(seed), 1) == outcome
 }
+
+test "random games under rules 2 come out as they did too" {
+  (seed, outcome) = each(
+    (1, (99, 2316, u32(1052376109))),
+    (2, (99, 4511, u32(3296465038))),
+    (3, (90, 6066, u32(1431446206))),
+    (4, (95, 4233, u32(4085204675))),
+  )
+  expect random_game(u32(seed), 2) == outcome
+}
+
+const model_grams = [0, 0, 1000, 1500, 2000, 1000, 600, 600, 1500, 2500, 1000, 0]
+const model_coins = [0, 0, 40, 50, 70, 40, 30, 30, 50, 90, 40, 0]
+
+// Each row has the month, the grams picked, to the order and to the gate, and the coins. It goes by
+// the crops that forcings gave, and knows nothing of how they were picked.
+fn model_ledger(yard: Yard, promised: Set<Int>) -> List<[Int; 5]> {
+  forcings = yard.all_logs().flat_map(log => log.forcings)
+  var rows = List<[Int; 5]>()
+  for month in 0..yard.month {
+    crop = forcings.filter(forcing => forcing.month == month).sum(forcing => forcing.grams)
+    (grams, coins) = (model_grams[month % 12], model_coins[month % 12])
+    if not promised.has(month) {
+      if crop > 0 { rows.push([month, crop, 0, crop, crop / 100]) }
+    } else if crop < grams {
+      rows.push([month, crop, 0, crop, crop / 100 - coins / 2])
+    } else {
+      rows.push([month, crop, grams, crop - grams, (crop - grams) / 100 + coins])
+    }
+  }
+
+  rows
+}
+
+test "in random games, the ledger and the purse match a plain model after every move" {
+  seed = u32(each(1..=20))
+  var yard = Yard(seed, 2), promised = Set<Int>()
+  for turn in 0..200 {
+    luck = Luck { seed }.about(turn)
+    due = min(yard.month + luck.about(2).below(5), 59)
+    if luck.about(3).below(8) == 0 {
+      if yard.month < due <= yard.month + 3 and model_grams[due % 12] > 0 { _ = promised.add(due) }
+      yard.play(:take_order(due)) catch _ {}
+    } else {
+      yard.play(move_by(luck)) catch _ {}
+    }
+
+    (market, rows) = (yard.market else panic("rules 2 have a market"), model_ledger(yard, promised))
+    expect market.ledger.map(sale => [
+      Int(sale.month),
+      sale.picked,
+      sale.to_order,
+      sale.to_gate,
+      sale.coins(),
+    ]) == rows
+    expect market.purse() == rows.sum(row => row[4])
+  }
+}

@@ -5,9 +5,13 @@ import ./calendar { Month, Weather, first_month, last_month, weather_in }
 import ./climate { Stacking }
 import ./drilling { Holes, Pattern }
 import ./forcing { Force }
+import ./fruiting { weight_of }
 import ./knock { Spot }
 import ./luck { Luck }
-import ./promises { bears_only_if_forced, concerns, has_its_effect, is_allowed, picked_by }
+import ./market { Market }
+import ./promises {
+  bears_only_if_forced, concerns, has_its_effect, is_allowed, picked_by, trades_as_promised,
+}
 import ./timber { Timber }
 import ./vigor { Vigor, months_to_tell, vigor_for }
 import ./wood { only_ages }
@@ -33,6 +37,7 @@ pub type Move =
   | split(place: Place)
   | restack(stacking: Stacking)
   | wait
+  | take_order(due: Month)
 
 pub Move is Json
 
@@ -45,7 +50,10 @@ pub type Yard {
   pub readonly split_logs: List<BedLog> = [],
   // How many logs the player has drilled, which leaves out the inherited one.
   pub readonly drillings: Size = 0,
+  pub readonly market: Market?,
 }
+  claim (@market is none) == (@rules == 1)
+  claim if @market is some(market) { market.month == @month }
   claim every pub method { @rules == old @rules and @luck == old @luck }
 
   // Every log in the stack keeps the yard's time.
@@ -70,6 +78,7 @@ pub type Yard {
 pub fn Yard.new(seed: u32, rules: Rules) -> Yard {
   claim terminates
   claim result.rules == rules and result.drillings == 0
+  claim if result.market is some(market) { market.taken.is_empty() and market.ledger.is_empty() }
   claim result.split_logs.is_empty()
   claim every place in result.places {
     if place is some(log) {
@@ -80,7 +89,8 @@ pub fn Yard.new(seed: u32, rules: Rules) -> Yard {
     }
   }
 
-  var yard = Yard { rules, luck: Luck { seed }, month: heirloom_month }
+  market: Market? = if rules == 1 { none } else { Market(heirloom_month) }
+  var yard = Yard { rules, luck: Luck { seed }, month: heirloom_month, market }
   yard.plant(0, :oak, Pattern.diamond.holes(), :steady)
   while yard.month < first_month { yard.pass_month() }
   yard
@@ -97,6 +107,17 @@ pub fn Yard.all_logs(self) -> List<BedLog> { @places.filter_map(place => place) 
 
 pub fn Yard.grams_picked(self) -> Int {
   @places.sum(place => place?.grams_picked else 0) + @split_logs.sum(log => log.grams_picked)
+}
+
+// What would be sold if the month ended now, which takes in the mushrooms that are still standing.
+pub fn Yard.grams_to_sell(self) -> Int {
+  claim if @market is some(market) {
+    result == @grams_picked() + picked_by(:wait, self) - market.grams_sold()
+  }
+
+  market = @market else return 0
+  standing = @places.sum(place => if place is some(log) { weight_of(log.mushrooms) } else { 0 })
+  @grams_picked() + standing - market.grams_sold()
 }
 
 // What the player is told of the vigor of a log on the woodpile.
@@ -117,6 +138,7 @@ pub fn Yard.play(edit self, move: Move) {
     == old @grams_picked() + (if succeeds { picked_by(move, old self) } else { 0 })
   claim succeeds == is_allowed(move, old self)
   claim if fails { identical(self, old self) }
+  claim if succeeds { trades_as_promised(move, old self, self) }
   claim @month == old @month + (if succeeds and move == :wait { 1 } else { 0 })
   claim @stacking == if move is :restack(stacking) { stacking } else { old @stacking }
   claim every place in 0..place_count {
@@ -172,6 +194,7 @@ pub fn Yard.play(edit self, move: Move) {
       if @is_over() { fail Refusal.game_over }
       @pass_month()
     }
+    :take_order(due) => @take_order(due)
   }
 }
 
@@ -195,13 +218,20 @@ fn Yard.split(edit self, place: Place) {
   @split_logs.push(log)
 }
 
+fn Yard.take_order(edit self, due: Month) {
+  edit market = @market else fail Refusal.not_on_offer
+  if not market.offers(due) { fail Refusal.not_on_offer }
+  market.take_order(due)
+}
+
 fn Yard.pass_month(edit self) {
   require @month < last_month
 
-  (weather, stacking) = (@weather(), @stacking)
+  (weather, stacking, crop) = (@weather(), @stacking, @grams_to_sell())
   for edit place in @places {
     if edit place is some(log) { log.pass_month(weather, stacking) }
   }
 
+  if edit @market is some(market) { market.close_month(crop) }
   @month += 1
 }

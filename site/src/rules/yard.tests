@@ -79,6 +79,15 @@ test "the runs of three go by drillings, wherever they are and whatever is refus
   expect yard.named_vigor(0) == :steady
 }
 
+test "no order can be taken under rules 1, or twice, or out of its time" {
+  var old_game = Yard(9, 1), yard = Yard(9, 2)
+  expect old_game.play(:take_order(28)) fails Refusal.not_on_offer
+  yard.play(:take_order(28))
+  for due in [26, 27, 28, 31, 40] {
+    expect yard.play(:take_order(due)) fails Refusal.not_on_offer
+  }
+}
+
 // Generated moves are mostly refused or idle, so each is followed by a month of growth.
 test "in any game, no bit changes hands or is digested twice" (
   seed: u32,
