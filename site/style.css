@@ -56,8 +56,9 @@ html, body { background: #171511 }
 .panel .step .segmented { display: grid; grid-auto-columns: 1fr; grid-auto-flow: column; width: auto }
 .panel .hint { font-size: 13px; line-height: 1.4; color: #bdb29d }
 
-.places[role=tablist] { display: grid; grid-template-columns: repeat(4, minmax(0, 1fr)); gap: 8px; border: 0; box-shadow: none }
+.places[role=tablist] { display: grid; grid-template-columns: repeat(4, minmax(0, 1fr)); gap: 8px; overflow: visible; border: 0; box-shadow: none }
 .places [role=tab] {
+  position: relative;
   justify-content: start;
   gap: 10px;
   height: auto;
@@ -75,6 +76,19 @@ html, body { background: #171511 }
 .place-name { min-width: 0; overflow: hidden; line-height: 1.25; text-overflow: ellipsis }
 .place-name small { display: block; font-size: 12px; font-weight: 400; color: #bdb29d }
 
+/* This sits on its tab's edge, so that the log doesn't move under the pointer when it appears. */
+.glance {
+  position: absolute;
+  right: 8px;
+  bottom: -9px;
+  padding: 0 7px;
+  border-radius: 8px;
+  background: #5b3f22;
+  font-size: 12px;
+  line-height: 16px;
+}
+.glance.crop { background: var(--gold); color: #2a1c0b }
+
 @media (max-width: 900px) {
   .game { padding: 10px 10px 24px }
   .game > main { grid-template-columns: minmax(0, 1fr) }
@@ -82,8 +96,9 @@ html, body { background: #171511 }
 
 @media (max-width: 640px) {
   .places[role=tablist] { gap: 5px }
-  .places [role=tab] { gap: 6px; padding: 6px 8px }
+  .places [role=tab] { gap: 4px; height: 44px; padding: 0 0 0 6px }
   .place-name small { display: none }
+  .glance, .glance.crop { position: static; display: block; padding: 0; background: none; color: var(--gold) }
 }
 
 /* A phone has to show everything down to Thump and Soak at once, even under a long message. */

@@ -5,6 +5,8 @@ import ./rules/climate { Stacking }
 import ./rules/drilling { Pattern }
 import ./rules/film { Frame }
 import ./rules/forcing { Forcing }
+import ./rules/forecast { Forecast, Glance }
+import ./rules/fruiting { enough_dots }
 import ./rules/knock { Knock, food_per_dot }
 import ./rules/opening { Loss }
 import ./rules/survey { most_dots }
@@ -20,6 +22,9 @@ pub fn date(month: Month) -> Text {
 pub fn weight(grams: Int) -> Text {
   if grams < 1000 { "{grams} g" } else { "{(F64(grams) / 1000.0).to_fixed(2)} kg" }
 }
+
+// An order can be missed by a gram, so what counts toward one isn't rounded.
+pub fn in_grams(grams: Int) -> Text { "{grams.with_commas()} g" }
 
 pub fn weather(now: Weather) -> Text {
   sky = if now.sky == :wet and now.time.season == :winter { "snowy" } else { now.sky.label }
@@ -79,6 +84,25 @@ pub fn notebook(log: BedLog) -> Text {
   if latest == log.reading() { return weighing(latest) }
   forcing = log.forcings.last() else panic("only a forcing changes a weight within a month")
   "Before the {forcing.force.name}: {weighing(latest)}"
+}
+
+pub fn forecast(outlook: Forecast) -> Text {
+  match outlook {
+    :frozen => "No forecast, since a frozen log can’t fruit."
+    :resting => "No forecast while the log is resting."
+    :unexamined => "Knock and weigh it this month for a forecast."
+    :too_little => "No forecast, since under {enough_dots} dots is too little to fruit."
+    :crops(thump, soak) =>
+      "A thump would give about {in_grams(thump)} and a soak {in_grams(soak)}, if your estimate is all one colony."
+  }
+}
+
+pub fn glance(seen: Glance) -> Text {
+  match seen {
+    :crop(grams) => in_grams(grams)
+    :resting => "Resting"
+    :estimate(dots) => dots.with_noun("dot", "dots")
+  }
 }
 
 pub fn outcome(forcing: Forcing) -> Text {

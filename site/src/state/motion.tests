@@ -78,7 +78,7 @@ test "a thump that takes over from a knock still keeps its secret" {
   tab.set_frame_rate(5)
   tab.click("Knock at top 4")
   always(
-    () => not text_of(tab, ".notice").contains("flush"),
+    () => not text_of(tab, ".notice").contains("flush") and tab.count(css(".glance.crop")) == 0,
     () => {
       tab.click("Thump")
       wait(1s)
@@ -86,5 +86,5 @@ test "a thump that takes over from a knock still keeps its secret" {
   )
 
   wait(2s)
-  expect text_of(tab, ".notice").contains("flush")
+  expect text_of(tab, ".notice").contains("flush") and tab.count(css(".glance.crop")) == 1
 }

@@ -16,3 +16,6 @@ strong { color: var(--paper) }
 .forces { display: grid; grid-template-columns: 1fr 1fr; gap: 6px 10px }
 .forces button { min-height: 40px; background: #5b3f22; color: var(--paper); font-size: 16px }
 .forces button:hover:enabled { background: #74502a }
+
+#forecast { grid-column: 1 / -1 }
+#forecast.figures { color: var(--gold) }

@@ -3,6 +3,7 @@ import icons { Icon }
 import ../rules/bed_log { BedLog }
 import ../rules/calendar { is_frozen }
 import ../rules/forcing { Force }
+import ../rules/forecast { forecast_for }
 import ../rules/fruiting { enough_dots }
 import ../rules/knock { Voice }
 import ../state/bench
@@ -60,6 +61,7 @@ view Knocking(log: BedLog) {
 
 view Startling(log: BedLog) {
   live is_allowed = not is_frozen(log.month) and not log.is_resting()
+  live forecast = forecast_for(log)
 
   <div class="step">
     <div class="heading">
@@ -79,6 +81,9 @@ view Startling(log: BedLog) {
       <button disabled={not @is_allowed} on.click={startle(:soak, event)}>
         <Icon name={icons.droplets}/>"Soak"
       </button>
+      <p class="hint" id="forecast" class.figures={@forecast is :crops(_, _)}>
+        {words.forecast(@forecast)}
+      </p>
       <p class="hint">"Spends {Force.thump.share}% of the food. Best of all on a damp log."</p>
       <p class="hint">"Spends all the food. It suits a dry log, but invites mold."</p>
     </div>

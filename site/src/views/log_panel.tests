@@ -134,3 +134,36 @@ test "a log can be knocked on from the keyboard" {
   for key in ["enter", "tab", "space"] { tab.press(key) }
   expect text_of(tab, "#knocks") == "3 left this month" and tab.is_focused("Knock at top 2")
 }
+
+test "a log's tab and its forecast follow a knock, a weighing, a thump and a picking" {
+  set_time_limit(2m)
+  tab = open_still(Record { seed: 9, rules: 2 })
+  expect text_of(tab, ".glance") == ""
+  for (button, glance, forecast) in [
+    ("Knock at top 2", "96 dots", "Knock and weigh it this month for a forecast."),
+    (
+      "Weigh",
+      "96 dots",
+      "A thump would give about 2,000 g and a soak 2,900 g, if your estimate is all one colony.",
+    ),
+    ("Thump", "1,862 g", "No forecast while the log is resting."),
+  ] {
+    tab.click(button)
+    expect text_of(tab, ".glance") == glance and text_of(tab, "#forecast") == forecast
+    tab.reload()
+    expect text_of(tab, ".glance") == glance and text_of(tab, "#forecast") == forecast
+  }
+
+  tab.click(css(".pick"))
+  go_to_place(tab, 2)
+  for button in ["Drill and plug", "Knock at top 2", "Weigh"] { tab.click(button) }
+  expect text_of(tab, ".glance") == "Resting|0 dots"
+  expect text_of(tab, "#forecast") == "No forecast, since under 30 dots is too little to fruit."
+}
+
+test "in winter a log has an estimate, and the reason that there's no forecast" {
+  moves = List.filled(8, Move.wait) + [Move.knock(0, 1), :weigh(0)]
+  tab = open_still(Record { seed: 9, rules: 2, moves })
+  expect text_of(tab, "#estimate strong") == "about {text_of(tab, ".glance")}"
+  expect text_of(tab, "#forecast") == "No forecast, since a frozen log can’t fruit."
+}

@@ -1,10 +1,12 @@
 // The four places in the stack, and the way that they're stacked.
 import widgets/tabs
 import ../rules/climate { Stacking }
+import ../rules/forecast { Glance, glance_at }
 import ../rules/yard { Place }
 import ../state/bench
 import ../state/game
 import ../state/inside
+import ../state/motion
 import ../words
 
 const places: List<Int> = [0, 1, 2, 3]
@@ -28,6 +30,11 @@ pub view PlaceTabs() {
           <span class="wide-only">{words.log_name(log)}</span>
           <span class="narrow-only">{log.timber.label}</span>
           <small>{words.age(log)}</small>
+          if glance_at(log) is some(glance) {
+            // A crop isn't given away before it has come up.
+            seen: Glance = if motion.is_suspenseful and place == bench.place { :resting } else { glance }
+            <span class="glance" class.crop={seen is :crop(_)}>{words.glance(seen)}</span>
+          }
         </span>
       } else {
         <span class="place-name">"Empty"<small>"Room for a log"</small></span>
