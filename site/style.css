@@ -13,16 +13,23 @@
 html, body { background: #171511 }
 
 .game {
-  display: grid;
+  --purse-bar: 0px;
+  display: flex;
+  flex-direction: column;
   gap: 14px;
 
   /* The picture is as large as will fit the window's height. */
-  max-width: clamp(1040px, (100vh - 150px) * 1.6 + 408px, 1640px);
+  max-width: clamp(1040px, (100vh - 150px - var(--purse-bar)) * 1.6 + 408px, 1640px);
   margin: 0 auto;
   padding: 14px 20px 28px;
   background: none;
   color: var(--paper);
 }
+
+.game:has(.purse-bar) { --purse-bar: 40px }
+
+/* The keyboard's focus has to stop below the purse. */
+.game > main * { scroll-margin-top: var(--purse-bar) }
 
 .game p, .game h1, .game h2, .game h3 { margin: 0 }
 
@@ -43,6 +50,10 @@ html, body { background: #171511 }
 .woodpile { grid-column: 1 / -1; grid-template-columns: minmax(0, 1fr) }
 
 .woodpile :is(div, table, thead, tr, th, td) { background-color: transparent }
+
+/* A table of a few short columns, which fits a phone as it is. */
+.compact table { min-width: 0 }
+.compact :is(th, td) { padding-inline: 6px }
 
 .game aside { display: grid; gap: 10px; outline: 0 }
 
@@ -103,7 +114,7 @@ html, body { background: #171511 }
 
 /* A phone has to show everything down to Thump and Soak at once, even under a long message. */
 @media (max-width: 540px) {
-  .game { grid-template-columns: minmax(0, 1fr); gap: 4px; padding-top: 6px }
+  .game { gap: 4px; padding-top: 6px }
   .scene { gap: 6px }
   .panel { gap: 8px; padding-block: 10px }
   .panel .step { gap: 5px; padding-top: 8px }
@@ -112,9 +123,9 @@ html, body { background: #171511 }
 /* On a tall phone the picture stays in view while the controls scroll under it. */
 @media (max-width: 640px) and (min-height: 700px) {
   .game > main { display: flex; flex-direction: column; align-items: stretch; gap: 4px }
-  .scene { position: sticky; top: 0; z-index: 5; padding: 4px 0 6px; background: #171511 }
+  .scene { position: sticky; top: var(--purse-bar); z-index: 5; padding: 4px 0 6px; background: #171511 }
   .woodpile { margin-top: 6px }
 
   /* The keyboard's focus has to stop below the picture, its tabs and the longest notice. */
-  .game :is(aside, .woodpile) * { scroll-margin-top: calc(66.7vw + 180px) }
+  .game :is(aside, .woodpile) * { scroll-margin-top: calc(66.7vw + 180px + var(--purse-bar)) }
 }

@@ -10,6 +10,7 @@ import ./views/ending { EndPanel }
 import ./views/log_panel { LogPanel }
 import ./views/notice { Notice }
 import ./views/places { PlaceTabs, StackingPanel }
+import ./views/purse_bar { PurseBar }
 import ./views/save_notice { SaveNotice }
 import ./views/split_panel { SplitPanel }
 import ./views/stage { Stage }
@@ -22,6 +23,7 @@ view Page() {
   <div class="game dark">
     <SaveNotice/>
     <TopBar/>
+    if game.current.market is some(market) { <PurseBar market={market}/> }
     <main>
       <div class="scene">
         <PlaceTabs/>

@@ -1,5 +1,6 @@
+import json
 import test_tabs { BrowserTab, becomes_true, css, open_blank_tab, open_tab }
-import ./players { open_still, text_of }
+import ./players { new_game, open_still, take_order, text_of }
 import ./rules/record { Record }
 
 with test_tabs
@@ -63,10 +64,17 @@ test "the page fits a phone" {
 }
 
 // Each of these is whole on an unscrolled screen, and below the one before it.
-fn expect_play_in_view(tab: BrowserTab) {
+fn expect_play_in_view(tab: BrowserTab, rules: Int = 2) {
   var bottom = tab.bounding_box(css("h1")).y
   expect bottom >= 0.0
-  for part in [".stage", ".scene [role=status]", "#knocks", ".forces button:first-child"] {
+  for part in [
+    ".purse-bar",
+    ".stage",
+    ".scene [role=status]",
+    "#knocks",
+    ".forces button:first-child",
+  ] {
+    if part == ".purse-bar" and rules == 1 { continue }
     box = tab.bounding_box(css(part))
     expect box.y >= bottom and box.x >= 0.0 and box.x + box.width <= 390.0
     bottom = box.y + box.height
@@ -85,18 +93,47 @@ test "a phone shows the log, the message, the knocks left, Thump and Soak withou
   expect_play_in_view(tab)
 
   // This brings the longest message, which has the longest advice under it.
-  tab.store(:local, "game", `{"seed":9}`, is_heard: false)
+  rules = each(1, 2)
+  tab.store(:local, "game", json.encode(Record { seed: 9, rules }), is_heard: false)
   tab.click("Knock at top 2")
   expect text_of(tab, ".notice").starts_with("The game had moved on")
   expect text_of(tab, ".advice").starts_with("Your grandmother")
-  expect_play_in_view(tab)
+  expect_play_in_view(tab, rules: rules)
 
   tab.click("Knock at top 2")
   expect text_of(tab, "#knocks") == "4 left this month"
-  expect_play_in_view(tab)
+  expect_play_in_view(tab, rules: rules)
   for button in ["Knock at top 3", "Knock at top 4", "Thump", "Wait three"] {
     tab.click(button)
+    expect_play_in_view(tab, rules: rules)
+  }
+}
+
+test "a phone also shows the purse and the order, from the promise to the sale" {
+  set_time_limit(2m)
+  tab = open_blank_tab()
+  if each(false, true) { tab.add_touch_screen() }
+  tab.resize(390, 800)
+  tab.set_reduced_motion(true)
+  tab.visit("/")
+  tab.store(:local, "game", json.encode(new_game))
+  for month in ["May", "June"] { take_order(tab, month) }
+  expect_play_in_view(tab)
+  for button in ["Wait a month", "Knock at top 2"] { tab.click(button) }
+  expect_play_in_view(tab)
+  expect text_of(tab, "#purse") == "0" and text_of(tab, "#next-order b") == "0 g toward 2,000"
+
+  (spots, frame) = (tab.bounding_boxes(css("[aria-label^=Knock]")), tab.bounding_box(css(".stage")))
+  expect spots.size == 16
+  for spot in spots {
+    expect spot.width >= 40.0 and 0.0 <= spot.x <= 390.0 - spot.width
+    expect spot.height >= 40.0 and frame.y <= spot.y <= frame.y + frame.height - spot.height
+  }
+
+  for button in ["Thump", "Wait a month"] {
+    tab.click(button)
     expect_play_in_view(tab)
+    expect not tab.overflows_horizontally(css("#next-order"))
   }
 }
 
@@ -136,7 +173,7 @@ fn expect_focus_in_view(tab: BrowserTab, height: F64) {
 test "the picture never hides the control that has the keyboard's focus" {
   set_time_limit(5m)
   (width, height) = each((640, 700), (540, 700), (360, 700), (1280, 800))
-  tab = open_still(Record { seed: 1 })
+  tab = open_still(Record { seed: 1, rules: 2 })
   tab.resize(width, height)
   tab.click("Split")
   for button in ["Split it", "Back to the stack", "Drill and plug"] {

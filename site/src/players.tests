@@ -5,6 +5,8 @@ import ./rules/knock { Voice }
 import ./rules/record { Record }
 import ./rules/yard { Move }
 
+pub const new_game = Record { seed: 9, rules: 2 }
+
 // A beech that was soaked once, and now has all four kinds of wood in it.
 pub const motley = Record {
   seed: 1,
@@ -20,6 +22,12 @@ pub const motley_spots: List<(Text, Voice)> = [
 
 pub fn go_to_place(tab: BrowserTab, number: Int) {
   tab.click(css("[role=tab]:nth-child({number})"))
+}
+
+pub fn take_order(tab: BrowserTab, month: Str) {
+  tab.click("Orders")
+  tab.click("Take {month}’s order")
+  tab.click("Back to the logs")
 }
 
 pub fn text_of(tab: BrowserTab, selector: Str) -> Text { tab.texts(css(selector)).join("|") }

@@ -9,6 +9,7 @@ import ./rules/forecast { Forecast, Glance }
 import ./rules/fruiting { enough_dots }
 import ./rules/knock { Knock, food_per_dot }
 import ./rules/opening { Loss }
+import ./rules/orders { Order }
 import ./rules/survey { most_dots }
 import ./rules/timber { Timber }
 import ./rules/vigor { Vigor }
@@ -25,6 +26,16 @@ pub fn weight(grams: Int) -> Text {
 
 // An order can be missed by a gram, so what counts toward one isn't rounded.
 pub fn in_grams(grams: Int) -> Text { "{grams.with_commas()} g" }
+
+pub fn number(amount: Int) -> Text { amount.with_commas().replace("-", "−") }
+
+pub fn coins(amount: Int) -> Text {
+  "{number(amount)} {if amount.abs() == 1 { "coin" } else { "coins" }}"
+}
+
+pub fn promise(order: Order) -> Text {
+  "You’ve promised the {order.buyer} {in_grams(order.grams)} in {order.due.label}, for {coins(order.coins)}."
+}
 
 pub fn weather(now: Weather) -> Text {
   sky = if now.sky == :wet and now.time.season == :winter { "snowy" } else { now.sky.label }
@@ -92,8 +103,7 @@ pub fn forecast(outlook: Forecast) -> Text {
     :resting => "No forecast while the log is resting."
     :unexamined => "Knock and weigh it this month for a forecast."
     :too_little => "No forecast, since under {enough_dots} dots is too little to fruit."
-    :crops(thump, soak) =>
-      "A thump would give about {in_grams(thump)} and a soak {in_grams(soak)}, if your estimate is all one colony."
+    :crops(thump, soak) => "A thump would give about {in_grams(thump)} and a soak {in_grams(soak)}, if your estimate is all one colony."
   }
 }
 

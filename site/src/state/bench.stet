@@ -1,11 +1,13 @@
 // Which log the player is working on, and what they do to it.
 import widgets/dialog
 import ../rules/bed_log { BedLog }
+import ../rules/calendar { Month }
 import ../rules/climate { Stacking }
 import ../rules/drilling { Hole, Holes }
 import ../rules/forcing { Force }
 import ../rules/fruiting { weight_of }
 import ../rules/knock { Spot }
+import ../rules/orders { order_in }
 import ../rules/yard { Move, Place }
 import ../sound
 import ../words
@@ -57,6 +59,15 @@ pub fn wait(months: Int) {
   if picked > 0 {
     @notice = "You picked the {words.weight(picked)} that was still on the logs."
   }
+}
+
+// Returns false if the order couldn't be taken.
+pub fn take_order(due: Month) -> Bool {
+  // A split log's caption would hide the message.
+  inside.close()
+  if not attempt(:take_order(due)) { return false }
+  @notice = words.promise(order_in(due) else panic("only a real order can be taken"))
+  true
 }
 
 pub fn restack(stacking: Stacking) {

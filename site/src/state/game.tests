@@ -87,6 +87,7 @@ const ways_to_save: List<(List<Move>, List<Text>)> = [
   ([], ["Thump"]),
   ([], ["Soak"]),
   ([], ["Crib"]),
+  ([], ["Orders", "Take May’s order"]),
   ([], ["Wait a month"]),
   ([], ["Wait three"]),
   ([], ["Split", "Split it"]),
@@ -100,7 +101,7 @@ const ways_to_save: List<(List<Move>, List<Text>)> = [
 test "no press changes a game that the player hasn't seen, and the next carries on from it" {
   set_time_limit(5m)
   for (moves, buttons) in ways_to_save {
-    tab = open_still(Record { seed: 1, moves })
+    tab = open_still(Record { seed: 1, rules: 2, moves })
     unseen = Record { seed: 2, moves: [Move.force(0, :soak), :wait] }
     save_unheard(tab, "game", json.encode(unseen))
     for button in buttons { tab.click(button) }

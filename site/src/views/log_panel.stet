@@ -19,11 +19,12 @@ pub view LogPanel(log: BedLog) {
   <section class="panel">
     <Knocking log={log}/>
     if not game.current.is_over() {
-      // A phone has no room for the chart above Thump and Soak.
+      // A phone has no room for the chart or the key to the knocks above Thump and Soak.
       if not screen.is_phone { <Scale log={log}/> }
       <Startling log={log}/>
       if screen.is_phone { <Scale log={log}/> }
     }
+    if screen.is_phone { <div class="step"><Voices/></div> }
     <div class="step">
       <div class="heading">
         <p class="hint">"Spent? See what went on inside."</p>
@@ -39,11 +40,7 @@ view Knocking(log: BedLog) {
       <h3>"Knock"</h3>
       <span class="hint" id="knocks">"{log.knocks_left} left this month"</span>
     </div>
-    <dl class="voices">
-      for voice in Voice.all {
-        <div><dt class={voice.name}>{voice.name}</dt><dd>{voice.meaning}</dd></div>
-      }
-    </dl>
+    if not screen.is_phone { <Voices/> }
     <div class="gauge" aria-hidden="true">
       <i style.width="{min(log.estimated_dots() else 0, gauge_dots) * 100 / gauge_dots}%"></i>
       <b style.left="{enough_dots * 100 / gauge_dots}%"></b>
@@ -57,6 +54,14 @@ view Knocking(log: BedLog) {
       "A single colony needs {enough_dots} to fruit."
     </p>
   </div>
+}
+
+view Voices() {
+  <dl class="voices">
+    for voice in Voice.all {
+      <div><dt class={voice.name}>{voice.name}</dt><dd>{voice.meaning}</dd></div>
+    }
+  </dl>
 }
 
 view Startling(log: BedLog) {

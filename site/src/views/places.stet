@@ -32,7 +32,11 @@ pub view PlaceTabs() {
           <small>{words.age(log)}</small>
           if glance_at(log) is some(glance) {
             // A crop isn't given away before it has come up.
-            seen: Glance = if motion.is_suspenseful and place == bench.place { :resting } else { glance }
+            seen: Glance = if motion.is_suspenseful and place == bench.place {
+              :resting
+            } else {
+              glance
+            }
             <span class="glance" class.crop={seen is :crop(_)}>{words.glance(seen)}</span>
           }
         </span>
