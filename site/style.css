@@ -47,13 +47,14 @@ html, body { background: #171511 }
 
 .scene > [role=tabpanel] { position: relative; padding: 0 }
 
-.woodpile { grid-column: 1 / -1; grid-template-columns: minmax(0, 1fr) }
+.ledger, .woodpile { grid-column: 1 / -1; grid-template-columns: minmax(0, 1fr) }
 
-.woodpile :is(div, table, thead, tr, th, td) { background-color: transparent }
+:is(.ledger, .woodpile) :is(div, table, thead, tr, th, td) { background-color: transparent }
 
 /* A table of a few short columns, which fits a phone as it is. */
 .compact table { min-width: 0 }
-.compact :is(th, td) { padding-inline: 6px }
+.compact :is(th, td) { padding-inline: 4px }
+.compact td:first-child { white-space: normal }
 
 .game aside { display: grid; gap: 10px; outline: 0 }
 
@@ -124,8 +125,8 @@ html, body { background: #171511 }
 @media (max-width: 640px) and (min-height: 700px) {
   .game > main { display: flex; flex-direction: column; align-items: stretch; gap: 4px }
   .scene { position: sticky; top: var(--purse-bar); z-index: 5; padding: 4px 0 6px; background: #171511 }
-  .woodpile { margin-top: 6px }
+  .ledger, .woodpile { margin-top: 6px }
 
   /* The keyboard's focus has to stop below the picture, its tabs and the longest notice. */
-  .game :is(aside, .woodpile) * { scroll-margin-top: calc(66.7vw + 180px + var(--purse-bar)) }
+  .game :is(aside, .ledger, .woodpile) * { scroll-margin-top: calc(66.7vw + 180px + var(--purse-bar)) }
 }

@@ -7,6 +7,7 @@ import ./state/game
 import ./state/inside
 import ./views/drill_panel { DrillPanel }
 import ./views/ending { EndPanel }
+import ./views/ledger { Ledger }
 import ./views/log_panel { LogPanel }
 import ./views/notice { Notice }
 import ./views/places { PlaceTabs, StackingPanel }
@@ -33,6 +34,9 @@ view Page() {
         </tabs.Panel>
       </div>
       <aside tabindex="-1"><Panels/></aside>
+      if game.current.market is some(market) and not market.ledger.is_empty() {
+        <Ledger sales={market.ledger}/>
+      }
       if not game.current.split_logs.is_empty() { <Woodpile/> }
     </main>
     <dialog.ConfirmDialog/>

@@ -8,6 +8,7 @@ import ./rules/forcing { Forcing }
 import ./rules/forecast { Forecast, Glance }
 import ./rules/fruiting { enough_dots }
 import ./rules/knock { Knock, food_per_dot }
+import ./rules/market { Sale }
 import ./rules/opening { Loss }
 import ./rules/orders { Order }
 import ./rules/survey { most_dots }
@@ -35,6 +36,24 @@ pub fn coins(amount: Int) -> Text {
 
 pub fn promise(order: Order) -> Text {
   "You’ve promised the {order.buyer} {in_grams(order.grams)} in {order.due.label}, for {coins(order.coins)}."
+}
+
+pub fn shortfall(order: Order, grams: Int) -> Text {
+  "You have {in_grams(grams)} of the {in_grams(order.grams)}. You’ll be fined {coins(order.fine())}."
+}
+
+pub fn sale(sold: Sale) -> Text {
+  var sentences: List<Text> = match sold.delivery {
+    :no_order => []
+    :filled(order) => ["The {order.buyer} paid {coins(sold.order_coins)} for {in_grams(sold.to_order)}."]
+    :missed(order) => ["You missed the {order.buyer}’s order, and were fined {coins(-sold.order_coins)}."]
+  }
+
+  if sold.to_gate > 0 {
+    sentences.push("The gate paid {coins(sold.gate_coins)} for {in_grams(sold.to_gate)}.")
+  }
+
+  sentences.join(" ")
 }
 
 pub fn weather(now: Weather) -> Text {

@@ -9,6 +9,7 @@ import ./fruiting { weight_of }
 import ./knock { Spot }
 import ./luck { Luck }
 import ./market { Market }
+import ./orders { Order, terms_in }
 import ./promises {
   bears_only_if_forced, concerns, has_its_effect, is_allowed, picked_by, trades_as_promised,
 }
@@ -118,6 +119,18 @@ pub fn Yard.grams_to_sell(self) -> Int {
   market = @market else return 0
   standing = @places.sum(place => if place is some(log) { weight_of(log.mushrooms) } else { 0 })
   @grams_picked() + standing - market.grams_sold()
+}
+
+// The order that would be missed if the month ended now.
+pub fn Yard.unmet_order(self) -> Order? {
+  claim (result is not none)
+    == (@market is some(market)
+      and market.taken.has(@month)
+      and terms_in(@month) is some((grams, _))
+      and @grams_to_sell() < grams)
+
+  :missed(order) = (try @market).sale_of(@grams_to_sell()).delivery else return none
+  order
 }
 
 // What the player is told of the vigor of a log on the woodpile.

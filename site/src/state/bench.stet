@@ -33,6 +33,7 @@ pub fn choose(chosen: Place) {
 // The game has been replaced, so nothing that was under way still makes sense.
 pub fn clear() {
   split.stop()
+  wait.stop()
   choose(0)
 }
 
@@ -48,15 +49,26 @@ fn attempt(move: Move) -> Bool {
   outcome == :made
 }
 
-pub fn wait(months: Int) {
+pub action wait(months: Int) {
+  skip if running
+
+  if game.current.unmet_order() is some(order) {
+    cost = words.shortfall(order, game.current.grams_to_sell())
+    if not await is_sure("Miss the {order.buyer}’s order?", cost, "Wait anyway") { return }
+  }
+
   choose(@place)
-  picked_before = game.current.grams_picked()
+  (start, picked_before) = (game.current.month, game.current.grams_picked())
   for _ in 0..min(months, game.current.months_left()) {
     if not attempt(:wait) { return }
+    if game.current.unmet_order() is not none { break }
   }
 
   picked = game.current.grams_picked() - picked_before
-  if picked > 0 {
+  if game.current.market is some(market) {
+    // Of the months that have passed, only the first can have had a crop or an order.
+    if market.ledger.last() is some(sale) and sale.month == start { @notice = words.sale(sale) }
+  } else if picked > 0 {
     @notice = "You picked the {words.weight(picked)} that was still on the logs."
   }
 }

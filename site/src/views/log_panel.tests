@@ -73,12 +73,14 @@ test "a thump brings mushrooms, which count toward the harvest once they're pick
 }
 
 test "waiting in the middle of a soak loses nothing" {
-  tab = open_tab("/")
+  (rules, notice) = each(
+    (1, "You picked the 2.63 kg that was still on the logs."),
+    (2, "The gate paid 26 coins for 2,635 g."),
+  )
+  tab = open_game(Record { seed: 9, rules })
   tab.click("Soak")
   tab.click("Wait a month")
-  harvest = text_of(tab, "#harvest")
-  expect harvest.ends_with(" kg")
-  expect text_of(tab, ".notice") == "You picked the {harvest} that was still on the logs."
+  expect text_of(tab, "#harvest") == "2.63 kg" and text_of(tab, ".notice") == notice
   expect not tab.is_disabled("Soak")
 }
 
