@@ -45,8 +45,12 @@ pub fn shortfall(order: Order, grams: Int) -> Text {
 pub fn sale(sold: Sale) -> Text {
   var sentences: List<Text> = match sold.delivery {
     :no_order => []
-    :filled(order) => ["The {order.buyer} paid {coins(sold.order_coins)} for {in_grams(sold.to_order)}."]
-    :missed(order) => ["You missed the {order.buyer}’s order, and were fined {coins(-sold.order_coins)}."]
+    :filled(order) => [
+      "The {order.buyer} paid {coins(sold.order_coins)} for {in_grams(sold.to_order)}.",
+    ]
+    :missed(order) => [
+      "You missed the {order.buyer}’s order, and were fined {coins(-sold.order_coins)}.",
+    ]
   }
 
   if sold.to_gate > 0 {
@@ -165,12 +169,20 @@ pub fn fruiting_weather(month: Month) -> Text {
   }
 }
 
-pub table rank(grams: Int) -> Str {
-  19000.. => "Master of the grove"
-  16000.. => "Log whisperer"
-  11000.. => "Market grower"
-  6000..  => "Patient gardener"
-  else    => "Hopeful beginner"
+const ranks: List<Text> = [
+  "Hopeful beginner",
+  "Patient gardener",
+  "Market grower",
+  "Log whisperer",
+  "Master of the grove",
+]
+
+pub fn rank_by_weight(grams: Int) -> Text {
+  ranks[[6000, 11000, 16000, 19000].count(step => grams >= step)]
+}
+
+pub fn rank_by_purse(purse: Int) -> Text {
+  ranks[[150, 280, 380, 480].count(step => purse >= step)]
 }
 
 pub table refusal(reason: Refusal) -> Str {

@@ -16,13 +16,25 @@ test knock {
 
 expect weather(Weather { time: :january, sky: :wet }) == "-2 °C and snowy"
 
-expect [5999, 6000, 11000, 16000, 19000].map(grams => Text(rank(grams))) == [
+expect [5999, 6000, 11000, 16000, 19000].map(grams => rank_by_weight(grams)) == [
   "Hopeful beginner",
   "Patient gardener",
   "Market grower",
   "Log whisperer",
   "Master of the grove",
 ]
+
+test rank_by_purse {
+  -35 => "Hopeful beginner"
+  149 => "Hopeful beginner"
+  150 => "Patient gardener"
+  279 => "Patient gardener"
+  280 => "Market grower"
+  379 => "Market grower"
+  380 => "Log whisperer"
+  479 => "Log whisperer"
+  480 => "Master of the grove"
+}
 
 test "the film's caption says what a forcing gave, and what it wasted" {
   var wood = Wood()

@@ -75,6 +75,10 @@ pub fn Market.purse(self) -> Int {
 
 pub fn Market.grams_sold(self) -> Int { @ledger.sum(sale => sale.picked) }
 
+pub fn Market.orders_filled(self) -> Size { @ledger.count(sale => sale.delivery is :filled(_)) }
+
+pub fn Market.orders_missed(self) -> Size { @ledger.count(sale => sale.delivery is :missed(_)) }
+
 pub fn Market.taken_order(self, due: Month) -> Order? {
   if @taken.has(due) { order_in(due) } else { none }
 }

@@ -110,6 +110,10 @@ pub fn Yard.grams_picked(self) -> Int {
   @places.sum(place => place?.grams_picked else 0) + @split_logs.sum(log => log.grams_picked)
 }
 
+pub fn Yard.fruitless_forcings(self) -> Int {
+  @all_logs().sum(log => log.forcings.size - log.flush_count())
+}
+
 // What would be sold if the month ended now, which takes in the mushrooms that are still standing.
 pub fn Yard.grams_to_sell(self) -> Int {
   claim if @market is some(market) {

@@ -30,6 +30,10 @@ pub var revision = 0
 live best = storage.slot("best-grams", 0)
 pub live best_grams = @best.value
 
+// A purse can end below 0, so there's no best until a game has ended.
+live richest = storage.slot<Int?>("best-purse", none)
+pub live best_purse = @richest.value
+
 fn new_seed() -> u32 { u32(Random.below(1_000_000_000)) }
 
 fn saved_text() -> Text? { Storage.get(:local, save_key) }
@@ -46,6 +50,9 @@ pub fn play(move: Move) -> Outcome {
   if @current.is_over() {
     grams = @current.grams_picked()
     @best.change(it => it = max(it, grams))
+    if @current.market?.purse() is some(purse) {
+      @richest.change(it => it = max(it else purse, purse))
+    }
   }
 
   :made

@@ -123,6 +123,16 @@ test "the best harvest is the best of any tab's" {
   expect tab.stored(:local, "best-grams") == higher
 }
 
+test "the best purse is the best of any tab's, even below 0" {
+  // This game's only sale is a fine of 35 coins.
+  (theirs, higher): (Text?, Text) = each((none, "-35"), (some("-36"), "-35"), (some("-34"), "-34"))
+  tab = open_game(Record { seed: 1, rules: 2, moves: [Move.take_order(28)] + finished[1..] })
+  if theirs is some(text) { save_unheard(tab, "best-purse", text) }
+  tab.click("Wait a month")
+  expect tab.stored(:local, "best-purse") == higher
+  expect text_of(tab, "#best").starts_with("Your best purse is {higher.replace("-", "−")} coins")
+}
+
 test "a question about splitting is dropped if another tab changes the game" {
   set_time_limit(2m)
   (first, second) = (open_tab("/"), open_tab("/"))
