@@ -2,9 +2,13 @@
 // what's hidden in a log.
 import ./rules/bed_log { BedLog }
 import ./rules/calendar { first_month, is_frozen }
-import ./rules/yard { Place, Yard }
+import ./rules/forecast { seem_alike }
+import ./rules/yard { Place, Yard, place_count }
 
 const nearly_spent_percent = 85
+
+const about_vigor =
+  "Your new logs are slow, steady or lively. Wait, and then knock and weigh to tell which is which."
 
 pub fn advice(yard: Yard, place: Place) -> Str {
   if yard.is_over() { return "" }
@@ -12,6 +16,10 @@ pub fn advice(yard: Yard, place: Place) -> Str {
   if not log.mushrooms.is_empty() { return "" }
   if yard.month == first_month { return first_lesson(yard, log) }
   if is_frozen(yard.month) { return "Nothing grows in the frost. Wait for spring." }
+  if yard.unmet_order() is not none {
+    return "An order is due this month. Every log’s crop counts toward it."
+  }
+
   if yard.months_left() == 1 {
     return "This is the last month for a crop, so hold nothing back."
   }
@@ -24,22 +32,49 @@ pub fn advice(yard: Yard, place: Place) -> Str {
 }
 
 fn first_lesson(yard: Yard, log: BedLog) -> Str {
+  has_room = yard.places.any(place => place is none)
+  lacks_orders = yard.market is some(market) and market.taken.is_empty()
   if log.drilled_in < first_month and log.forcings.is_empty() {
     return match log.chalk.size {
       0 => "Your grandmother left you this log, with shiitake hidden inside. Is it ready to fruit? Press the bark to knock on it."
       1 | 2 => "One spot can mislead you. Try a few more."
-      else => "If the gauge of food is well past its notch, give the log a thump."
+      _ if yard.market is none =>
+        "If the gauge of food is well past its notch, give the log a thump."
+      _ if log.weighings.is_empty() =>
+        "Now weigh it, for a forecast of what a thump or a soak would give."
+      _ if lacks_orders =>
+        "Is that enough for an order? Press Orders to promise a crop. A missed one is fined."
+      _ if has_room => "Mushrooms don’t keep, so thump this log in the order’s month. For now, choose an empty place and drill."
+      else => about_vigor
     }
   }
 
-  if yard.places.any(place => place is none) {
+  if has_room {
     "There’s room for more logs. Choose an empty place above, and drill one."
-  } else {
+  } else if yard.market is none {
     "The stack is full. Wait until autumn, and then knock to hear how it’s coming on."
+  } else if lacks_orders {
+    "Each month’s crop is sold when you wait. An order pays far more than the gate, so press Orders."
+  } else {
+    about_vigor
   }
 }
 
-test "the first month leads the player from a knock to a full stack" {
+// Two yards that have looked and sounded the same get the same advice.
+pub proof fn advice_keeps_secrets(a: Yard, b: Yard, place: Place) {
+  require a.month == b.month, identical(a.market, b.market), a.grams_to_sell() == b.grams_to_sell()
+  require every at in 0..place_count {
+    match (a.places[at], b.places[at]) {
+      (some(one), some(other)) => seem_alike(one, other)
+      (none, none) => true
+      else => false
+    }
+  }
+
+  claim advice(a, place) == advice(b, place)
+}
+
+test "under rules 1, the first month leads the player from a knock to a full stack" {
   var yard = Yard(1, 1)
   expect advice(yard, 0).starts_with("Your grandmother")
   yard.play(:knock(0, 1))
@@ -52,6 +87,29 @@ test "the first month leads the player from a knock to a full stack" {
   expect advice(yard, 0).starts_with("There’s room")
   for place in 1..4 { yard.play(:drill(place, :oak, [0])) }
   expect advice(yard, 3).starts_with("The stack is full")
+}
+
+test "the first month teaches the forecast, orders and vigor, and an order is pointed out when due" {
+  var yard = Yard(9, 2)
+  for spot in [1, 2, 3] { yard.play(:knock(0, spot)) }
+  expect advice(yard, 0).starts_with("Now weigh it")
+  yard.play(:weigh(0))
+  expect advice(yard, 0).starts_with("Is that enough for an order?")
+  yard.play(:take_order(28))
+  expect advice(yard, 0).starts_with("Mushrooms don’t keep")
+  for place in 1..4 { yard.play(:drill(place, :oak, [0])) }
+  expect advice(yard, 0) == about_vigor and advice(yard, 3) == about_vigor
+  yard.play(:wait)
+  expect advice(yard, 3).starts_with("An order is due")
+  yard.play(:force(0, :thump))
+  expect advice(yard, 3) == ""
+}
+
+test "a player who thumps at once still hears of orders" {
+  var yard = Yard(9, 2)
+  yard.play(:force(0, :thump))
+  for place in 1..4 { yard.play(:drill(place, :oak, [0])) }
+  expect advice(yard, 3).ends_with("press Orders.")
 }
 
 test "a spent log is only pointed out once it has been weighed" {

@@ -37,8 +37,16 @@ test "the first screen says what to do, and the help opens and closes" {
   expect tab.has_text(css(".advice"), "Press the bark to knock on it.")
   tab.click("How to play")
   expect tab.has_text(css("dialog"), "One that has 30 dots")
+  for lesson in ["forecast", "lively", "fined half"] { expect tab.has_text(css("dialog"), lesson) }
   tab.click("Got it")
   expect tab.count(css("dialog")) == 0
+}
+
+test "the help for a game under rules 1 leaves out orders and vigor" {
+  tab = open_still(Record { seed: 9 })
+  tab.click("How to play")
+  expect tab.has_text(css("dialog"), "Grow as much as you can.")
+  for lesson in ["lively", "fined half"] { expect not tab.has_text(css("dialog"), lesson) }
 }
 
 test "pressing a place in the stack brings it to the bench" {
@@ -63,6 +71,15 @@ test "the page fits a phone" {
   expect not tab.overflows_horizontally(css("html"))
 }
 
+fn open_phone(is_touch: Bool) -> BrowserTab {
+  tab = open_blank_tab()
+  if is_touch { tab.add_touch_screen() }
+  tab.resize(390, 800)
+  tab.set_reduced_motion(true)
+  tab.visit("/")
+  tab
+}
+
 // Each of these is whole on an unscrolled screen, and below the one before it.
 fn expect_play_in_view(tab: BrowserTab, rules: Int = 2) {
   var bottom = tab.bounding_box(css("h1")).y
@@ -85,11 +102,7 @@ fn expect_play_in_view(tab: BrowserTab, rules: Int = 2) {
 
 test "a phone shows the log, the message, the knocks left, Thump and Soak without scrolling" {
   set_time_limit(2m)
-  tab = open_blank_tab()
-  if each(false, true) { tab.add_touch_screen() }
-  tab.resize(390, 800)
-  tab.set_reduced_motion(true)
-  tab.visit("/")
+  tab = open_phone(each(false, true))
   expect_play_in_view(tab)
 
   // This brings the longest message, which has the longest advice under it.
@@ -111,11 +124,7 @@ test "a phone shows the log, the message, the knocks left, Thump and Soak withou
 
 test "a phone also shows the purse and the order, from the promise to the sale" {
   set_time_limit(2m)
-  tab = open_blank_tab()
-  if each(false, true) { tab.add_touch_screen() }
-  tab.resize(390, 800)
-  tab.set_reduced_motion(true)
-  tab.visit("/")
+  tab = open_phone(each(false, true))
   tab.store(:local, "game", json.encode(new_game))
   for month in ["May", "June"] { take_order(tab, month) }
   expect_play_in_view(tab)
@@ -135,6 +144,30 @@ test "a phone also shows the purse and the order, from the promise to the sale" 
     expect_play_in_view(tab)
     expect not tab.overflows_horizontally(css("#next-order"))
   }
+}
+
+test "on a phone, neither the first month's lessons nor a fine push Thump out of view" {
+  set_time_limit(2m)
+  tab = open_phone(true)
+  tab.store(:local, "game", json.encode(new_game))
+  for button in ["Knock at top 2", "Knock at top 3", "Knock at top 4", "Weigh"] {
+    tab.click(button)
+  }
+
+  // Weigh is below the fold, so this goes back to the top.
+  tab.scroll_by(css(".stage"), 0, -2000)
+  expect becomes_true(2s, () => tab.bounding_box(css("h1")).y >= 0.0)
+  expect_play_in_view(tab)
+  for month in ["May", "June"] { take_order(tab, month) }
+  expect text_of(tab, ".advice").starts_with("Mushrooms don’t keep")
+  expect_play_in_view(tab)
+  for button in ["Thump", "Wait a month", "Soak", "Wait a month", "Wait anyway"] {
+    tab.click(button)
+  }
+
+  expect text_of(tab, ".notice").contains("fined")
+    and text_of(tab, ".advice").starts_with("An order")
+  expect_play_in_view(tab)
 }
 
 test "only a phone has the weight after Thump and Soak" {

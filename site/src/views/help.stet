@@ -3,9 +3,12 @@ import icons { Icon }
 import widgets/dialog
 import ../rules/bed_log { knocks_per_month }
 import ../rules/fruiting { enough_dots }
+import ../rules/market { grams_per_coin }
+import ../state/game
 
 pub view HelpButton() {
   var is_open = false
+  live has_orders = game.current.market is not none
 
   <button
     class="ghost icon"
@@ -18,7 +21,10 @@ pub view HelpButton() {
   if @is_open {
     <dialog.Dialog class="help" aria-label="How to grow shiitake" on.close={@is_open = false}>
       <h2 tabindex="-1" autofocus>"How to grow shiitake"</h2>
-      <p>"You have three years and room for four logs. Grow as much as you can."</p>
+      <p>
+        "You have three years and room for four logs. "
+        if @has_orders { "Earn as much as you can." } else { "Grow as much as you can." }
+      </p>
       <ol>
         <li>
           <b>"Drill. "</b>
@@ -30,7 +36,7 @@ pub view HelpButton() {
         </li>
         <li>
           <b>"Knock and weigh. "</b>
-          "A knock tells you the commonest wood beneath it, and the shiitake’s food there. It never lies, but you get {knocks_per_month} a month for each log, and it can’t tell you whether colonies have joined up. The scale tells you how damp a log is, and how far it’s eaten."
+          "A knock tells you the commonest wood beneath it, and the shiitake’s food there. It never lies, but you get {knocks_per_month} a month for each log, and it can’t tell you whether colonies have joined up. The scale tells you how damp a log is, and how far it’s eaten. Do both in one month for a forecast, which takes your estimate to be one colony. Each log’s tab shows its estimate, its crop or that it’s resting."
         </li>
         <li>
           <b>"Startle. "</b>
@@ -40,8 +46,24 @@ pub view HelpButton() {
           <b>"Split. "</b>
           "When a log is spent, open it to see the borders, and replay its life beside your knocks."
         </li>
+        if @has_orders { <Trading/> }
       </ol>
       <button class="primary" on.click={@is_open = false}>"Got it"</button>
     </dialog.Dialog>
   }
+}
+
+view Trading() {
+  <li>
+    <b>"Get to know each log. "</b>
+    "Of each three that you drill, one is slow, one steady and one lively, with shiitake that grows at half, the same or twice the usual pace. You’re only told which if you split it at six months or older."
+  </li>
+  <li>
+    <b>"Promise. "</b>
+    "Press Orders to take any that’s due in the next three months. It can’t be given back. “Wait three” stops when one is due."
+  </li>
+  <li>
+    <b>"Sell. "</b>
+    "Mushrooms don’t keep, so each month’s crop is sold when you wait. An order takes just its weight and pays in full. If there’s too little, it takes nothing, and you’re fined half its pay. The rest goes at the gate, for a coin per full {grams_per_coin} g. The ledger at the foot of the page has it all, and your rank goes by your purse."
+  </li>
 }
