@@ -41,7 +41,10 @@ pub type Market {
   // Each order that has been taken is known by the month in which it's due.
   pub readonly taken: List<Month> = [],
   pub readonly ledger: List<Sale> = [],
+  pub readonly grams_sold: Int = 0,
 }
+  claim @grams_sold == @ledger.sum(sale => sale.picked)
+
   // No month is in the ledger twice, or before it has ended.
   claim every later in 0..@ledger.size {
     every earlier in 0..later { @ledger[earlier].month < @ledger[later].month }
@@ -66,14 +69,14 @@ pub fn Market.new(month: Month) -> Market {
   Market { month }
 }
 
+spec fn takings(ledger: [Sale]) -> Int { ledger.sum(sale => sale.order_coins + sale.gate_coins) }
+
 // The purse isn't stored, so it can't disagree with the ledger.
 pub fn Market.purse(self) -> Int {
-  claim result == @ledger.sum(sale => sale.order_coins + sale.gate_coins)
+  claim result == takings(@ledger)
 
   @ledger.sum(sale => sale.coins())
 }
-
-pub fn Market.grams_sold(self) -> Int { @ledger.sum(sale => sale.picked) }
 
 pub fn Market.orders_filled(self) -> Size { @ledger.count(sale => sale.delivery is :filled(_)) }
 
@@ -135,16 +138,17 @@ pub spec fn was_closed(before: Market, after: Market, picked: Int) -> Bool {
 pub fn Market.close_month(edit self, picked: Size) {
   require @month < last_month
   claim was_closed(old self, self, picked)
-  claim @grams_sold() == old @grams_sold() + picked
+  claim @grams_sold == old @grams_sold + picked
 
   // Only a broken promise ever costs the player anything, and nothing is paid for nothing.
-  claim if @purse() < old @purse() {
+  claim if takings(@ledger) < takings(old @ledger) {
     @taken.has(old @month) and terms_in(old @month) is some((grams, _)) and picked < grams
   }
 
-  claim if picked == 0 { @purse() <= old @purse() }
+  claim if picked == 0 { takings(@ledger) <= takings(old @ledger) }
 
   sale = @sale_of(picked)
   if picked > 0 or sale.delivery != :no_order { @ledger.push(sale) }
+  @grams_sold += picked
   @month += 1
 }

@@ -45,7 +45,7 @@ test "May's order is filled by 2,000 g and missed by a gram less, and the gate g
 test "grams that the gate didn't pay for aren't carried over, and an order that isn't taken gets none" {
   var market = Market(april)
   for grams in [99, 2099, 99] { market.close_month(grams) }
-  expect market.ledger.map(sale => sale.coins()) == [0, 20, 0] and market.grams_sold() == 2297
+  expect market.ledger.map(sale => sale.coins()) == [0, 20, 0] and market.grams_sold == 2297
 }
 
 test "taking this May's order doesn't take next May's" {

@@ -59,14 +59,18 @@ spec fn grams_on(place: BedLog?) -> Int {
   if place is some(log) { total_grams(log.mushrooms) } else { 0 }
 }
 
-// Only waiting sells or fines, and it sells all that's been picked since the last wait.
+pub spec fn total_picked(yard: Yard) -> Int {
+  yard.places.sum(place => place?.grams_picked else 0)
+    + yard.split_logs.sum(log => log.grams_picked)
+}
+
+// Only waiting sells or fines. It sells all that's been picked and isn't yet sold, including what
+// it picks itself.
 pub spec fn trades_as_promised(move: Move, was: Yard, now: Yard) -> Bool {
+  harvest = total_picked(was) + picked_by(:wait, was)
   match (move, was.market, now.market) {
-    (:wait, some(before), some(after)) => was_closed(
-      before,
-      after,
-      now.grams_picked() - before.grams_sold(),
-    ) and after.grams_sold() == now.grams_picked()
+    (:wait, some(before), some(after)) =>
+      was_closed(before, after, harvest - before.grams_sold) and after.grams_sold == harvest
     (:take_order(due), some(before), some(after)) =>
       after.taken == before.taken + [due] and after.ledger == before.ledger
     else => identical(now.market, was.market)

@@ -11,7 +11,8 @@ import ./luck { Luck }
 import ./market { Market }
 import ./orders { Order, terms_in }
 import ./promises {
-  bears_only_if_forced, concerns, has_its_effect, is_allowed, picked_by, trades_as_promised,
+  bears_only_if_forced, concerns, has_its_effect, is_allowed, picked_by, total_picked,
+  trades_as_promised,
 }
 import ./timber { Timber }
 import ./vigor { Vigor, months_to_tell, vigor_for }
@@ -76,24 +77,33 @@ pub type Yard {
     every place in 0..place_count { bears_only_if_forced(old @places[place], @places[place]) }
   }
 
+spec fn is_unused(log: BedLog) -> Bool {
+  log.harvest() == 0 and log.mushrooms.is_empty() and log.forcings.is_empty()
+}
+
 pub fn Yard.new(seed: u32, rules: Rules) -> Yard {
   claim terminates
   claim result.rules == rules and result.drillings == 0
   claim if result.market is some(market) { market.taken.is_empty() and market.ledger.is_empty() }
   claim result.split_logs.is_empty()
   claim every place in result.places {
-    if place is some(log) {
-      log.harvest() == 0
-        and log.mushrooms.is_empty()
-        and log.forcings.is_empty()
-        and log.vigor == :steady
-    }
+    if place is some(log) { is_unused(log) and log.vigor == :steady }
   }
 
   market: Market? = if rules == 1 { none } else { Market(heirloom_month) }
   var yard = Yard { rules, luck: Luck { seed }, month: heirloom_month, market }
   yard.plant(0, :oak, Pattern.diamond.holes(), :steady)
-  while yard.month < first_month { yard.pass_month() }
+  while yard.month < first_month {
+    invariant every place in yard.places {
+      if place is some(log) { is_unused(log) and log.vigor == :steady }
+    }
+
+    invariant yard.split_logs.is_empty()
+    invariant if yard.market is some(books) { books.taken.is_empty() and books.ledger.is_empty() }
+
+    yard.pass_month()
+  }
+
   yard
 }
 
@@ -107,6 +117,8 @@ pub fn Yard.is_over(self) -> Bool { @month == last_month }
 pub fn Yard.all_logs(self) -> List<BedLog> { @places.filter_map(place => place) + @split_logs }
 
 pub fn Yard.grams_picked(self) -> Int {
+  claim result == total_picked(self)
+
   @places.sum(place => place?.grams_picked else 0) + @split_logs.sum(log => log.grams_picked)
 }
 
@@ -117,12 +129,12 @@ pub fn Yard.fruitless_forcings(self) -> Int {
 // What would be sold if the month ended now, which takes in the mushrooms that are still standing.
 pub fn Yard.grams_to_sell(self) -> Int {
   claim if @market is some(market) {
-    result == @grams_picked() + picked_by(:wait, self) - market.grams_sold()
+    result == total_picked(self) + picked_by(:wait, self) - market.grams_sold
   }
 
   market = @market else return 0
   standing = @places.sum(place => if place is some(log) { weight_of(log.mushrooms) } else { 0 })
-  @grams_picked() + standing - market.grams_sold()
+  @grams_picked() + standing - market.grams_sold
 }
 
 // The order that would be missed if the month ended now.
@@ -151,8 +163,8 @@ pub fn Yard.named_vigor(self, index: Int) -> Vigor? {
 
 pub fn Yard.play(edit self, move: Move) {
   claim terminates
-  claim @grams_picked()
-    == old @grams_picked() + (if succeeds { picked_by(move, old self) } else { 0 })
+  claim total_picked(self)
+    == total_picked(old self) + (if succeeds { picked_by(move, old self) } else { 0 })
   claim succeeds == is_allowed(move, old self)
   claim if fails { identical(self, old self) }
   claim if succeeds { trades_as_promised(move, old self, self) }
@@ -243,6 +255,16 @@ fn Yard.take_order(edit self, due: Month) {
 
 fn Yard.pass_month(edit self) {
   require @month < last_month
+  claim trades_as_promised(:wait, old self, self)
+  claim @month == old @month + 1
+  claim identical(self, Yard { ..old self, month: @month, places: @places, market: @market })
+  claim total_picked(self) == total_picked(old self) + picked_by(:wait, old self)
+  claim every place in 0..place_count { has_its_effect(:wait, old @places[place], @places[place]) }
+  claim every place in 0..place_count {
+    if (old @places[place]) is some(before) and @places[place] is some(after) {
+      only_ages(before.wood, after.wood) and after.vigor == before.vigor
+    }
+  }
 
   (weather, stacking, crop) = (@weather(), @stacking, @grams_to_sell())
   for edit place in @places {

@@ -61,6 +61,8 @@ pub action wait(months: Int) {
   (start, picked_before) = (game.current.month, game.current.grams_picked())
   for _ in 0..min(months, game.current.months_left()) {
     if not attempt(:wait) { return }
+
+    // A new month has no crop yet, so this stops at every taken order.
     if game.current.unmet_order() is not none { break }
   }
 
