@@ -61,25 +61,38 @@ keeps the earlier months' weights. Restacking changes no log, and no move but wa
 that it doesn't name. Each new month gives every log five knocks and ends its rest. A log that has
 been split never changes again, and a move that's refused changes nothing.
 
-**Every gram picked in a finished month is sold exactly once, in that month.** The purse is the sum
-of the ledger. Each taken order is paid or fined exactly once, when its month ends. It gets exactly
-its weight and pays in full, or gets nothing and costs half its pay. The rest goes at the gate, for a
-coin per full 100 g. An order can be taken one to three months before it's due, and never given back.
+**Every gram picked in a finished month is sold exactly once, in that month.** It's proved that only
+waiting sells. It sells all that's been picked and isn't yet sold, including what it picks itself,
+in one new row of the ledger for the month that's ending. No earlier row changes, and the purse is
+the sum of the rows.
 
-**Logs differ.** Each run of three drillings has a slow, a steady and a lively log, whose shiitake
-spreads and digests at half, the same and twice the usual pace. Grandmother's oak is steady. Only
-splitting a log that's at least six months old names its vigor.
+**Each taken order is paid or fined exactly once.** It's proved that an order can be taken just when
+it's one to three months off and not taken already, and is never given back. Once its month has
+ended, that month has exactly one row. There the order gets exactly its weight and pays in full, or,
+if too little was picked, gets nothing and costs half its pay. The rest goes at the gate, for a coin
+per full 100 g. Nothing but a missed order ever lowers the purse.
+
+**Logs differ.** It's proved that each run of three drillings has a slow, a steady and a lively log,
+that Grandmother's oak is steady, and that a log's vigor never changes. The rules name a vigor just
+for a log that was split at six months or older. That the page names no other, that the shuffle is
+even, and that the shiitake's pace is halved or doubled, is only tested.
 
 **Forecasts, tabs and advice tell nothing about a log's inside that you haven't heard, weighed or
-seen.** A forecast goes by this month's knocks and weighing, as if the estimate were one colony.
+seen.** It's proved that two logs get the same forecast, and the same crop, rest or estimate for
+their tabs, if they have the same timber, dates, chalk, weighings and standing mushrooms, and were
+last forced in the same month. Two yards of such logs get the same advice, given the same orders,
+ledger and grams to sell. A forecast is proved to have figures just when the log has been knocked
+and weighed this month, seems to have 30 dots, and isn't frozen or resting. The figures themselves,
+and how the page shows all this, are only tested.
 
-**Every game under rules 1 comes out exactly as it did.** It has no orders, purse or vigor. New games
-have rules 2.
+**Every game under rules 1 comes out exactly as it did.** It's proved that such a game has no orders
+or purse, and only steady logs. The rest is only tested, against games that were recorded before
+there were other rules.
 
 ### Where the proofs stop
 
-They're about the game in rules/. Every move is proved to end, but they say nothing of one that
-panics, as it would if a sum of grams overflowed.
+They're about the game in rules/, and the advice. Every move is proved to end, but they say nothing
+of one that panics, as it would if a sum of grams overflowed.
 
 A few claims go on into the picture, and rest on Stet's experimental model of a page. The bench
 only draws its own log's marks and standing mushrooms, and asks for a mark to be bright only if it's
@@ -97,12 +110,18 @@ The rest is only tested:
 - **The rest of the page.** Tests check that each control makes just its own move, and that each
   spot's button lies over its wood. They read the mushrooms and the split face back from the canvas.
 - **A phone's screen.** At 390 by 800 pixels, tests check that each spot is at least 40 each way and
-  the chalk's type at least 11, and that the log, the message, the knocks left, Thump and Soak are
-  all in view. The longest message leaves little room, so a wider font could push the buttons off.
+  the chalk's type at least 11, and that the purse, the order, the log, the message, the knocks
+  left, Thump and Soak are all in view. The longest message leaves little room, so a wider font
+  could push the buttons off.
+- **Orders on the page.** Tests read back the list, the purse, the messages, the ledger and the
+  ending, and check when a wait stops or asks. Random games compare the ledger with a plain model.
 - **The weight chart.** Tests read the bars against the scale, the years and the key, and the list
   of weighings that a screen reader gets. Nothing has been tried with a real screen reader.
-- **The weather, weights, saving and the game's balance.** One test plays whole games, to check that
-  listening pays better than thumping blindly.
+- **The weather, weights, saving and the game's balance.** Tests play whole games, to check that
+  listening pays better than thumping blindly, and earns at least a fifth more than forcing and
+  promising by a log's age. Over 100 seeds that's 452 coins to 336. It doesn't hold against every
+  blind player: a fixed plan for all 32 months, found by a search that isn't kept here, averaged 460
+  with no knocks, and a listener tuned by a like search 486.
 
 ## Saved games
 
@@ -121,7 +140,7 @@ date.
   the game without them.
 - The notice stays until it's dismissed, or the player moves or starts a new game in any tab.
   Dismissing it saves nothing, so a reload brings it back until then.
-- The best harvest is saved apart from the game, and is kept in every case.
+- The best harvest and the best purse are saved apart from the game, and are kept in every case.
 
 It's proved that a save opens with no loss to report only if the game's record is the very one that
 was saved, and that the count of moves left out is how many that record lacks. It's only tested that
@@ -129,18 +148,19 @@ a sound save is accepted, that the yard is the one that the record's moves make,
 shows the right notice. Damage that leaves another sound game, such as a changed digit in the seed,
 can't be noticed.
 
-**A game is never replayed by rules other than those that it was played by.** It's proved that only
-a record with this page's number is ever replayed. No proof makes the number go up when it should.
+**A game is never replayed by rules other than those that it was played by.** The page has rules 1
+and 2. It's proved that a record is only replayed if it has one of those numbers, in a yard that has
+the same one, and that a new game has rules 2. No proof makes the number go up when it should.
 
-**Raise `rules_number` in rules/record.stet** whenever the same seed and moves could come out
-differently: other wood, knocks, weights or crops, or a move that's newly allowed or refused. Nearly
-any change to a number, a table or the use of luck in rules/ does that. Raise it for a new kind of
-move too. Words, pictures and sounds don't count. Never use a number twice, and leave the default
-for a save with no number at 1. The page has only one set of rules, so raising it ends every game in
-progress, with a notice.
+**Raise `newest_rules` in rules/yard.stet** whenever the same seed and moves could come out
+differently: other wood, knocks, weights, crops or coins, or a move that's newly allowed or refused.
+Nearly any change to a number, a table or the use of luck in rules/ does that. Raise it for a new
+kind of move too. Words, pictures and sounds don't count. Never use a number twice, and leave the
+default for a save with no number at 1. Games in progress keep their own rules, so make the change
+depend on `Yard.rules`.
 
-The tests in rules/record.stet and rules/record.tests pin rules 1: every month's weather, the crop
-in each month, and some whole games. If one fails, raise the number before you change the test. They
+The tests in rules/record.stet and rules/record.tests pin rules 1 and 2: every month's weather, the
+crop in each month, the prices, and some whole games. If one fails, you've changed saved games. They
 notice most changes outside the calendar, but not all.
 
 ## Choices where the brief is silent
@@ -151,12 +171,20 @@ notice most changes outside the calendar, but not all.
 - A tie between kinds of wood gives the knock with the worse news. From worst to best, that's rattle
   (wild fungus), hollow (spent shiitake), ring (untouched wood) and thud (living shiitake).
 - A window up to 540 pixels wide is a phone's. There the picture is cropped to the log and the
-  stack, and is a fifth taller so that each spot is square. The weight comes after Thump and Soak.
+  stack, and is a fifth taller so that each spot is square. The weight and the key to the knocks
+  come after Thump and Soak.
 - Wild fungi never fruit. They only stain the cut end.
 - Where two fast fungi could take the same bit in the same week, the one on the left is favored. In
   warm, damp birch the shiitake wins such a bit from turkey tail about two times in three from the
   left, and one in twenty from the right. In the owner's model, plugs bunched on the left and their
   mirror image gave mean harvests within 0.4% of each other, so it stays.
+- Vigor halves or doubles the shiitake's weekly chances to spread and to digest. It doesn't change
+  the wild fungi, or how fast stored food is lost. No fungus moves more than a bit a week, so in
+  warm weather a lively beech or birch spreads along the grain at less than twice the pace.
+- A resting log has no forecast, since it can't be forced.
+- A game under rules 1 has the forecasts and the tabs too, since they change nothing in it.
+- While a thump or a soak plays out, its crop is kept off the tab and the order.
+- The first game to end sets the best purse, even if that's below 0.
 
 ## The code
 
