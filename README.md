@@ -9,6 +9,7 @@ when to startle it into fruiting.
 - **Knock** by pressing the bark, five times a month for each log, and **weigh** it.
 - **Thump** or **soak** it when you think that one colony has 30 dots of food. If you're too soon,
   the food is wasted.
+- **Add plugs** to a log that's lagging: up to eight more, once, when it's at least three months old.
 - **Split** it to see the borders, and replay its life with your knocks laid over the truth.
 - **Promise** a crop to the village, up to three months ahead. A filled order pays far more than the
   gate does, and a missed one is fined. Your rank goes by your purse.
@@ -84,6 +85,13 @@ last forced in the same month. Two yards of such logs get the same advice, given
 ledger and grams to sell. A forecast is proved to have figures just when the log has been knocked
 and weighed this month, seems to have 30 dots, and isn't frozen or resting. The figures themselves,
 and how the page shows all this, are only tested.
+
+**No log is given more plugs twice, or has two plugs in one hole.** Under rules 3, any log that's at
+least three months old can have one to eight more, in any season until the game ends. That costs
+nothing, and changes nothing else about the log. Their shiitake grows from the next wait.
+
+**Every game under rules 1 or 2 comes out exactly as it did,** and one under rules 3 with no added
+plugs comes out as under rules 2.
 
 **Every game under rules 1 comes out exactly as it did.** It's proved that such a game has no orders
 or purse, and only steady logs. The rest is only tested, against games that were recorded before
@@ -184,7 +192,17 @@ notice most changes outside the calendar, but not all.
 - A resting log has no forecast, since it can't be forced.
 - A game under rules 1 has the forecasts and the tabs too, since they change nothing in it.
 - While a thump or a soak plays out, its crop is kept off the tab and the order.
-- The first game to end sets the best purse, even if that's below 0.
+- The first game to end sets the best purse, even if that's below 0. Rules 2 and 3 share it.
+- Added plugs show at once, but their shiitake enters the wood at the start of the next wait, even
+  in winter. Any sooner, and it could make this month's chalk untrue. So a knock, a thump or a split
+  in the same month finds the wood as it was.
+- An added plug only takes in wood that's still untouched. One in wood that a fungus holds goes in
+  all the same, and the player isn't told, since that would give away what's inside.
+- The replay's frame for a thump or a soak has the plugs of that moment, so it leaves out any that
+  were added later in the month.
+- A save that was edited to drill one hole twice opens as it always did, and that hole has one plug.
+  Adding plugs with a hole named twice is refused.
+- Going to another log, looking into a split one or waiting cancels a choice of holes.
 
 ## The code
 
