@@ -108,6 +108,10 @@ test "random games under rules 2 come out as they did too" {
     (2, (99, 4511, u32(3296465038))),
     (3, (90, 6066, u32(1431446206))),
     (4, (95, 4233, u32(4085204675))),
+    (5, (87, 2245, u32(1920573326))),
+    (6, (98, 3901, u32(2292152884))),
+    (7, (88, 4242, u32(3749032247))),
+    (8, (108, 633, u32(2022552795))),
   )
   expect random_game(u32(seed), 2) == outcome
 }
