@@ -1,5 +1,5 @@
 // How the page puts the game's facts into words.
-import ./rules/bed_log { BedLog, Refusal }
+import ./rules/bed_log { BedLog, Refusal, months_before_more_plugs }
 import ./rules/calendar { Month, Weather, first_month, month_of_year, year_of }
 import ./rules/climate { Stacking }
 import ./rules/drilling { Pattern }
@@ -185,6 +185,9 @@ pub fn rank_by_purse(purse: Int) -> Text {
   ranks[[150, 280, 380, 480].count(step => purse >= step)]
 }
 
+const too_young =
+  "This log is too young for more plugs. It has to be {months_before_more_plugs} months old."
+
 pub table refusal(reason: Refusal) -> Str {
   :no_knocks_left => "You’ve used this month’s knocks on this log."
   :frozen         => "The log is frozen. Nothing will startle it until March."
@@ -193,6 +196,10 @@ pub table refusal(reason: Refusal) -> Str {
   :place_taken    => "There’s a log there already."
   :game_over      => "Your three years are up."
   :not_on_offer   => "That order can’t be taken now."
+  :older_rules => "Only a newer game can have more plugs."
+  :too_young => too_young
+  :had_more_plugs => "This log has had its extra plugs."
+  :hole_taken => "That hole already has a plug."
 }
 
 pub const overtaken = "The game had moved on in another tab, and this is how it stands now."

@@ -2,7 +2,7 @@
 import ./calendar { Month, Percent, Weather, is_frozen, last_month }
 import ./climate { Climate, Stacking, dampness_of, moisture_after }
 import ./colony { colonies }
-import ./drilling { Holes, plugged_wood }
+import ./drilling { Hole, Holes, hole_count, inoculate, plugged_wood }
 import ./film { Frame }
 import ./forcing { Force, Forcing, shock_of }
 import ./fruiting {
@@ -18,6 +18,7 @@ import ./weighing { Weighing, weigh_wood }
 import ./wood { Wood, only_ages }
 
 pub const knocks_per_month = 5
+pub const months_before_more_plugs = 3
 const moisture_when_cut = 66
 const moisture_when_soaked = 100
 
@@ -32,10 +33,16 @@ pub type Refusal =
   | place_taken
   | game_over
   | not_on_offer
+  | older_rules
+  | too_young
+  | had_more_plugs
+  | hole_taken
 
 pub type BedLog {
   pub readonly timber: Timber,
   pub readonly holes: Holes,
+  // These are empty until the log is given more plugs.
+  pub readonly extra_holes: List<Hole> = [],
   pub readonly luck: Luck,
   pub readonly vigor: Vigor,
   pub readonly drilled_in: Month,
@@ -88,6 +95,36 @@ pub fn BedLog.new(timber: Timber, holes: Holes, month: Month, luck: Luck, vigor:
 
 pub fn BedLog.age(self) -> Int { @month - @drilled_in }
 
+// The holes that have a plug. An edited save can drill a hole twice, but that's still one plug.
+pub fn BedLog.plugs(self) -> List<Hole> {
+  var plugs = List<Hole>()
+  for hole in 0..hole_count {
+    if @holes.has(Hole(hole)) or @extra_holes.has(Hole(hole)) { plugs.push(hole) }
+  }
+
+  plugs
+}
+
+pub fn BedLog.why_no_more_plugs(self) -> Refusal? {
+  if not @extra_holes.is_empty() { return :had_more_plugs }
+  if @month == last_month { return :game_over }
+  if @age() < months_before_more_plugs { :too_young } else { none }
+}
+
+pub spec fn was_plugged(before: BedLog, after: BedLog, holes: [Hole]) -> Bool {
+  identical(after, BedLog { ..before, extra_holes: after.extra_holes }) and after.extra_holes == holes
+}
+
+// The wood is left alone until the month ends, or this month's chalk might stop being true of it.
+pub fn BedLog.add_plugs(edit self, holes: Holes) {
+  if @why_no_more_plugs() is some(reason) { fail reason }
+  for index, hole in holes {
+    if @holes.has(hole) or holes[..index].has(hole) { fail Refusal.hole_taken }
+  }
+
+  @extra_holes = holes
+}
+
 // All that the log has borne, whether or not it has been picked.
 pub spec fn BedLog.harvest(self) -> Int { @grams_picked + total_grams(@mushrooms) }
 
@@ -112,6 +149,9 @@ pub fn BedLog.pass_month(edit self, weather: Weather, stacking: Stacking) {
 
   @pick_all()
   @film.push(Frozen.of(@present()))
+
+  // After their first month, the extra plugs have no untouched wood left to take.
+  inoculate(edit @wood, @extra_holes)
   climate = Climate(@timber, @moisture, weather, stacking, @vigor)
   (grain, luck) = (@luck_for(:grain), @luck_for(:growth).about(@month))
   grow_for_a_month(edit @wood, climate, grain, luck)

@@ -1,7 +1,7 @@
 // Where the plugs of shiitake go. A log has sixteen places for a hole along the top, and sixteen
 // along the bottom, and the player has the same few plugs for each log.
 import ./grid { Cell, cell_at, rows }
-import ./wood { Wood }
+import ./wood { Wood, only_ages }
 
 pub const holes_in_a_row = 16
 pub const hole_count = 2 * holes_in_a_row
@@ -53,8 +53,28 @@ pub fn plugged_wood(holes: [Hole]) -> Wood {
   claim is_just_plugged(result, holes)
 
   var wood = Wood()
+  inoculate(edit wood, holes)
+  wood
+}
+
+// The shiitake has taken the untouched bits in these holes, and nothing else has changed.
+pub spec fn was_inoculated(before: Wood, after: Wood, holes: [Hole]) -> Bool {
+  every cell: Cell {
+    after.bits[cell]
+      == if before.bits[cell] == :sound and holes.any(hole => is_in_plug(cell, hole)) {
+        :held(:shiitake, :threaded)
+      } else {
+        before.bits[cell]
+      }
+  }
+}
+
+pub fn inoculate(edit wood: Wood, holes: [Hole]) {
+  claim was_inoculated(old wood, wood, holes)
+  claim only_ages(old wood, wood) and wood.food_spent() == old wood.food_spent()
+
   for index, hole in holes {
-    invariant is_just_plugged(wood, holes[..index])
+    invariant was_inoculated(old wood, wood, holes[..index])
 
     for down in 0..plug_depth {
       for along in 0..plug_width {
@@ -62,8 +82,6 @@ pub fn plugged_wood(holes: [Hole]) -> Wood {
       }
     }
   }
-
-  wood
 }
 
 test "every pattern uses all the plugs, each in a hole of its own" (pattern: Pattern) {

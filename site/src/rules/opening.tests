@@ -40,15 +40,15 @@ test "a save with no number has the first rules" {
   expect open(`{"seed":9,"moves":["wait"]}`, 0) == open(`{"seed":9,"rules":1,"moves":["wait"]}`, 0)
 }
 
-test "a new game has rules 2, and a saved one keeps its own" {
-  expect open(none, 0).game.yard.rules == 2
-  rules = each(1, 2)
+test "a new game has rules 3, and a saved one keeps its own" {
+  expect open(none, 0).game.yard.rules == 3
+  rules = each(1, 2, 3)
   opening = open(json.encode(Record { seed: 9, rules }), 0)
   expect opening.loss is none and opening.game.yard.rules == opening.game.record.rules == rules
 }
 
 test "a save with any other number isn't played, whatever else it holds" {
-  number = each("0", "3", "99", "-1", "1.5", "99999999999999999999")
+  number = each("0", "4", "99", "-1", "1.5", "99999999999999999999")
   rest = each(`"seed":9,"moves":["wait"]`, `"seed":9,"moves":["prune"]`, `"turns":3`)
   expect open("\{{rest},\"rules\":{number}}", 5)
     == Opening { ..open(none, 5), loss: :other_version }
@@ -58,6 +58,7 @@ test "a save that's damaged isn't blamed on another version" {
   text = each(
     `{"seed":9,"rules":1,"moves":["prune"]}`,
     `{"seed":9,"rules":2,"moves":["prune"]}`,
+    `{"seed":9,"rules":3,"moves":["prune"]}`,
     `{"seed":9,"rules":"two","moves":["wait"]}`,
     `{"seed":9,"rules":null,"moves":["wait"]}`,
     `{}`,

@@ -1,5 +1,5 @@
 // What each move may do. `Yard.play` is proved against these, and no code calls them.
-import ./bed_log { BedLog, starts_afresh, was_forced, was_knocked, was_picked, was_weighed }
+import ./bed_log { BedLog, starts_afresh, was_forced, was_knocked, was_picked, was_plugged, was_weighed }
 import ./calendar { is_frozen, last_month }
 import ./drilling { is_just_plugged }
 import ./fruiting { total_grams }
@@ -12,6 +12,7 @@ pub spec fn concerns(move: Move, place: Int) -> Bool {
   match move {
     :drill(at, _, _) | :knock(at, _) | :weigh(at) | :force(at, _) | :pick(at) | :split(at) =>
       at == place
+    :add_plugs(at, _) => at == place
     :restack(_) | :take_order(_) => false
     :wait => true
   }
@@ -22,6 +23,7 @@ pub spec fn has_its_effect(move: Move, was: BedLog?, now: BedLog?) -> Bool {
   match (move, was, now) {
     (:drill(_, timber, holes), none, some(log)) => log.timber == timber
       and log.holes == holes
+      and log.extra_holes.is_empty()
       and is_just_plugged(log.wood, holes)
       and log.harvest() == 0
       and log.mushrooms.is_empty()
@@ -35,6 +37,7 @@ pub spec fn has_its_effect(move: Move, was: BedLog?, now: BedLog?) -> Bool {
       and after.weighings == before.weighings
       and after.grams_picked == before.harvest()
     (:pick(_), some(before), some(after)) => was_picked(before, after)
+    (:add_plugs(_, holes), some(before), some(after)) => was_plugged(before, after, holes)
     (:split(_), some(_), none) => true
     (:wait, some(before), some(after)) => after.month == before.month + 1
       and after.mushrooms.is_empty()
@@ -86,6 +89,13 @@ pub spec fn is_allowed(move: Move, yard: Yard) -> Bool {
     :force(place, _) =>
       yard.places[place] is some(log) and not is_frozen(yard.month) and not log.is_resting()
     :weigh(place) | :pick(place) | :split(place) => yard.places[place] is not none
+    :add_plugs(place, holes) => yard.rules >= 3
+      and yard.month < last_month
+      and yard.places[place] is some(log)
+      and yard.month - log.drilled_in >= 3
+      and log.extra_holes.is_empty()
+      and holes.all_distinct(hole => hole)
+      and every hole in holes { not log.holes.has(hole) }
     :restack(_) => true
     :take_order(due) => yard.market is some(market) and is_on_offer(market, due)
     :wait => yard.month < last_month

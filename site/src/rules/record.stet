@@ -38,7 +38,7 @@ test "a game that's saved and replayed is the same game" {
     :force(0, :soak),
     :weigh(1),
   ]
-  rules = each(1, 2)
+  rules = each(1, 2, 3)
   var played = Yard(9, rules)
   for move in moves { played.play(move) }
   text = json.encode(Record { seed: 9, rules, moves: [Move.split(3)] + moves })

@@ -102,7 +102,7 @@ test "random games under rules 1 come out as they did, down to each bit of wood"
   expect random_game(u32(seed), 1) == outcome
 }
 
-test "random games under rules 2 come out as they did too" {
+test "random games under rules 2 come out as they did too, and no differently under rules 3" {
   (seed, outcome) = each(
     (1, (99, 2316, u32(1052376109))),
     (2, (99, 4511, u32(3296465038))),
@@ -113,7 +113,7 @@ test "random games under rules 2 come out as they did too" {
     (7, (88, 4242, u32(3749032247))),
     (8, (108, 633, u32(2022552795))),
   )
-  expect random_game(u32(seed), 2) == outcome
+  expect random_game(u32(seed), each(2, 3)) == outcome
 }
 
 const model_grams = [0, 0, 1000, 1500, 2000, 1000, 600, 600, 1500, 2500, 1000, 0]

@@ -21,7 +21,7 @@ import ./wood { only_ages }
 pub const place_count = 4
 
 // New games have these rules, and older ones keep theirs. README.md says when this has to go up.
-pub const newest_rules = 2
+pub const newest_rules = 3
 
 pub type Rules = Int where 1 <= it <= newest_rules
 
@@ -40,6 +40,7 @@ pub type Move =
   | restack(stacking: Stacking)
   | wait
   | take_order(due: Month)
+  | add_plugs(place: Place, holes: Holes)
 
 pub Move is Json
 
@@ -112,6 +113,8 @@ pub fn Yard.weather(self) -> Weather { weather_in(@month, @luck.about(-1)) }
 pub fn Yard.months_left(self) -> Int { last_month - @month }
 
 pub fn Yard.is_over(self) -> Bool { @month == last_month }
+
+pub fn Yard.offers_more_plugs(self) -> Bool { @rules >= 3 }
 
 // The logs that are in the stack, and then those that have been split.
 pub fn Yard.all_logs(self) -> List<BedLog> { @places.filter_map(place => place) + @split_logs }
@@ -224,6 +227,10 @@ pub fn Yard.play(edit self, move: Move) {
       @pass_month()
     }
     :take_order(due) => @take_order(due)
+    :add_plugs(place, holes) => {
+      if not @offers_more_plugs() { fail Refusal.older_rules }
+      @log_at(place).add_plugs(holes)
+    }
   }
 }
 

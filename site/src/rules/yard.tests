@@ -1,4 +1,5 @@
 import ./fruiting { weight_of }
+import ./survey { most_dots }
 
 fn heirloom(yard: Yard) -> BedLog { yard.places[0] else panic("the first place is empty") }
 
@@ -146,4 +147,95 @@ test "listening to the logs pays far better than thumping them blindly" {
   seed: u32 = each(1, 2, 3)
   expect harvest_of(:by_ear, seed) > 2 * harvest_of(:every_month, seed)
   expect harvest_of(:never_startles, seed) == 0
+}
+
+// Top 4, 8 and 12, and bottom 5, 9 and 13.
+const six_holes: Holes = [3, 7, 11, 20, 24, 28]
+
+// The second log is a slow oak, which was drilled in April.
+fn with_a_slow_oak(months: Int, rules: Rules = 3) -> Yard {
+  var yard = Yard(10, rules)
+  yard.play(:drill(1, :oak, Pattern.diamond.holes()))
+  for _ in 0..months { yard.play(:wait) }
+  yard
+}
+
+test "six more plugs in July bring a slow oak to fruit by the next year's October" {
+  (is_plugged, plugs, dots, grams) = each((true, 14, 43, 917), (false, 8, 20, 0))
+  var yard = with_a_slow_oak(3)
+  if is_plugged { yard.play(:add_plugs(1, six_holes)) }
+  expect yard.log_at(1).plugs().size == plugs
+  for _ in 0..15 { yard.play(:wait) }
+  expect most_dots(yard.log_at(1).wood) == dots
+  yard.play(:force(1, :thump))
+  expect weight_of(yard.log_at(1).mushrooms) == grams
+}
+
+test "a log can have more plugs once, from three months old until the game ends" {
+  for months in 0..=32 {
+    var yard = with_a_slow_oak(months)
+    if months < 3 {
+      expect yard.play(:add_plugs(1, [7])) fails Refusal.too_young
+    } else if months == 32 {
+      expect yard.play(:add_plugs(1, [7])) fails Refusal.game_over
+    } else {
+      yard.play(:add_plugs(1, [7]))
+      expect yard.play(:add_plugs(1, [8])) fails Refusal.had_more_plugs
+      yard.play(:wait)
+      expect yard.play(:add_plugs(1, [8])) fails Refusal.had_more_plugs
+    }
+  }
+}
+
+test "more plugs are refused under older rules, in an empty place, and in a hole that has one" {
+  var older = with_a_slow_oak(3, rules: each(1, 2)), yard = with_a_slow_oak(3)
+  expect older.play(:add_plugs(1, [7])) fails Refusal.older_rules
+  expect yard.play(:add_plugs(2, [7])) fails Refusal.no_log
+  expect yard.play(:add_plugs(1, [7, 1])) fails Refusal.hole_taken
+  expect yard.play(:add_plugs(1, [7, 8, 7])) fails Refusal.hole_taken
+  expect yard == with_a_slow_oak(3)
+}
+
+test "a drilling that names a hole twice is still allowed, and puts one plug there" (rules: Rules) {
+  var twice = Yard(9, rules), once = Yard(9, rules)
+  twice.play(:drill(1, :oak, [3, 20, 3]))
+  once.play(:drill(1, :oak, [3, 20]))
+  expect twice.log_at(1).plugs() == [3, 20] and twice.log_at(1).wood == once.log_at(1).wood
+}
+
+test "Grandmother's oak keeps its mushrooms, and plugs in wood that's held change nothing" {
+  var yard = Yard(9, 3)
+  yard.play(:force(0, :thump))
+  var unplugged = copy yard
+  yard.play(:add_plugs(0, [3, 7, 24]))
+  expect heirloom(yard).mushrooms == heirloom(unplugged).mushrooms
+  expect not heirloom(yard).mushrooms.is_empty()
+  yard.play(:wait)
+  unplugged.play(:wait)
+  expect heirloom(yard).wood == heirloom(unplugged).wood and yard.market == unplugged.market
+}
+
+test "chalk stays true over new plugs, whose shiitake is there after a wait, even in a frost" {
+  var yard = with_a_slow_oak(9)
+  for spot in [1, 3, 5] { yard.play(:knock(1, spot)) }
+  before = copy yard.log_at(1)
+  yard.play(:add_plugs(1, [2, 3, 6, 7, 10, 11]))
+  expect yard.log_at(1).wood == before.wood and yard.log_at(1).chalk == before.chalk
+  yard.play(:wait)
+  var taken = 0
+  for cell, bit in before.wood.bits {
+    is_in_plug = cell < 192 and [9, 10, 13, 14, 25, 26, 29, 30, 41, 42, 45, 46].has(cell % 64)
+    takes = is_in_plug and bit == :sound
+    expect yard.log_at(1).wood.bits[cell] == if takes { :held(:shiitake, :threaded) } else { bit }
+    if takes { taken += 1 }
+  }
+
+  expect 0 < taken < 36
+}
+
+test "more plugs aren't a drilling in a run of three" {
+  var yard = with_a_slow_oak(3)
+  yard.play(:add_plugs(1, six_holes))
+  for place in [2, 3] { yard.play(:drill(place, :oak, Pattern.diamond.holes())) }
+  expect yard.all_logs()[1..].map(log => log.vigor) == [Vigor.slow, :lively, :steady]
 }

@@ -56,7 +56,7 @@ test "the tally takes in filled orders, and logs that have been split" {
   expect text_of(tab, "#total") == "70 coins" and text_of(tab, "#tally b") == "2,002 g|1|0|2"
 }
 
-test "a game under rules 1 goes on to its old ending, and the next game has rules 2" {
+test "a game under rules 1 goes on to its old ending, and the next game has rules 3" {
   set_time_limit(2m)
   planting = [Move.drill(1, :birch, [2, 9, 22, 28]), :restack(:low)] + List.filled(6, Move.wait)
   tab = open_still(Record {
@@ -83,7 +83,7 @@ test "a game under rules 1 goes on to its old ending, and the next game has rule
   expect tab.count(css("#tally")) == 0 and tab.stored(:local, "best-purse") == "-5"
 
   tab.click("Play again")
-  expect (tab.stored(:local, "game") else "").ends_with(`"rules":2,"moves":[]}`)
+  expect (tab.stored(:local, "game") else "").ends_with(`"rules":3,"moves":[]}`)
   expect text_of(tab, "#purse") == "0" and tab.is_visible("Orders")
 }
 

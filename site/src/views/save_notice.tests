@@ -11,7 +11,7 @@ const cut_short = `{"seed":9,"moves":["wait","wait",{"kno`
 const two_refused =
   `{"seed":9,"moves":["wait",{"split":3},{"force":[0,"thump"]},{"force":[0,"soak"]},"wait"]}`
 
-const other_rules = `{"seed":9,"rules":3,"moves":["wait","wait"]}`
+const other_rules = `{"seed":9,"rules":4,"moves":["wait","wait"]}`
 
 const unreadable = "Your saved game couldn’t be read, so a new game has begun."
 
@@ -155,6 +155,6 @@ test "one damaged save after another gets a notice of its own, even once the fir
   tab.store(:local, "game", other_rules)
   expect notice_of(tab) == other_version
   tab.click("OK")
-  tab.store(:local, "game", other_rules.replace("3", "4"))
+  tab.store(:local, "game", other_rules.replace("4", "5"))
   expect notice_of(tab) == other_version
 }
