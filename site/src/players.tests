@@ -1,11 +1,18 @@
 // Steps that several page tests take.
 import json
 import test_tabs { BrowserTab, css, open_tab }
+import ./rules/drilling { Pattern }
 import ./rules/knock { Voice }
 import ./rules/record { Record }
 import ./rules/yard { Move }
 
 pub const new_game = Record { seed: 9, rules: 2 }
+
+// A slow oak in the second place, which was drilled in the first April.
+pub fn slow_oak_after(months: Int, more: [Move] = []) -> Record {
+  drilling = Move.drill(1, :oak, Pattern.diamond.holes())
+  Record { seed: 10, rules: 3, moves: [drilling] + List.filled(months, Move.wait) + more }
+}
 
 // A beech that was soaked once, and now has all four kinds of wood in it.
 pub const motley = Record {
@@ -57,6 +64,18 @@ pub fn colors_along(
 }
 
 pub fn is_amber(color: (Int, Int, Int)) -> Bool { color.0 > 200 and color.0 - color.2 > 140 }
+
+// The holes that have a dab of wax on the bench's log, numbered as the rules number them.
+pub fn plugs_on_bark(tab: BrowserTab) -> List<Int> {
+  var holes = List<Int>()
+  for (first_hole, y) in [(0, 395.0), (16, 525.0)] {
+    for index, color in colors_along(tab, List.filled_by(16, n => 116.0 + F64(n) * 48.0), y) {
+      if color == (0xe8, 0xc2, 0x6a) { holes.push(first_hole + index) }
+    }
+  }
+
+  holes
+}
 
 // Opens the page on a saved game, so that a test knows what's hidden in the logs.
 pub fn open_game(saved: Record) -> BrowserTab {

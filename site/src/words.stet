@@ -196,10 +196,10 @@ pub table refusal(reason: Refusal) -> Str {
   :place_taken    => "There’s a log there already."
   :game_over      => "Your three years are up."
   :not_on_offer   => "That order can’t be taken now."
-  :older_rules => "Only a newer game can have more plugs."
-  :too_young => too_young
+  :older_rules    => "Only a newer game can have more plugs."
+  :too_young      => too_young
   :had_more_plugs => "This log has had its extra plugs."
-  :hole_taken => "That hole already has a plug."
+  :hole_taken     => "That hole already has a plug."
 }
 
 pub const overtaken = "The game had moved on in another tab, and this is how it stands now."

@@ -42,6 +42,6 @@ test "the film's caption says what a forcing gave, and what it wasted" {
   (food_wasted, ending) =
     each((0, "It gave 480 g."), (15, "It gave 480 g, though smaller colonies wasted 3 dots."))
   forcing = Forcing { month: 27, force: :thump, grams: 480, food_wasted }
-  expect caption(Frame(27, wood, []).forced(forcing, []))
+  expect caption(Frame(27, wood, [], []).forced(forcing, []))
     == "You thumped it when its richest colony had 32 dots. {ending}"
 }

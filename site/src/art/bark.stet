@@ -47,7 +47,7 @@ pub fn Outside.new(log: BedLog) -> Outside {
     timber: log.timber,
     luck: log.luck,
     moss: (log.month - log.drilled_in) / 3,
-    holes: log.holes,
+    holes: log.plugs(),
     stains: List.filled_by(rows, row => log.wood.bits[cell_at(columns - 1, row)].owner()),
   }
 }

@@ -15,8 +15,8 @@ import ./outline { Edge, outlines }
 pub const spent_color = hex(0xb0a595)
 const ink = hex(0x17100a)
 
-// The wood is the log's own, either as it is now or as it once was.
-pub fn draw_face(pen: Pen, log: BedLog, wood: Wood, shows_food: Bool) {
+// The wood and the plugs are the log's own, either as it is now or as it once was.
+pub fn draw_face(pen: Pen, log: BedLog, wood: Wood, plugs: [Hole], shows_food: Bool) {
   draw_cut_bark(pen, log.timber)
   pen.save()
   pen.begin_path()
@@ -37,7 +37,7 @@ pub fn draw_face(pen: Pen, log: BedLog, wood: Wood, shows_food: Bool) {
   }
 
   draw_grain(pen)
-  for hole in log.holes { draw_dowel(pen, hole) }
+  for hole in plugs { draw_dowel(pen, hole) }
   for loops in borders { draw_zone_lines(pen, wood, loops) }
   pen.restore()
 }

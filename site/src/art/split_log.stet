@@ -15,7 +15,7 @@ const gap = 44.0
 
 pub fn draw_split_log(pen: Pen, log: BedLog, frame: Frame, motion: Motion?) {
   // A knock is only ever laid over the wood that it was made on.
-  claim before draw_face(_, _, wood, _) { wood == frame.wood }
+  claim before draw_face(_, _, wood, plugs, _) { wood == frame.wood and plugs == frame.plugs }
   claim before draw_mark(_, mark, _) { frame.marks.has(mark) }
   claim before draw_crop_in_section(_, mushrooms) { mushrooms == frame.mushrooms }
 
@@ -24,7 +24,9 @@ pub fn draw_split_log(pen: Pen, log: BedLog, frame: Frame, motion: Motion?) {
   pen.fill_style = hex(0x120e09).faded(0.72 * opening).css()
   pen.fill_rect(0, 0, scene_width, scene_height)
   pen.translate(face_left, blend(bench_top, face_top, opening))
-  if opening > 0.0 { draw_face(pen, log, frame.wood, shows_food: true) }
+  if opening > 0.0 {
+    draw_face(pen, log, frame.wood, frame.plugs, shows_food: true)
+  }
 
   // The far half turns over on a hinge along its top, so first its bark shows and then its face.
   pen.save()
@@ -34,7 +36,7 @@ pub fn draw_split_log(pen: Pen, log: BedLog, frame: Frame, motion: Motion?) {
   if opening < 0.5 {
     draw_log(pen, log)
   } else {
-    draw_face(pen, log, frame.wood, shows_food: false)
+    draw_face(pen, log, frame.wood, frame.plugs, shows_food: false)
   }
 
   pen.restore()

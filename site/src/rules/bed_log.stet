@@ -112,7 +112,8 @@ pub fn BedLog.why_no_more_plugs(self) -> Refusal? {
 }
 
 pub spec fn was_plugged(before: BedLog, after: BedLog, holes: [Hole]) -> Bool {
-  identical(after, BedLog { ..before, extra_holes: after.extra_holes }) and after.extra_holes == holes
+  identical(after, BedLog { ..before, extra_holes: after.extra_holes })
+    and after.extra_holes == holes
 }
 
 // The wood is left alone until the month ends, or this month's chalk might stop being true of it.
@@ -160,7 +161,7 @@ pub fn BedLog.pass_month(edit self, weather: Weather, stacking: Stacking) {
   @month += 1
 }
 
-fn BedLog.present(self) -> Frame { Frame(@month, @wood, @fresh_marks()) }
+fn BedLog.present(self) -> Frame { Frame(@month, @wood, @plugs(), @fresh_marks()) }
 
 // The film has one more frame, which has the wood as it was and all of that month's knocks.
 spec fn was_filmed(before: BedLog, after: BedLog) -> Bool {
@@ -172,6 +173,7 @@ spec fn was_filmed(before: BedLog, after: BedLog) -> Bool {
 spec fn shows(frame: Frame, log: BedLog) -> Bool {
   frame.month == log.month
     and identical(frame.wood, log.wood)
+    and frame.plugs == log.plugs()
     and frame.marks == log.chalk.filter(mark => mark.month == log.month)
 }
 

@@ -95,5 +95,14 @@ test "the film has each month, and the wood that each knock and forcing met" {
   forced = log.frame_at(10)
   expect forced.wood == before and forced.marks == [Mark { spot: 3, month: april, knock: heard }]
   expect forced.forcing == log.forcings[0] and forced.mushrooms == log.mushrooms
-  expect log.frame_at(11) == Frame(april, log.wood, [])
+  expect log.frame_at(11) == Frame(april, log.wood, log.holes, [])
+}
+
+test "each frame of the film has the plugs of its own moment" {
+  var log = log_after(3)
+  _ = log.force(:thump)
+  log.add_plugs([7, 0])
+  expect log.frame_at(4).plugs == [0, 1, 5, 7, 9, 13, 18, 22, 26, 30]
+  log.pass_month(fine_weather, :lean_to)
+  expect List.filled_by(6, position => log.frame_at(position).plugs.size) == [8, 8, 8, 8, 10, 10]
 }

@@ -1,6 +1,7 @@
 // A log remembers how it was inside, so that its life can be played back once it's split.
 import ./bed_log { Mark }
 import ./calendar { Month }
+import ./drilling { Hole }
 import ./forcing { Forcing }
 import ./fruiting { Mushroom, could_grow_on }
 import ./knock { is_honest }
@@ -10,6 +11,7 @@ import ./wood { Wood }
 pub type Frame {
   pub readonly month: Month,
   pub readonly wood: Wood,
+  pub readonly plugs: List<Hole>,
   pub readonly marks: List<Mark>,
   pub readonly forcing: Forcing? = none,
   pub readonly mushrooms: List<Mushroom> = [],
@@ -25,10 +27,15 @@ spec fn were_made_on(marks: [Mark], wood: Wood, month: Month) -> Bool {
   }
 }
 
-pub fn Frame.new(month: Month, take wood: Wood, take marks: List<Mark>) -> Frame {
+pub fn Frame.new(
+  month: Month,
+  take wood: Wood,
+  take plugs: List<Hole>,
+  take marks: List<Mark>,
+) -> Frame {
   proved require were_made_on(marks, wood, month)
 
-  Frame { month, wood, marks }
+  Frame { month, wood, plugs, marks }
 }
 
 // The same moment, with what came of forcing the log then.

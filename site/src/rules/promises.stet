@@ -1,5 +1,7 @@
 // What each move may do. `Yard.play` is proved against these, and no code calls them.
-import ./bed_log { BedLog, starts_afresh, was_forced, was_knocked, was_picked, was_plugged, was_weighed }
+import ./bed_log {
+  BedLog, starts_afresh, was_forced, was_knocked, was_picked, was_plugged, was_weighed,
+}
 import ./calendar { is_frozen, last_month }
 import ./drilling { is_just_plugged }
 import ./fruiting { total_grams }

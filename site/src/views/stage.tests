@@ -1,7 +1,8 @@
 // These read the canvas back, and compare it with what's hidden in the log.
 import test_tabs { BrowserTab, css }
 import ../players {
-  brightness_at, color_at, colors_along, go_to_place, is_amber, open_still, text_of,
+  brightness_at, color_at, colors_along, go_to_place, is_amber, open_still, plugs_on_bark,
+  slow_oak_after, text_of,
 }
 import ../rules/bed_log { BedLog }
 import ../rules/record { Record }
@@ -106,6 +107,36 @@ fn stems_drawn(tab: BrowserTab) -> List<Int> {
   }
 
   cells
+}
+
+// The holes that have a dowel in a split log, which shows by the dark line down each of its sides.
+fn dowels_drawn(tab: BrowserTab, top: F64, bottom: F64) -> List<Int> {
+  var holes = List<Int>()
+  for hole in 0..32 {
+    (x, y) = (120.0 + F64(hole % 16) * 48.0, if hole < 16 { top } else { bottom })
+    reds = colors_along(tab, [x - 8.0, x - 5.0, x + 5.0, x + 8.0], y).map(color => color.0)
+    if reds[1] - reds[0] > 15 and reds[2] - reds[3] > 15 { holes.push(hole) }
+  }
+
+  holes
+}
+
+test "a plug that's added in January is on the bark, and in the replay from January on" {
+  set_time_limit(2m)
+  (eight, nine) = ([1, 5, 9, 13, 18, 22, 26, 30], [1, 5, 7, 9, 13, 18, 22, 26, 30])
+  tab = open_still(slow_oak_after(9, more: [Move.add_plugs(1, [7])]))
+  go_to_place(tab, 2)
+  expect plugs_on_bark(tab) == nine
+  for button in ["Wait a month", "Wait a month", "Split", "Split it"] { tab.click(button) }
+  for position, date in [
+    "December, year 1", "January, year 2", "February, year 2", "March, year 2",
+  ] {
+    tab.type("Moment in the log’s life", "{position + 8}")
+    expect text_of(tab, "#frame-date") == date
+    for (top, bottom) in [(361.0, 511.0), (307.0, 157.0)] {
+      expect dowels_drawn(tab, top, bottom) == if position == 0 { eight[..] } else { nine[..] }
+    }
+  }
 }
 
 // What shows just above a log that's in a crib.
