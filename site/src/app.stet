@@ -3,6 +3,7 @@ import widgets/tabs
 import widgets/tooltips
 import ./sound { Speaker, WebAudio }
 import ./state/bench
+import ./state/draft
 import ./state/game
 import ./state/inside
 import ./views/drill_panel { DrillPanel }
@@ -11,6 +12,7 @@ import ./views/ledger { Ledger }
 import ./views/log_panel { LogPanel }
 import ./views/notice { Notice }
 import ./views/places { PlaceTabs, StackingPanel }
+import ./views/plug_panel { PlugPanel }
 import ./views/purse_bar { PurseBar }
 import ./views/save_notice { SaveNotice }
 import ./views/split_panel { SplitPanel }
@@ -47,6 +49,8 @@ view Page() {
 view Panels() {
   if inside.log is some(log) {
     <SplitPanel log={log}/>
+  } else if draft.extra_holes is some(holes) {
+    <PlugPanel holes={holes}/>
   } else if game.current.is_over() {
     <EndPanel/>
     if bench.log is some(log) { <LogPanel log={log}/> }

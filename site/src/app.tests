@@ -182,7 +182,7 @@ test "in a narrow window, tabbing back to Soak brings it out from under the pict
   tab = open_tab("/")
   tab.resize(640, 700)
   tab.focus("Low")
-  for _ in 0..4 { tab.press("shift+tab") }
+  for _ in 0..5 { tab.press("shift+tab") }
   expect tab.is_focused("Soak")
   expect not tab.bounding_box("Soak").overlaps(tab.bounding_box(css(".scene")))
 }

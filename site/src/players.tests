@@ -37,6 +37,13 @@ pub fn take_order(tab: BrowserTab, month: Str) {
   tab.click("Back to the logs")
 }
 
+pub const six_holes: List<Text> = ["top 4", "top 8", "top 12", "bottom 5", "bottom 9", "bottom 13"]
+
+pub fn choose_holes(tab: BrowserTab, holes: [Text]) {
+  tab.click("More plugs")
+  for hole in holes { tab.click("Hole at {hole}") }
+}
+
 pub fn text_of(tab: BrowserTab, selector: Str) -> Text { tab.texts(css(selector)).join("|") }
 
 // The brightness, from 0 to 255, of a point on the bench, given in the picture's own units.

@@ -195,7 +195,7 @@ fn draw_end_stains(pen: Pen, log: Outside) {
 }
 
 // Each plug is sealed with a dab of wax.
-fn draw_plug(pen: Pen, hole: Hole) {
+pub fn draw_plug(pen: Pen, hole: Hole) {
   (x, y) = plug_area(hole).center()
   oval(pen, x, y + 1.0, 10.5, 8.5, black.faded(0.45))
   oval(pen, x, y, 8.0, 6.2, hex(0xe8c26a))

@@ -4,11 +4,11 @@ import ../rules/bed_log { BedLog }
 import ../rules/drilling { Hole }
 import ../rules/knock { Spot }
 import ../rules/timber { Timber }
-import ./bark { draw_fresh_log }
-import ./brush { Pen, black, eased, hex, line, oval }
+import ./bark { draw_fresh_log, draw_plug }
+import ./brush { Pen, black, eased, hex, line, oval, stroke, white }
 import ./chalk { draw_mark, draw_spot_lines }
 import ./gesture { Motion, swing_seconds }
-import ./layout { bench_left, bench_top, log_length, spot_area }
+import ./layout { bench_left, bench_top, log_length, plug_area, spot_area }
 import ./mushrooms { draw_crop, draw_picking }
 import ./portraits { draw_log }
 import ./tools { draw_mallet, draw_ripples, draw_scale, draw_water }
@@ -17,6 +17,17 @@ pub fn draw_log_to_drill(pen: Pen, timber: Timber, holes: [Hole]) {
   draw_trestles(pen)
   pen.translate(bench_left, bench_top)
   draw_fresh_log(pen, timber, holes)
+}
+
+// The plugs go over the chalk and the mushrooms, which could hide them. The new ones have a ring.
+pub fn draw_log_to_plug(pen: Pen, log: BedLog, chosen: [Hole]) {
+  draw_log_on_bench(pen, log, none)
+  for hole in log.plugs() + chosen { draw_plug(pen, hole) }
+  for hole in chosen {
+    (x, y) = plug_area(hole).center()
+    oval(pen, x, y, 15.0, 13.0, white.faded(0.0))
+    stroke(pen, 2.5, white)
+  }
 }
 
 pub fn draw_log_on_bench(pen: Pen, log: BedLog, motion: Motion?) {

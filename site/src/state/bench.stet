@@ -28,6 +28,7 @@ pub fn choose(chosen: Place) {
   @notice = ""
   motion.stop()
   inside.close()
+  draft.drop_extra()
 }
 
 // The game has been replaced, so nothing that was under way still makes sense.
@@ -99,6 +100,18 @@ pub fn drill() {
   }
 }
 
+pub fn choose_more_plugs() {
+  choose(@place)
+  draft.begin_extra()
+}
+
+pub fn add_plugs() {
+  holes = Holes.of(copy (draft.extra_holes else return)) else return
+  if not attempt(:add_plugs(@place, holes)) { return }
+  draft.drop_extra()
+  @notice = "You put in {holes.size.with_noun("more plug", "more plugs")}."
+}
+
 pub fn knock(spot: Spot) {
   if not attempt(:knock(@place, spot)) { return }
   mark = @log?.mark_at(spot) else panic("a knock leaves a mark")
@@ -143,6 +156,7 @@ pub action split() {
 
 pub fn look_inside(index: Int) {
   motion.stop()
+  draft.drop_extra()
   inside.open(index)
   Window.scroll_into_view("bench")
 }

@@ -88,6 +88,7 @@ const ways_to_save: List<(List<Move>, List<Text>)> = [
   ([], ["Soak"]),
   ([], ["Crib"]),
   ([], ["Orders", "Take May’s order"]),
+  ([], ["More plugs", "Hole at top 1", "Add plugs"]),
   ([], ["Wait a month"]),
   ([], ["Wait three"]),
   ([], ["Split", "Split it"]),
@@ -101,7 +102,7 @@ const ways_to_save: List<(List<Move>, List<Text>)> = [
 test "no press changes a game that the player hasn't seen, and the next carries on from it" {
   set_time_limit(5m)
   for (moves, buttons) in ways_to_save {
-    tab = open_still(Record { seed: 1, rules: 2, moves })
+    tab = open_still(Record { seed: 1, rules: 3, moves })
     unseen = Record { seed: 2, moves: [Move.force(0, :soak), :wait] }
     save_unheard(tab, "game", json.encode(unseen))
     for button in buttons { tab.click(button) }
@@ -123,10 +124,11 @@ test "the best harvest is the best of any tab's" {
   expect tab.stored(:local, "best-grams") == higher
 }
 
-test "the best purse is the best of any tab's, even below 0" {
+test "the best purse is the best of any tab's, under rules 2 or 3, even below 0" {
   // This game's only sale is a fine of 35 coins.
   (theirs, higher): (Text?, Text) = each((none, "-35"), (some("-36"), "-35"), (some("-34"), "-34"))
-  tab = open_game(Record { seed: 1, rules: 2, moves: [Move.take_order(28)] + finished[1..] })
+  rules = each(2, 3)
+  tab = open_game(Record { seed: 1, rules, moves: [Move.take_order(28)] + finished[1..] })
   if theirs is some(text) { save_unheard(tab, "best-purse", text) }
   tab.click("Wait a month")
   expect tab.stored(:local, "best-purse") == higher

@@ -15,6 +15,8 @@ button { position: absolute; min-height: 0; padding: 0; background: none; cursor
 }
 .site[aria-pressed=true]::after { opacity: 0 }
 .site:hover::after { width: 58%; border-style: solid; background: none; opacity: 1 }
+.site:disabled { cursor: not-allowed }
+.site:disabled::after { opacity: 0 }
 
 .spot { border-radius: 12px; transition: box-shadow 0.12s, background 0.12s }
 .spot:hover { background: #fff1; box-shadow: inset 0 0 0 2px #fff8 }

@@ -14,14 +14,15 @@ import ../state/draft
 import ../state/game
 import ../words
 
-pub view DrillSites() {
+pub view DrillSites(plugged: [Hole] = []) {
   for hole in 0..hole_count {
     (x, y) = plug_area(hole).center()
     <Hotspot
       area={Area { x: x - 24.0, y: y - 36.0, width: 48.0, height: 72.0 }}
       class="site"
       aria-label="Hole at {words.position(hole, holes_in_a_row)}"
-      aria-pressed={draft.holes.has(Hole(hole))}
+      aria-pressed={draft.chosen_holes.has(Hole(hole))}
+      disabled={plugged.has(Hole(hole))}
       on.click={bench.toggle_hole(hole)}
     />
   }

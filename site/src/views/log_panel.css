@@ -19,3 +19,7 @@ strong { color: var(--paper) }
 
 #forecast { grid-column: 1 / -1 }
 #forecast.figures { color: var(--gold) }
+
+/* The two buttons are side by side, each over its own hint. */
+.remedies { display: grid; grid-template-columns: 1fr 1fr; gap: 6px 10px }
+.remedies button { grid-row: 1 }

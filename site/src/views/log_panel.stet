@@ -26,12 +26,28 @@ pub view LogPanel(log: BedLog) {
     }
     if screen.is_phone { <div class="step"><Voices/></div> }
     <div class="step">
-      <div class="heading">
+      <div class={if game.current.offers_more_plugs() { "remedies" } else { "heading" }}>
+        if game.current.offers_more_plugs() { <MorePlugs log={log}/> }
         <p class="hint">"Spent? See what went on inside."</p>
         <button class="small" on.click={bench.split()}><Icon name={icons.axe}/>"Split"</button>
       </div>
     </div>
   </section>
+}
+
+view MorePlugs(log: BedLog) {
+  live refusal = log.why_no_more_plugs()
+
+  <p class="hint" id="more-plugs">
+    if @refusal is some(reason) {
+      {words.refusal(reason)}
+    } else {
+      "Lagging? It can have more plugs, just once."
+    }
+  </p>
+  <button class="small" disabled={@refusal is not none} on.click={bench.choose_more_plugs()}>
+    <Icon name={icons.drill}/>"More plugs"
+  </button>
 }
 
 view Knocking(log: BedLog) {

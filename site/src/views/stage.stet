@@ -8,7 +8,7 @@ import ../art/layout { scene_height, scene_width }
 import ../art/mushrooms { draw_basket }
 import ../art/split_log { draw_split_log }
 import ../art/stack { draw_stack }
-import ../art/workbench { draw_log_on_bench, draw_log_to_drill }
+import ../art/workbench { draw_log_on_bench, draw_log_to_drill, draw_log_to_plug }
 import ../state/bench
 import ../state/draft
 import ../state/game
@@ -33,6 +33,7 @@ pub view Stage() {
       bench.place,
       draft.timber,
       draft.holes,
+      draft.extra_holes,
       motion.current,
       inside.index,
       inside.position,
@@ -45,6 +46,7 @@ pub view Stage() {
     }
 
     match bench.log {
+      some(log) if draft.extra_holes is some(holes) => draw_log_to_plug(pen, log, holes)
       some(log) => draw_log_on_bench(pen, log, motion.current)
       none if game.current.is_over() => {}
       none => draw_log_to_drill(pen, draft.timber, draft.holes)
@@ -78,6 +80,7 @@ pub view Stage() {
         _ if inside.index is not none => {}
         none if game.current.is_over() => {}
         none => <DrillSites/>
+        some(log) if draft.extra_holes is not none => <DrillSites plugged={log.plugs()}/>
         some(_) if motion.is_suspenseful or motion.is_picking => {}
         some(log) if log.mushrooms.is_empty() => <KnockSpots log={log}/>
         some(log) => <Crop count={log.mushrooms.size}/>

@@ -1,0 +1,21 @@
+// Confirming or canceling the plugs that are being added to a log.
+import icons { Icon }
+import ../rules/drilling { Hole }
+import ../state/bench
+import ../state/draft
+
+pub view PlugPanel(holes: [Hole]) {
+  <section class="panel">
+    <div class="heading">
+      <h2>"Extra plugs"</h2>
+      <span class="hint" id="plugs">{draft.plugs_left.with_noun("plug left", "plugs left")}</span>
+    </div>
+    <p class="hint">"They only take in untouched wood, and a log can have them just once."</p>
+    <div class="answers">
+      <button on.click={bench.choose(bench.place)}>"Cancel"</button>
+      <button class="primary" disabled={holes.is_empty()} on.click={bench.add_plugs()}>
+        <Icon name={icons.drill}/>"Add plugs"
+      </button>
+    </div>
+  </section>
+}
