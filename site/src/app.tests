@@ -1,7 +1,10 @@
 import json
 import test_tabs { BrowserTab, becomes_true, css, open_blank_tab, open_tab }
-import ./players { new_game, open_still, take_order, text_of }
+import ./players {
+  go_to_place, new_game, open_still, six_holes, slow_oak_after, take_order, text_of,
+}
 import ./rules/record { Record }
+import ./rules/yard { Move }
 
 with test_tabs
 
@@ -81,7 +84,7 @@ fn open_phone(is_touch: Bool) -> BrowserTab {
 }
 
 // Each of these is whole on an unscrolled screen, and below the one before it.
-fn expect_play_in_view(tab: BrowserTab, rules: Int = 2) {
+fn expect_play_in_view(tab: BrowserTab, rules: Int = 3) {
   var bottom = tab.bounding_box(css("h1")).y
   expect bottom >= 0.0
   for part in [
@@ -106,7 +109,7 @@ test "a phone shows the log, the message, the knocks left, Thump and Soak withou
   expect_play_in_view(tab)
 
   // This brings the longest message, which has the longest advice under it.
-  rules = each(1, 2)
+  rules = each(1, 2, 3)
   tab.store(:local, "game", json.encode(Record { seed: 9, rules }), is_heard: false)
   tab.click("Knock at top 2")
   expect text_of(tab, ".notice").starts_with("The game had moved on")
@@ -168,6 +171,46 @@ test "on a phone, neither the first month's lessons nor a fine push Thump out of
   expect text_of(tab, ".notice").contains("fined")
     and text_of(tab, ".advice").starts_with("An order")
   expect_play_in_view(tab)
+}
+
+// A woodpile makes the page long enough to stay scrolled when the log's panel goes.
+fn with_a_woodpile() -> Record {
+  slow_oak_after(3, more: List.filled(8, 2)
+    .flat_map(place => [Move.drill(place, :oak, [0]), :split(place)]))
+}
+
+test "on a phone, more plugs can be chosen and confirmed with the log in view" {
+  set_time_limit(2m)
+  tab = open_phone(true)
+  tab.store(:local, "game", json.encode(each(slow_oak_after(3), with_a_woodpile())))
+  go_to_place(tab, 2)
+  expect_play_in_view(tab)
+  tab.tap("More plugs")
+  expect becomes_true(2s, () => tab.bounding_box(css("h1")).y >= 0.0)
+  for hole in six_holes { tab.tap("Hole at {hole}") }
+  scene = tab.bounding_box(css(".scene"))
+  for button in ["Cancel", "Add plugs"] {
+    box = tab.bounding_box(button)
+    expect scene.y + scene.height <= box.y <= 800.0 - box.height
+  }
+
+  tab.tap("Add plugs")
+  expect text_of(tab, ".notice") == "You put in 6 more plugs."
+  expect_play_in_view(tab)
+  expect not tab.overflows_horizontally(css("html"))
+}
+
+test "where the picture scrolls away, More plugs brings the log back" {
+  set_time_limit(2m)
+  (width, height) = each((360, 640), (800, 800), (800, 390), (1280, 500))
+  tab = open_still(with_a_woodpile())
+  tab.resize(width, height)
+  tab.click("More plugs")
+  for hole in ["top 1", "bottom 16"] {
+    expect becomes_true(2s, () => 0.0 <= tab.bounding_box("Hole at {hole}").y <= F64(height) - 40.0)
+  }
+
+  expect 0.0 <= tab.bounding_box("Add plugs").y <= F64(height) - 40.0
 }
 
 test "only a phone has the weight after Thump and Soak" {

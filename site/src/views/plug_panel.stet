@@ -5,7 +5,12 @@ import ../state/bench
 import ../state/draft
 
 pub view PlugPanel(holes: [Hole]) {
-  <section class="panel">
+  // "More plugs" can be far below the log, so this goes back up to where the log and this panel both show.
+  task show_the_log {
+    for id in ["top-bar", "bench", "plug-panel"] { Window.scroll_into_view(id) }
+  }
+
+  <section class="panel" id="plug-panel">
     <div class="heading">
       <h2>"Extra plugs"</h2>
       <span class="hint" id="plugs">{draft.plugs_left.with_noun("plug left", "plugs left")}</span>

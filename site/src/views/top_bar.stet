@@ -10,7 +10,7 @@ import ./help { HelpButton }
 pub view TopBar() {
   live months_left = game.current.months_left()
 
-  <header class="top-bar">
+  <header class="top-bar" id="top-bar">
     <h1>"Thump the " <span>"Mushroom Logs"</span></h1>
     <div class="calendar">
       <p>
