@@ -40,7 +40,10 @@ test "the first screen says what to do, and the help opens and closes" {
   expect tab.has_text(css(".advice"), "Press the bark to knock on it.")
   tab.click("How to play")
   expect tab.has_text(css("dialog"), "One that has 30 dots")
-  for lesson in ["forecast", "lively", "fined half"] { expect tab.has_text(css("dialog"), lesson) }
+  for lesson in ["forecast", "lively", "fined half", "More plugs"] {
+    expect tab.has_text(css("dialog"), lesson)
+  }
+
   tab.click("Got it")
   expect tab.count(css("dialog")) == 0
 }
@@ -50,6 +53,12 @@ test "the help for a game under rules 1 leaves out orders and vigor" {
   tab.click("How to play")
   expect tab.has_text(css("dialog"), "Grow as much as you can.")
   for lesson in ["lively", "fined half"] { expect not tab.has_text(css("dialog"), lesson) }
+}
+
+test "the help for a game under rules 1 or 2 leaves out more plugs" {
+  tab = open_still(Record { seed: 9, rules: each(1, 2) })
+  tab.click("How to play")
+  expect tab.has_text(css("dialog"), "Split") and not tab.has_text(css("dialog"), "More plugs")
 }
 
 test "pressing a place in the stack brings it to the bench" {

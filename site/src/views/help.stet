@@ -1,7 +1,8 @@
 // How to play.
 import icons { Icon }
 import widgets/dialog
-import ../rules/bed_log { knocks_per_month }
+import ../rules/bed_log { knocks_per_month, months_before_more_plugs }
+import ../rules/drilling { plugs_per_log }
 import ../rules/fruiting { enough_dots }
 import ../rules/market { grams_per_coin }
 import ../state/game
@@ -42,6 +43,12 @@ pub view HelpButton() {
           <b>"Startle. "</b>
           "A thump or a soak makes every colony spend food. One that has {enough_dots} dots and reaches the bark turns it into mushrooms, and any other wastes it. Spring and autumn give the best crops."
         </li>
+        if game.current.offers_more_plugs() {
+          <li>
+            <b>"More plugs. "</b>
+            "If a log is lagging, you can give it up to {plugs_per_log} more for nothing, just once, when it’s at least {months_before_more_plugs} months old. They grow from your next wait, but only take in untouched wood, so knock first."
+          </li>
+        }
         <li>
           <b>"Split. "</b>
           "When a log is spent, open it to see the borders, and replay its life beside your knocks."
