@@ -2,13 +2,14 @@
 import ./calendar { Month, Percent, Weather, is_frozen, last_month }
 import ./climate { Climate, Stacking, dampness_of, moisture_after }
 import ./colony { colonies }
-import ./drilling { Hole, Holes, hole_count, inoculate, plugged_wood }
+import ./drilling { Hole, Holes, hole_count, inoculate, is_in_plug, plugged_wood }
 import ./film { Frame }
 import ./forcing { Force, Forcing, shock_of }
 import ./fruiting {
   Flush, Mushroom, could_grow_on, crop_of, each_bears_its_own, is_ready, may_bear, only_spends,
   reserves, standing_on, startle, total_grams, weight_of,
 }
+import ./grid { Cell }
 import ./growth { grow_for_a_month }
 import ./knock { Knock, Spot, is_honest, knock_on, spot_count }
 import ./luck { Luck }
@@ -60,6 +61,17 @@ pub type BedLog {
   claim every method { only_ages(old @wood, @wood) and @timber == old @timber }
   claim every method { @vigor == old @vigor and @drilled_in == old @drilled_in }
 
+  // No log is given more plugs twice, and none that it has is ever moved or taken out.
+  claim every method { @holes == old @holes }
+  claim every method {
+    (old @extra_holes).is_empty() or @extra_holes == old @extra_holes
+  }
+  claim every method except [add_plugs] { @extra_holes == old @extra_holes }
+
+  // No extra plug shares its hole with any other plug.
+  claim @extra_holes.size <= 8 and @extra_holes.all_distinct(hole => hole)
+  claim every hole in @extra_holes { not @holes.has(hole) }
+
   // Mushrooms appear only when a log is forced.
   claim every method except [force] {
     every mushroom in @mushrooms { (old @mushrooms).has(mushroom) }
@@ -97,8 +109,15 @@ pub fn BedLog.age(self) -> Int { @month - @drilled_in }
 
 // The holes that have a plug. An edited save can drill a hole twice, but that's still one plug.
 pub fn BedLog.plugs(self) -> List<Hole> {
+  claim result.all_distinct(hole => hole)
+  claim every hole: Hole {
+    result.has(hole) == (@holes.has(hole) or @extra_holes.has(hole))
+  }
+
   var plugs = List<Hole>()
   for hole in 0..hole_count {
+    invariant plugs.all_distinct(plug => plug) and every plug in plugs { plug < hole }
+
     if @holes.has(Hole(hole)) or @extra_holes.has(Hole(hole)) { plugs.push(hole) }
   }
 
@@ -118,6 +137,8 @@ pub spec fn was_plugged(before: BedLog, after: BedLog, holes: [Hole]) -> Bool {
 
 // The wood is left alone until the month ends, or this month's chalk might stop being true of it.
 pub fn BedLog.add_plugs(edit self, holes: Holes) {
+  claim if fails { identical(self, old self) } else { was_plugged(old self, self, holes) }
+
   if @why_no_more_plugs() is some(reason) { fail reason }
   for index, hole in holes {
     if @holes.has(hole) or holes[..index].has(hole) { fail Refusal.hole_taken }
@@ -142,19 +163,28 @@ pub spec fn starts_afresh(before: BedLog, after: BedLog) -> Bool {
     and after.weighings == before.weighings
 }
 
+// Whatever was untouched in the holes of the extra plugs is now the shiitake's.
+pub spec fn extra_plugs_took(before: BedLog, after: BedLog) -> Bool {
+  every cell: Cell {
+    if before.wood.bits[cell] == :sound and before.extra_holes.any(hole => is_in_plug(cell, hole)) {
+      after.wood.bits[cell] is :held(:shiitake, _)
+    }
+  }
+}
+
 pub fn BedLog.pass_month(edit self, weather: Weather, stacking: Stacking) {
   require @month < last_month
   claim @month == old @month + 1 and @mushrooms.is_empty() and @fresh_marks().is_empty()
   claim was_filmed(old self, self) and @film.last()?.forcing is none
-  claim starts_afresh(old self, self)
+  claim starts_afresh(old self, self) and extra_plugs_took(old self, self)
 
   @pick_all()
   @film.push(Frozen.of(@present()))
+  climate = Climate(@timber, @moisture, weather, stacking, @vigor)
+  (grain, luck) = (@luck_for(:grain), @luck_for(:growth).about(@month))
 
   // After their first month, the extra plugs have no untouched wood left to take.
   inoculate(edit @wood, @extra_holes)
-  climate = Climate(@timber, @moisture, weather, stacking, @vigor)
-  (grain, luck) = (@luck_for(:grain), @luck_for(:growth).about(@month))
   grow_for_a_month(edit @wood, climate, grain, luck)
   @moisture = moisture_after(@moisture, @timber, weather, stacking)
   @knocks_left = knocks_per_month

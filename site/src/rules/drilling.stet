@@ -32,7 +32,7 @@ pub fn plug_corner(hole: Hole) -> Cell {
 }
 
 // The claims have their own idea of where a plug goes: two bits wide, and three in from the bark.
-spec fn is_in_plug(cell: Int, hole: Int) -> Bool {
+pub spec fn is_in_plug(cell: Int, hole: Int) -> Bool {
   cell % 64 - hole % 16 * 4 is 1 | 2 and if hole < 16 { cell < 3 * 64 } else { cell >= 13 * 64 }
 }
 
@@ -58,7 +58,7 @@ pub fn plugged_wood(holes: [Hole]) -> Wood {
 }
 
 // The shiitake has taken the untouched bits in these holes, and nothing else has changed.
-pub spec fn was_inoculated(before: Wood, after: Wood, holes: [Hole]) -> Bool {
+spec fn was_inoculated(before: Wood, after: Wood, holes: [Hole]) -> Bool {
   every cell: Cell {
     after.bits[cell]
       == if before.bits[cell] == :sound and holes.any(hole => is_in_plug(cell, hole)) {

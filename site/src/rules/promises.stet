@@ -1,6 +1,7 @@
 // What each move may do. `Yard.play` is proved against these, and no code calls them.
 import ./bed_log {
-  BedLog, starts_afresh, was_forced, was_knocked, was_picked, was_plugged, was_weighed,
+  BedLog, extra_plugs_took, starts_afresh, was_forced, was_knocked, was_picked, was_plugged,
+  was_weighed,
 }
 import ./calendar { is_frozen, last_month }
 import ./drilling { is_just_plugged }
@@ -46,6 +47,7 @@ pub spec fn has_its_effect(move: Move, was: BedLog?, now: BedLog?) -> Bool {
       and after.harvest() == before.harvest()
       and after.forcings == before.forcings
       and starts_afresh(before, after)
+      and extra_plugs_took(before, after)
     (:wait, none, none) => true
     else => false
   }

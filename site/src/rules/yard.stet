@@ -73,6 +73,21 @@ pub type Yard {
     }
   }
 
+  // While a log is in the stack it keeps its plugs, and once it has had more it gets no others.
+  claim every pub method {
+    every place in 0..place_count {
+      if (old @places[place]) is some(before) and @places[place] is some(after) {
+        after.holes == before.holes
+          and (before.extra_holes.is_empty() or after.extra_holes == before.extra_holes)
+      }
+    }
+  }
+
+  // Under rules 1 and 2, no log has more than its first plugs.
+  claim every place in @places {
+    if @rules < 3 and place is some(log) { log.extra_holes.is_empty() }
+  }
+
   // A mushroom is only ever new on a log that has just been forced, by the rules for that.
   claim every pub method {
     every place in 0..place_count { bears_only_if_forced(old @places[place], @places[place]) }
@@ -269,7 +284,10 @@ fn Yard.pass_month(edit self) {
   claim every place in 0..place_count { has_its_effect(:wait, old @places[place], @places[place]) }
   claim every place in 0..place_count {
     if (old @places[place]) is some(before) and @places[place] is some(after) {
-      only_ages(before.wood, after.wood) and after.vigor == before.vigor
+      only_ages(before.wood, after.wood)
+        and after.vigor == before.vigor
+        and after.holes == before.holes
+        and after.extra_holes == before.extra_holes
     }
   }
 

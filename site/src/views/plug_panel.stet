@@ -5,7 +5,8 @@ import ../state/bench
 import ../state/draft
 
 pub view PlugPanel(holes: [Hole]) {
-  // "More plugs" can be far below the log, so this goes back up to where the log and this panel both show.
+  // "More plugs" can be far below the log, so this goes back up to where the log and this panel
+  // both show.
   task show_the_log {
     for id in ["top-bar", "bench", "plug-panel"] { Window.scroll_into_view(id) }
   }
