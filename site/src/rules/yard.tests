@@ -239,3 +239,8 @@ test "more plugs aren't a drilling in a run of three" {
   for place in [2, 3] { yard.play(:drill(place, :oak, Pattern.diamond.holes())) }
   expect yard.all_logs()[1..].map(log => log.vigor) == [Vigor.slow, :lively, :steady]
 }
+
+// That they go on alike is proved, by `rules_2_and_3_agree`.
+test "a game starts the same under rules 2 and 3" (seed: u32) {
+  expect Yard { ..Yard(seed, 2), rules: 3 } == Yard(seed, 3)
+}
