@@ -116,6 +116,32 @@ test "random games under rules 2 come out as they did too, and no differently un
   expect random_game(u32(seed), each(2, 3)) == outcome
 }
 
+// After each random move, this tries two more plugs in one of the logs.
+fn random_game_with_plugs(seed: u32) -> (Int, Int, u32) {
+  var moves = List<Move>()
+  for turn in 0..160 {
+    luck = Luck { seed }.about(turn)
+    moves.push(move_by(luck))
+    moves.push(:add_plugs(luck.about(2).below(4), [
+      luck.about(3).below(32),
+      luck.about(4).below(32),
+    ]))
+  }
+
+  game = Record { seed, rules: 3, moves }.replay()
+  (game.record.moves.size, game.yard.grams_picked(), fingerprint(game.yard))
+}
+
+test "random games under rules 3, with more plugs, come out as they did" {
+  (seed, outcome) = each(
+    (1, (104, 2320, u32(4150954397))),
+    (2, (106, 5031, u32(3007427108))),
+    (3, (95, 6069, u32(2307968905))),
+    (4, (100, 4233, u32(696258465))),
+  )
+  expect random_game_with_plugs(u32(seed)) == outcome
+}
+
 const model_grams = [0, 0, 1000, 1500, 2000, 1000, 600, 600, 1500, 2500, 1000, 0]
 const model_coins = [0, 0, 40, 50, 70, 40, 30, 30, 50, 90, 40, 0]
 
