@@ -86,16 +86,18 @@ ledger and grams to sell. A forecast is proved to have figures just when the log
 and weighed this month, seems to have 30 dots, and isn't frozen or resting. The figures themselves,
 and how the page shows all this, are only tested.
 
-**No log is given more plugs twice, or has two plugs in one hole.** Under rules 3, any log that's at
-least three months old can have one to eight more, in any season until the game ends. That costs
-nothing, and changes nothing else about the log. Their shiitake grows from the next wait.
+**No log is given more plugs twice, or has two plugs in one hole.** It's proved that a log can have
+one to eight more plugs just when the game has rules 3 and isn't over, the log is at least three
+months old and hasn't had any, and each goes in an empty hole of its own. No plug is ever moved or
+taken out. Adding them changes nothing else in the log or the yard. After the next wait, whatever
+was untouched in those holes is the shiitake's. How it grows from there is only tested.
 
-**Every game under rules 1 or 2 comes out exactly as it did,** and one under rules 3 with no added
-plugs comes out as under rules 2.
+**Every game under rules 1 or 2 comes out exactly as it did.** It's proved that no plugs can be added
+in such a game, and that one under rules 1 has no orders or purse, and only steady logs. The rest is
+only tested, against games that were recorded before there were newer rules.
 
-**Every game under rules 1 comes out exactly as it did.** It's proved that such a game has no orders
-or purse, and only steady logs. The rest is only tested, against games that were recorded before
-there were other rules.
+**A game under rules 3 with no added plugs comes out as under rules 2.** It's proved that any other
+move is allowed or refused alike, and leaves the same yard. That the two start alike is only tested.
 
 ### Where the proofs stop
 
@@ -104,9 +106,9 @@ of one that panics, as it would if a sum of grams overflowed.
 
 A few claims go on into the picture, and rest on Stet's experimental model of a page. The bench
 only draws its own log's marks and standing mushrooms, and asks for a mark to be bright only if it's
-this month's. A replay only draws the wood, marks and mushrooms of the frame that it's given. These
-don't say that anything is drawn, where or how it looks, and they leave out the mushrooms that hop
-to the basket.
+this month's. A replay only draws the wood, plugs, marks and mushrooms of the frame that it's given.
+These don't say that anything is drawn, where or how it looks, and they leave out the mushrooms that
+hop to the basket.
 
 The rest is only tested:
 
@@ -121,6 +123,9 @@ The rest is only tested:
   the chalk's type at least 11, and that the purse, the order, the log, the message, the knocks
   left, Thump and Soak are all in view. The longest message leaves little room, so a wider font
   could push the buttons off.
+- **More plugs on the page.** Tests choose, confirm and cancel, read the reasons for a refusal, and
+  read the plugs back from the bark and the replay. They check that the log and both buttons are in
+  view while you choose, on a phone and in a short window.
 - **Orders on the page.** Tests read back the list, the purse, the messages, the ledger and the
   ending, and check when a wait stops or asks. Random games compare the ledger with a plain model.
 - **The weight chart.** Tests read the bars against the scale, the years and the key, and the list
@@ -129,7 +134,7 @@ The rest is only tested:
   listening pays better than thumping blindly, and earns at least a fifth more than forcing and
   promising by a log's age. Over 100 seeds that's 452 coins to 336. It doesn't hold against every
   blind player: a fixed plan for all 32 months, found by a search that isn't kept here, averaged 460
-  with no knocks, and a listener tuned by a like search 486.
+  with no knocks, and a listener tuned by a like search 486. None of these players adds plugs.
 
 ## Saved games
 
@@ -156,9 +161,9 @@ a sound save is accepted, that the yard is the one that the record's moves make,
 shows the right notice. Damage that leaves another sound game, such as a changed digit in the seed,
 can't be noticed.
 
-**A game is never replayed by rules other than those that it was played by.** The page has rules 1
-and 2. It's proved that a record is only replayed if it has one of those numbers, in a yard that has
-the same one, and that a new game has rules 2. No proof makes the number go up when it should.
+**A game is never replayed by rules other than those that it was played by.** The page has rules 1,
+2 and 3. It's proved that a record is only replayed if it has one of those numbers, in a yard that
+has the same one, and that a new game has the newest. No proof makes the number go up when it should.
 
 **Raise `newest_rules` in rules/yard.stet** whenever the same seed and moves could come out
 differently: other wood, knocks, weights, crops or coins, or a move that's newly allowed or refused.
@@ -167,7 +172,7 @@ kind of move too. Words, pictures and sounds don't count. Never use a number twi
 default for a save with no number at 1. Games in progress keep their own rules, so make the change
 depend on `Yard.rules`.
 
-The tests in rules/record.stet and rules/record.tests pin rules 1 and 2: every month's weather, the
+The tests in rules/record.stet and rules/record.tests pin rules 1 to 3: every month's weather, the
 crop in each month, the prices, and some whole games. If one fails, you've changed saved games. They
 notice most changes outside the calendar, but not all.
 
@@ -202,7 +207,8 @@ notice most changes outside the calendar, but not all.
   were added later in the month.
 - A save that was edited to drill one hole twice opens as it always did, and that hole has one plug.
   Adding plugs with a hole named twice is refused.
-- Going to another log, looking into a split one or waiting cancels a choice of holes.
+- While you choose holes for more plugs, Cancel and Add plugs take the place of the log's other
+  controls. Going to another log, looking into a split one, waiting or reloading cancels the choice.
 
 ## The code
 
