@@ -237,7 +237,9 @@ test "more plugs aren't a drilling in a run of three" {
   var yard = with_a_slow_oak(3)
   yard.play(:add_plugs(1, six_holes))
   for place in [2, 3] { yard.play(:drill(place, :oak, Pattern.diamond.holes())) }
-  expect yard.all_logs()[1..].map(log => log.vigor) == [Vigor.slow, :lively, :steady]
+  for _ in 0..6 { yard.play(:wait) }
+  for place in 1..4 { yard.play(:split(place)) }
+  for index, vigor in [Vigor.slow, :lively, :steady] { expect yard.named_vigor(index) == vigor }
 }
 
 // That they go on alike is proved, by `rules_2_and_3_agree`.
