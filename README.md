@@ -26,19 +26,22 @@ has listened to its sounds. Running it needs Node 22.15 or later.
 
 ## The rules that it keeps
 
-A log is modeled as the slice that the axe opens, 64 bits of wood long and 16 deep.
+A log is modeled as the slice that the axe opens, 64 bits of wood long and 16 deep. A dot is five
+bits that hold food. To force a log is to thump or soak it. A game keeps the rules that it began
+with: rules 1 are the first, rules 2 add orders, the purse and vigor, and rules 3 add more plugs.
 
 **Each bit belongs to at most one fungus, and is digested only once.** A bit's type has room for one
 owner. It's proved that, whatever the player does, a bit never changes hands, digested wood never
 grows back, and spent food never returns. A log that you drill holds just your plugs. A wild fungus
-only ever takes a bit that's at a cut end or touches one of its own, and in a week's growth the
-shiitake only takes a bit that touches its own. That fungi spread and digest at all, and how fast,
-is only tested.
+only ever takes a bit that's at a cut end or touches one of its own, and growing shiitake only takes
+a bit that touches its own. It's only tested that waiting plants no shiitake outside the holes that
+you plugged, that fungi spread and digest at all, and how fast they do.
 
 **Mushrooms appear only where a connected colony has enough food and reaches the bark.** It's proved
 that mushrooms appear on a log only by a move that thumps or soaks that very log. Each then stands
-on a bit at the bark, in a connected colony of shiitake that had food in at least 150 bits. It's
-also proved that every colony is found, whole and only once, and that each ready one does fruit.
+on a bit at the bark, in a connected colony of shiitake that had at least 30 dots of food. Such a
+colony is called ready. It's also proved that every colony is found, whole and only once, and that
+each ready one does fruit.
 
 **Forcing a crop too soon wastes its reserves.** It's proved that a thump takes 60% of each colony's
 food, rounded up, and a soak takes all of it, whether or not the colony is ready. Nothing else in
@@ -49,12 +52,12 @@ than its spent shiitake wood can feed. None is lost or counted twice when it's p
 harvest's total grows by just what each move picks.
 
 **Every knock is honest.** It's proved that a knock gives the commonest of four kinds of wood among
-the 64 bits beneath it, with ties settled as below, and the shiitake's food there to the nearest dot
-of five bits. This month's chalk marks are true of the wood as it is now. An older mark stays as it
+the 64 bits beneath it, with ties going to the worse news, and the shiitake's food there to the
+nearest dot. This month's chalk marks are true of the wood as it is now. An older mark stays as it
 was until you knock on that spot again, or force the log, which wipes them all. Each frame of a
 replay holds only knocks that are true of that frame's wood and were made in its month, and only
-mushrooms that could grow on that wood. The estimate for the whole log is only a guess from the
-spots that you chose.
+mushrooms that could grow on that wood. The estimate for the whole log is a guess from the spots
+that you knocked this month. It's only tested that it's worked out right, and ignores older chalk.
 
 **A move does only its own job.** It's proved that a knock changes only its own spot's mark, and
 costs one of the log's knocks unless it's a repeat. A weighing changes only its log's notebook, and
@@ -73,18 +76,19 @@ ended, that month has exactly one row. There the order gets exactly its weight a
 if too little was picked, gets nothing and costs half its pay. The rest goes at the gate, for a coin
 per full 100 g. Nothing but a missed order ever lowers the purse.
 
-**Logs differ.** It's proved that each run of three drillings has a slow, a steady and a lively log,
-that Grandmother's oak is steady, and that a log's vigor never changes. The rules name a vigor just
-for a log that was split at six months or older. That the page names no other, that the shuffle is
-even, and that the shiitake's pace is halved or doubled, is only tested.
+**Logs differ.** A log's vigor is slow, steady or lively. It's proved that your first three
+drillings have one of each, as do the next three and so on, that Grandmother's oak is steady, and
+that a log's vigor never changes. The rules name a vigor just for a log that was split at six months
+or older. It's only tested that the page names no other, that the three are shuffled evenly, and
+that the shiitake's pace is halved or doubled.
 
 **Forecasts, tabs and advice tell nothing about a log's inside that you haven't heard, weighed or
-seen.** It's proved that two logs get the same forecast, and the same crop, rest or estimate for
-their tabs, if they have the same timber, dates, chalk, weighings and standing mushrooms, and were
-last forced in the same month. Two yards of such logs get the same advice, given the same orders,
-ledger and grams to sell. A forecast is proved to have figures just when the log has been knocked
-and weighed this month, seems to have 30 dots, and isn't frozen or resting. The figures themselves,
-and how the page shows all this, are only tested.
+seen.** It's proved that a log's forecast and its tab depend only on its timber, dates, chalk,
+weighings and standing mushrooms, and on when it was last forced. The advice depends only on those,
+the orders, the ledger and the grams to sell. A forecast is proved to have figures just when the log
+has been weighed this month, has an estimate of at least 30 dots, and isn't frozen or resting. That
+it needs a knock from this month, the figures themselves, and how the page shows all this, are only
+tested.
 
 **No log is given more plugs twice, or has two plugs in one hole.** It's proved that a log can have
 one to eight more plugs just when the game has rules 3 and isn't over, the log is at least three
@@ -107,8 +111,8 @@ of one that panics, as it would if a sum of grams overflowed.
 A few claims go on into the picture, and rest on Stet's experimental model of a page. The bench
 only draws its own log's marks and standing mushrooms, and asks for a mark to be bright only if it's
 this month's. A replay only draws the wood, plugs, marks and mushrooms of the frame that it's given.
-These don't say that anything is drawn, where or how it looks, and they leave out the mushrooms that
-hop to the basket.
+These don't say that the page picks the right log or frame, that anything is drawn, or where or how
+it looks. They leave out the mushrooms that hop to the basket.
 
 The rest is only tested:
 
@@ -155,15 +159,18 @@ date.
   Dismissing it saves nothing, so a reload brings it back until then.
 - The best harvest and the best purse are saved apart from the game, and are kept in every case.
 
-It's proved that a save opens with no loss to report only if the game's record is the very one that
-was saved, and that the count of moves left out is how many that record lacks. It's only tested that
-a sound save is accepted, that the yard is the one that the record's moves make, and that the page
-shows the right notice. Damage that leaves another sound game, such as a changed digit in the seed,
-can't be noticed.
+It's proved that a save opens with no loss to report only if the game has the seed, the rules and
+every move that were read from it, and that the count of moves left out is right. It's only tested
+that a sound save is read as it was written, that the logs and the purse are what its moves make,
+and that the page shows the right notice. Damage that leaves another sound game, such as a changed
+digit in the seed, can't be noticed.
 
 **A game is never replayed by rules other than those that it was played by.** The page has rules 1,
-2 and 3. It's proved that a record is only replayed if it has one of those numbers, in a yard that
-has the same one, and that a new game has the newest. No proof makes the number go up when it should.
+2 and 3. It's proved that a save is only replayed by the rules whose number was read from it, and
+that a new game has the newest. No proof makes the number go up when it should.
+
+One kind of damage breaks both of these promises today. If the word "rules" is damaged in a save
+that has moves, it's replayed by rules 1, and the player isn't told that. REVIEWS.md has the case.
 
 **Raise `newest_rules` in rules/yard.stet** whenever the same seed and moves could come out
 differently: other wood, knocks, weights, crops or coins, or a move that's newly allowed or refused.
