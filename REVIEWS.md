@@ -1,5 +1,64 @@
 # Reviews
 
+## 2027-01-09, a second look, at 428ecb1
+
+The bug in the review below is still there.
+
+### One more bug
+
+**After the browser resets its graphics, the picture goes blank, and then the log is invisible.** A
+browser may do that when its graphics driver restarts or a phone runs short of memory. I forced it.
+Nothing is lost, and a reload mends it.
+
+- **Input.** Open `{"seed":9,"rules":3,"moves":[]}` in a Chromium whose canvases use the GPU. With
+  no GPU, that's `--enable-gpu --use-gl=angle --use-angle=swiftshader --enable-unsafe-swiftshader
+  --ignore-gpu-blocklist --enable-gpu-rasterization`. Send the DevTools command
+  `Browser.crashGpuProcess`. Once the canvases have had `contextrestored`, knock at top 2 and thump.
+- **Right answer.** The picture comes back, at the next move if not before. The browser has given
+  the canvases back, and the game is played by pressing the log.
+- **What it did.** After 15 seconds there was only rain on plain green, under "Press the bark to
+  knock on it". The knock brought back the forest, but no log, on the bench or in the stack. The
+  chalk and then the mushrooms hung in the air. In another run, waiting a month brought the log back.
+
+### For the owner to decide
+
+- **The first month's advice tends to earn a fine on May's order.** With seed 0, knock at top 2,
+  bottom 4 and top 6, and weigh. The forecast for a thump is 2,200 g, and the advice asks "Is that
+  enough for an order?". Take May's, and it says "thump this log in the order's month". That gives
+  1,946 g of the 2,000. Over 400 seeds with three random knocks, 115 had a forecast of 2,000 g or
+  more, and May's thump fell short in 84 of them. With five knocks it was 52 of 84. A soak would
+  have filled every one. README.md does call the estimate a guess.
+- **A phone never shows a log's age,** even to a screen reader. At 390 by 800, split a log at five
+  months. Neither the page nor its question says that this is a month too soon to learn its vigor.
+- **On a phone, a split log and its Replay button aren't in view together until you scroll.** Scroll
+  down to Split, and split a six-month-old log. At 390 by 800 the page says "Press Replay", but that
+  button and the vigor are hidden behind the picture. At 390 by 664 the picture is above the screen.
+- **On a phone held sideways, a thump plays out unseen.** At 844 by 390, the message is over 900
+  pixels above Thump, and both it and the picture are off the screen when you press that.
+- **High contrast mode hides the gauge of food,** and turns the five colors in the key to who holds
+  a split log's wood all white.
+
+### Tried, with nothing found
+
+The page was tried in Chromium, and the balance by simulated players.
+
+- Sound, rendered by Web Audio and measured, but not listened to. The four voices, the thump, the
+  soak, the pick and the split all sound and don't clip. Mute is silent, and lasts through a reload.
+- Double presses on the buttons that open a dialog, at 14 sizes of window. "Split it" can come up
+  under the finger, but a second tap within 0.35 seconds is ignored. Holding Enter repeats no move.
+- Where the keyboard goes after each kind of move, the buttons' names in the accessibility tree, and
+  the tooltips on old chalk as the log or the mark changes.
+- Storage that's blocked, an unreadable save with no room to set it aside, and damaged best scores.
+- Coming back by the Back button after another tab has played, and another tab's move while a
+  question is open.
+- 400 moves in one sitting, over which the heap grew by about 2 MB. Widths of 320, 541 and 660.
+- The hints about drilling patterns hold, for steady logs over 30 seeds. Grandmother's oak fruits at
+  once in all of 200. Adding eight plugs to every log lifts the tests' listener from 452 coins to
+  479, just under the top rank.
+- `stet release` passes, and its site gives the 917 g of the ticket's first case.
+
+Not tried: a real screen reader, a real phone or another browser.
+
 ## 2027-01-09, at f7bc682
 
 ### One bug
