@@ -11,6 +11,23 @@ const about_vigor =
   "Your new logs are slow, steady or lively. Wait, and then knock and weigh to tell which is which."
 
 pub fn advice(yard: Yard, place: Place) -> Str {
+  // A thump gives the smaller crop, so where there are orders it's never named without the soak.
+  claim if yard.market is not none and (result.contains("thump") or result.contains("Thump")) {
+    result.contains("soak")
+  }
+
+  claim if yard.unmet_order() is not none { result.contains("a soak gives more") }
+
+  // Whoever has promised a crop on the first forecast is warned, whatever else they've done.
+  claim if yard.month == first_month
+      and yard.market is some(market)
+      and not market.taken.is_empty()
+      and not market.taken.has(first_month)
+      and yard.places[place] is some(log)
+      and is_examined_heirloom(log) {
+    result.contains("only a guess") and result.contains("a soak is surer")
+  }
+
   if yard.is_over() { return "" }
   log = yard.places[place] else return ""
   if not log.mushrooms.is_empty() { return "" }
@@ -29,6 +46,14 @@ pub fn advice(yard: Yard, place: Place) -> Str {
   }
 
   ""
+}
+
+spec fn is_examined_heirloom(log: BedLog) -> Bool {
+  log.drilled_in < first_month
+    and log.chalk.size >= 3
+    and not log.weighings.is_empty()
+    and log.forcings.is_empty()
+    and log.mushrooms.is_empty()
 }
 
 fn first_lesson(yard: Yard, log: BedLog) -> Str {
