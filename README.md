@@ -90,6 +90,12 @@ has been weighed this month, has an estimate of at least 30 dots, and isn't froz
 it needs a knock from this month, the figures themselves, and how the page shows all this, are only
 tested.
 
+**The advice never tells you to thump for an order.** It's proved that, in a game with orders, it
+never names a thump without naming a soak, and that while an order is due and unmet it says that a
+soak gives more. It's also proved that the first lesson says that a forecast is only a guess and a
+soak is surer, once you've taken an order, knocked three spots on Grandmother's oak and weighed it,
+for as long as that log is on the bench and unforced. The rest of the wording is only tested.
+
 **No log is given more plugs twice, or has two plugs in one hole.** It's proved that a log can have
 one to eight more plugs just when the game has rules 3 and isn't over, the log is at least three
 months old and hasn't had any, and each goes in an empty hole of its own. No plug is ever moved or
@@ -201,6 +207,8 @@ notice most changes outside the calendar, but not all.
 - Vigor halves or doubles the shiitake's weekly chances to spread and to digest. It doesn't change
   the wild fungi, or how fast stored food is lost. No fungus moves more than a bit a week, so in
   warm weather a lively beech or birch spreads along the grain at less than twice the pace.
+- An order that's due and unmet comes before any other advice, even at an empty place or over
+  standing mushrooms. The advice doesn't work out whether a soak would be enough.
 - A resting log has no forecast, since it can't be forced.
 - A game under rules 1 has the forecasts and the tabs too, since they change nothing in it.
 - While a thump or a soak plays out, its crop is kept off the tab and the order.

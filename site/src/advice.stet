@@ -3,13 +3,14 @@
 import ./rules/bed_log { BedLog }
 import ./rules/calendar { first_month, is_frozen }
 import ./rules/forecast { seem_alike }
-import ./rules/yard { Place, Yard, place_count }
+import ./rules/yard { Move, Place, Yard, place_count }
 
 const nearly_spent_percent = 85
 
 const about_vigor =
   "Your new logs are slow, steady or lively. Wait, and then knock and weigh to tell which is which."
 
+// On a phone there's only room for two lines of this under a message, which is some 110 letters.
 pub fn advice(yard: Yard, place: Place) -> Str {
   // A thump gives the smaller crop, so where there are orders it's never named without the soak.
   claim if yard.market is not none and (result.contains("thump") or result.contains("Thump")) {
@@ -28,15 +29,15 @@ pub fn advice(yard: Yard, place: Place) -> Str {
     result.contains("only a guess") and result.contains("a soak is surer")
   }
 
+  if yard.unmet_order() is not none {
+    return "An order is due this month. Every log’s crop counts toward it, and a soak gives more."
+  }
+
   if yard.is_over() { return "" }
   log = yard.places[place] else return ""
   if not log.mushrooms.is_empty() { return "" }
   if yard.month == first_month { return first_lesson(yard, log) }
   if is_frozen(yard.month) { return "Nothing grows in the frost. Wait for spring." }
-  if yard.unmet_order() is not none {
-    return "An order is due this month. Every log’s crop counts toward it."
-  }
-
   if yard.months_left() == 1 {
     return "This is the last month for a crop, so hold nothing back."
   }
@@ -69,8 +70,9 @@ fn first_lesson(yard: Yard, log: BedLog) -> Str {
         "Now weigh it, for a forecast of what a thump or a soak would give."
       _ if lacks_orders =>
         "Is that enough for an order? Press Orders to promise a crop. A missed one is fined."
-      _ if has_room => "Mushrooms don’t keep, so thump this log in the order’s month. For now, choose an empty place and drill."
-      else => about_vigor
+      _ if has_room => "Startle this log in the order’s month. A forecast is only a guess, and a soak is surer. Now fill an empty place."
+      else =>
+        "Startle this log in the order’s month. A forecast is only a guess, and a soak is surer."
     }
   }
 
@@ -121,13 +123,19 @@ test "the first month teaches the forecast, orders and vigor, and an order is po
   yard.play(:weigh(0))
   expect advice(yard, 0).starts_with("Is that enough for an order?")
   yard.play(:take_order(28))
-  expect advice(yard, 0).starts_with("Mushrooms don’t keep")
+  expect advice(yard, 0).starts_with("Startle this log")
   for place in 1..4 { yard.play(:drill(place, :oak, [0])) }
-  expect advice(yard, 0) == about_vigor and advice(yard, 3) == about_vigor
+  expect advice(yard, 0).ends_with("a soak is surer.") and advice(yard, 3) == about_vigor
   yard.play(:wait)
   expect advice(yard, 3).starts_with("An order is due")
   yard.play(:force(0, :thump))
   expect advice(yard, 3) == ""
+}
+
+test "an order that's still short is pointed out over standing mushrooms, and at an empty place" {
+  var yard = Yard(0, 3)
+  for move in [Move.take_order(28), :wait, :force(0, :thump)] { yard.play(move) }
+  expect advice(yard, each(0, 1)).starts_with("An order is due")
 }
 
 test "a player who thumps at once still hears of orders" {

@@ -171,7 +171,7 @@ test "on a phone, neither the first month's lessons nor a fine push Thump out of
   expect becomes_true(2s, () => tab.bounding_box(css("h1")).y >= 0.0)
   expect_play_in_view(tab)
   for month in ["May", "June"] { take_order(tab, month) }
-  expect text_of(tab, ".advice").starts_with("Mushrooms don’t keep")
+  expect text_of(tab, ".advice").starts_with("Startle this log")
   expect_play_in_view(tab)
   for button in ["Thump", "Wait a month", "Soak", "Wait a month", "Wait anyway"] {
     tab.click(button)
@@ -179,6 +179,24 @@ test "on a phone, neither the first month's lessons nor a fine push Thump out of
 
   expect text_of(tab, ".notice").contains("fined")
     and text_of(tab, ".advice").starts_with("An order")
+  expect_play_in_view(tab)
+}
+
+test "on a phone, the advice about an order leaves Thump in view under the longest message" {
+  set_time_limit(2m)
+  (more, advice) = each(
+    (List<Move>(), "Startle this log"),
+    ([:wait], "An order is due"),
+    ([:wait, :force(0, :thump)], "An order is due"),
+  )
+
+  promising = [Move.knock(0, 1), :knock(0, 11), :knock(0, 5), :weigh(0), :take_order(28)]
+  saved = Record { seed: 0, rules: 3, moves: promising + more }
+  tab = open_phone(true)
+  tab.store(:local, "game", json.encode(saved), is_heard: false)
+  tab.click("Knock at top 2")
+  expect text_of(tab, ".notice").starts_with("The game had moved on")
+  expect text_of(tab, ".advice").starts_with(advice)
   expect_play_in_view(tab)
 }
 
