@@ -42,6 +42,33 @@ test "a save that can't be read is owned up to, and its text and the best harves
   expect tab.stored(:local, "best-grams") == "2225"
 }
 
+test "a save whose word for its rules is damaged is set aside, and a new game has rules 3" {
+  set_time_limit(2m)
+  damaged = each(
+    `{"seed":9,"rulez":3,"moves":[{"force":[0,"thump"]},"wait"]}`,
+    `{"seed":9,"rule":2,"moves":[{"take_order":28},"wait"]}`,
+    `{"seed":9,"moves":["wait"],"name":"Ada"}`,
+  )
+
+  tab = open_text(damaged)
+  tab.store(:local, "best-purse", "310")
+  expect notice_of(tab) == unreadable
+  expect text_of(tab, "#date") == "April, year 1" and text_of(tab, "#purse") == "0"
+
+  tab.click("Wait a month")
+  expect (tab.stored(:local, "game") else "").ends_with(`"rules":3,"moves":["wait"]}`)
+  expect tab.stored(:local, "game.unread") == damaged
+  expect tab.stored(:local, "best-grams") == "2225" and tab.stored(:local, "best-purse") == "310"
+}
+
+test "a save with no number and nothing strange opens quietly, as does a numbered one with a note" {
+  set_time_limit(2m)
+  (more, purse) = each(("", ""), (`"rules":3,`, "18"), (`"rules":3,"note":1,`, "18"))
+  tab = open_text(`{"seed":9,` + more + `"moves":[{"force":[0,"thump"]},"wait"]}`)
+  expect notice_of(tab) == ""
+  expect text_of(tab, "#harvest") == "1.86 kg" and text_of(tab, "#purse") == purse
+}
+
 test "moves that the rules refuse are counted, until the player has moved" {
   tab = open_text(two_refused)
   expect text_of(tab, "#date") == "June, year 1" and text_of(tab, "#harvest") == "2.00 kg"
