@@ -36,6 +36,51 @@ test "a save whose list of moves is damaged isn't taken for a game that has none
   }
 }
 
+// Only a change in or just after a number can leave another sound game.
+test "whichever other character of a save is changed, lost or added, it's the same game or none" {
+  saved = Record { seed: 9, rules: each(1, 2, 3), moves: each(List<Move>(), [:wait]) }
+  text = json.encode(saved)
+  slips = [""] + List.filled_by(95, n => "{Char(u8(32 + n))}")
+  for at in 0..text.size {
+    if text[at].is_digit() or (at > 0 and text[at - 1].is_digit()) { continue }
+    for slip in slips {
+      for rest in [at + 1, at] {
+        damaged = text[..at] + slip + text[rest..]
+        if read_record(damaged) is some(record) { expect (damaged, record) == (damaged, saved) }
+      }
+    }
+  }
+}
+
+test "a stray field is only ignored in a save that has both its number and some moves" (
+  name: Text,
+  rules: Rules?,
+  has_moves: Bool,
+) {
+  if name is "seed" | "rules" | "moves" { return }
+  moves: List<Move> = if has_moves { [:wait] } else { [] }
+  sound = json.object().int("seed", 9).put("moves", moves)
+  numbered = if rules is some(number) { sound.int("rules", number) } else { sound }
+  opening = open(numbered.int(name, 3).finish(), 5)
+  if rules is some(number) and has_moves {
+    expect opening
+      == Opening { game: Record { seed: 9, rules: number, moves }.replay(), loss: none }
+  } else {
+    expect opening == Opening { ..open(none, 5), loss: :unreadable }
+  }
+}
+
+test "a save that's spelled oddly, but has no damaged name, still opens" {
+  (text, rules) = each(
+    (`{ "moves": [{"weigh": 0.0}], "seed": 9.0 }`, 1),
+    (`{"s\u0065ed":9,"moves":[{"weigh":0}]}`, 1),
+    (`{"seed":9,"rules":1,"moves":[{"weigh":0}],"note":1}`, 1),
+    (`{"seed":9,"rul\u0065s":3.0,"moves":[{"weigh":0}],"note":1,"note":[{}]}`, 3),
+  )
+
+  expect read_record(text) == Record { seed: 9, rules, moves: [:weigh(0)] }
+}
+
 test "a save with no number has the first rules" {
   expect open(`{"seed":9,"moves":["wait"]}`, 0) == open(`{"seed":9,"rules":1,"moves":["wait"]}`, 0)
 }
