@@ -155,8 +155,9 @@ date.
 **The player is told whenever the game that opens isn't all of the game that was saved.**
 
 - A save that can't be read gives a new game. At the next move its text is set aside under
-  "game.unread", and the page has no way back to it. A save with no moves and an unknown field
-  counts as unreadable, since that may be its moves under a damaged name.
+  "game.unread", and the page has no way back to it. A save with an unknown field counts as
+  unreadable if it has no moves or no "rules", since that field may be either one under a damaged
+  name. In any other save the field is ignored.
 - A save whose "rules" is a number that this page doesn't have is treated the same, but its notice
   says that it's from another version. A save with no number is 1.
 - A move that the rules refuse is left out, and the notice says how many were. The next move saves
@@ -173,10 +174,8 @@ digit in the seed, can't be noticed.
 
 **A game is never replayed by rules other than those that it was played by.** The page has rules 1,
 2 and 3. It's proved that a save is only replayed by the rules whose number was read from it, and
-that a new game has the newest. No proof makes the number go up when it should.
-
-One kind of damage breaks both of these promises today. If the word "rules" is damaged in a save
-that has moves, it's replayed by rules 1, and the player isn't told that. REVIEWS.md has the case.
+that a new game has the newest. It's only tested that a damaged word "rules" is noticed. No proof
+makes the number go up when it should.
 
 **Raise `newest_rules` in rules/yard.stet** whenever the same seed and moves could come out
 differently: other wood, knocks, weights, crops or coins, or a move that's newly allowed or refused.

@@ -16,17 +16,24 @@ pub fn read_record(text: Str) -> Record? {
     _ = json.decode_strict<Record>(text) catch _ { return none }
   }
 
+  // The same goes for its number, without which it would be replayed by rules 1.
+  if number_of(text) is none {
+    json.parse(text).deny_unknown_names(["seed", "moves"]) catch _ { return none }
+  }
+
   record
 }
 
 // Another version's save may have moves that this one has never heard of, so only its number is
 // read.
-data Numbered is Json { rules: F64 = 1.0 }
+data Numbered is Json { rules: F64 }
+
+fn number_of(text: Str) -> F64? { json.try_decode<Numbered>(text)?.rules }
 
 fn why_unread(text: Str) -> Loss {
-  numbered = json.try_decode<Numbered>(text) else return :unreadable
+  number = number_of(text) else return :unreadable
   for rules in 1..=newest_rules {
-    if numbered.rules == F64(rules) { return :unreadable }
+    if number == F64(rules) { return :unreadable }
   }
 
   :other_version

@@ -31,7 +31,7 @@ test "a save that's cut short anywhere can't be read" {
 
 test "a save whose list of moves is damaged isn't taken for a game that has none" {
   expect open(each(`{"seed":9,"movez":["wait"]}`, `{"seed":9,"moves":null}`), 0).loss == :unreadable
-  for text in [`{"seed":9}`, `{"seed":9,"moves":[]}`, `{"seed":9,"moves":["wait"],"name":"Ada"}`] {
+  for text in [`{"seed":9}`, `{"seed":9,"moves":[]}`, `{"seed":9,"moves":["wait"]}`] {
     expect open(text, 0).loss is none and open(text, 0).game.record.seed == 9
   }
 }
