@@ -1,5 +1,6 @@
-import test_tabs { css, open_tab, wait }
-import ../players { go_to_place, open_still, text_of }
+import json
+import test_tabs { BrowserTab, css, open_blank_tab, open_tab, wait }
+import ../players { go_to_place, open_still, slow_oak_after, text_of }
 import ../rules/drilling { Pattern }
 import ../rules/record { Record }
 import ../rules/yard { Move }
@@ -101,4 +102,51 @@ test "splitting names a log's vigor at six months, but not at five or under rule
     tab.click(css(".woodpile tr[aria-rowindex='{index + 2}'] button"))
     expect text_of(tab, "#vigor") == sentence
   }
+}
+
+fn open_on_phone(saved: Record, height: Int, is_touch: Bool = true) -> BrowserTab {
+  tab = open_blank_tab()
+  if is_touch { tab.add_touch_screen() }
+  tab.resize(390, height)
+  tab.set_frame_rate(5)
+  tab.visit("/")
+  tab.store(:local, "game", json.encode(saved))
+  tab
+}
+
+fn press_from_the_foot(tab: BrowserTab, button: Str) {
+  tab.scroll_by(css("aside"), 0, 4000)
+  wait(1s)
+  tab.click(button)
+}
+
+// Each part is whole on the screen, and clear of the purse and the picture, which can cover others.
+fn expect_replay_in_view(tab: BrowserTab, height: Int) {
+  wait(2s)
+  purse_bar = tab.bounding_boxes(css(".purse-bar"))
+  stage = tab.bounding_box(css(".stage"))
+  controls = ["Replay", "Moment in the log’s life"].map(name => tab.bounding_box(name))
+  panel = tab.bounding_boxes(css("#vigor")) + controls
+  for box in [stage] + panel {
+    expect 0.0 <= box.y and box.y + box.height <= F64(height)
+    expect not purse_bar.any(bar => bar.overlaps(box))
+  }
+
+  expect not panel.any(box => box.overlaps(tab.bounding_box(css(".scene"))))
+}
+
+test "on a phone, a split log is in view with its vigor, Replay and the slider" {
+  set_time_limit(2m)
+  height = each(800, 664)
+  tab = open_on_phone(slow_oak_after(6), height, is_touch: each(true, false))
+  go_to_place(tab, 2)
+  press_from_the_foot(tab, "Split")
+  tab.click("Split it")
+  expect text_of(tab, "#vigor").starts_with("A slow log")
+  expect_replay_in_view(tab, height)
+
+  tab.click("Back to the stack")
+  press_from_the_foot(tab, "Look inside")
+  expect text_of(tab, "#vigor").starts_with("A slow log")
+  expect_replay_in_view(tab, height)
 }
