@@ -150,3 +150,56 @@ test "on a phone, a split log is in view with its vigor, Replay and the slider" 
   expect text_of(tab, "#vigor").starts_with("A slow log")
   expect_replay_in_view(tab, height)
 }
+
+fn look_inside(tab: BrowserTab, index: Int) {
+  press_from_the_foot(tab, css(".woodpile tr[aria-rowindex='{index + 2}'] button"))
+}
+
+// The first log has the longest name and life story, and the woodpile keeps the page long.
+fn with_a_woodpile(rules: Int, months: Int) -> Record {
+  holes = Pattern.diamond.holes()
+  drillings = [1, 2, 3].map(place => Move.drill(place, :oak, holes))
+  soaks = List.filled(6, 0).flat_map(place => [Move.force(place, :soak), :wait])
+  splits = [Move.split(2), :split(3), :drill(3, :birch, holes), :split(3)]
+  Record { seed: 10, rules, moves: drillings + soaks + splits + List.filled(months - 6, Move.wait) }
+}
+
+test "however a split log is opened on a phone, it's in view with Replay" {
+  set_time_limit(5m)
+  (rules, months) = each((3, 6), (1, 6), (2, 32))
+  height = each(800, 664)
+  tab = open_on_phone(with_a_woodpile(rules, months), height)
+  tab.set_reduced_motion(true)
+
+  // Once the game is over, there's no question.
+  tab.press_in("Split", "enter")
+  if months < 32 { tab.press_in("Split it", "enter") }
+  expect text_of(tab, "#life").contains("flush") and text_of(tab, "#life").contains("for nothing")
+  expect_replay_in_view(tab, height)
+
+  // These go from one split log to another, and then to the one that's already open.
+  for index in [0, 1, 2, 3, 3] {
+    look_inside(tab, index)
+    expect_replay_in_view(tab, height)
+  }
+
+  go_to_place(tab, 2)
+  if rules == 3 { tab.click("More plugs") }
+  look_inside(tab, 3)
+  expect_replay_in_view(tab, height)
+}
+
+test "in any other window, opening a split log brings the whole picture into view" {
+  set_time_limit(2m)
+  (width, height) = each((360, 560), (640, 700), (800, 600), (1280, 700))
+  tab = open_still(with_a_woodpile(3, 6))
+  tab.resize(width, height)
+  press_from_the_foot(tab, "Split")
+  tab.click("Split it")
+  for is_reopened in [false, true] {
+    if is_reopened { look_inside(tab, 0) }
+    wait(1s)
+    (purse_bar, stage) = (tab.bounding_box(css(".purse-bar")), tab.bounding_box(css(".stage")))
+    expect purse_bar.y + purse_bar.height - 1.0 <= stage.y <= F64(height) - stage.height + 1.0
+  }
+}
