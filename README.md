@@ -133,6 +133,8 @@ The rest is only tested:
   the chalk's type at least 11, and that the purse, the order, the log, the message, the knocks
   left, Thump and Soak are all in view. The longest message leaves little room, so a wider font
   could push the buttons off.
+- **A split log on a phone.** At 390 by 800 and 390 by 664, tests open one in each way, and check that
+  the picture, the vigor, Replay and the slider are on the screen and clear of each other.
 - **More plugs on the page.** Tests choose, confirm and cancel, read the reasons for a refusal, and
   read the plugs back from the bark and the replay. They check that the log and both buttons are in
   view while you choose, on a phone and in a short window.
@@ -198,6 +200,8 @@ notice most changes outside the calendar, but not all.
 - A window up to 540 pixels wide is a phone's. There the picture is cropped to the log and the
   stack, and is a fifth taller so that each spot is square. The weight and the key to the knocks
   come after Thump and Soak.
+- Opening a split log scrolls the page to show the picture and the slider, in any window. If they
+  don't both fit, it shows the picture.
 - Wild fungi never fruit. They only stain the cut end.
 - Where two fast fungi could take the same bit in the same week, the one on the left is favored. In
   warm, damp birch the shiitake wins such a bit from turkey tail about two times in three from the

@@ -158,7 +158,6 @@ pub fn look_inside(index: Int) {
   motion.stop()
   draft.drop_extra()
   inside.open(index)
-  Window.scroll_into_view("bench")
 }
 
 pub action start_over() {

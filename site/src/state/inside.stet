@@ -8,6 +8,9 @@ import ./game
 pub var index: Int? = none
 pub var position = 0
 
+// This goes up even when the log that's opened was open already.
+pub var times_opened = 0
+
 pub live log: BedLog? = if @index is some(index) {
   game.current.split_logs.get(index)
 } else {
@@ -22,6 +25,7 @@ pub live is_playing = replay.running
 
 pub fn open(chosen: Int) {
   @index = chosen
+  @times_opened += 1
   scrub_to(@last_position)
 }
 

@@ -13,6 +13,14 @@ import ../state/inside
 import ../words
 
 pub view SplitPanel(log: BedLog) {
+  // Split and the woodpile can be far below the log. This goes to the top, and then down as far as
+  // the slider, unless that would lose some of the picture.
+  task show_the_log {
+    restart on inside.times_opened
+
+    for id in ["top-bar", "projector", "stage"] { Window.scroll_into_view(id) }
+  }
+
   <section class="panel">
     <div>
       <h2>"{words.log_name(log)}, split"</h2>
@@ -28,7 +36,7 @@ pub view SplitPanel(log: BedLog) {
 }
 
 view Projector(frame: Frame) {
-  <div class="step">
+  <div class="step" id="projector">
     <div class="heading">
       <h3 id="frame-date">{words.date(frame.month)}</h3>
       <button class="small" disabled={inside.last_position == 0} on.click={inside.play_or_pause()}>

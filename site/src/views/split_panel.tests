@@ -1,5 +1,5 @@
 import json
-import test_tabs { BrowserTab, css, open_blank_tab, open_tab, wait }
+import test_tabs { BoundingBox, BrowserTab, css, open_blank_tab, open_tab, wait }
 import ../players { go_to_place, open_still, slow_oak_after, text_of }
 import ../rules/drilling { Pattern }
 import ../rules/record { Record }
@@ -120,13 +120,17 @@ fn press_from_the_foot(tab: BrowserTab, button: Str) {
   tab.click(button)
 }
 
+fn box_if_shown(tab: BrowserTab, selector: Str) -> List<BoundingBox> {
+  if tab.count(css(selector)) == 0 { [] } else { [tab.bounding_box(css(selector))] }
+}
+
 // Each part is whole on the screen, and clear of the purse and the picture, which can cover others.
 fn expect_replay_in_view(tab: BrowserTab, height: Int) {
   wait(2s)
-  purse_bar = tab.bounding_boxes(css(".purse-bar"))
+  purse_bar = box_if_shown(tab, ".purse-bar")
   stage = tab.bounding_box(css(".stage"))
   controls = ["Replay", "Moment in the log’s life"].map(name => tab.bounding_box(name))
-  panel = tab.bounding_boxes(css("#vigor")) + controls
+  panel = box_if_shown(tab, "#vigor") + controls
   for box in [stage] + panel {
     expect 0.0 <= box.y and box.y + box.height <= F64(height)
     expect not purse_bar.any(bar => bar.overlaps(box))

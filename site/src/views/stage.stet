@@ -62,7 +62,7 @@ pub view Stage() {
     }
   }
 
-  <div class="stage">
+  <div class="stage" id="stage">
     <div class="picture">
       <canvas id="yard" width="1920" height="1200" aria-hidden="true"></canvas>
       <canvas id="air" width="960" height="600" aria-hidden="true"></canvas>
