@@ -3,7 +3,6 @@
 // that the same picture comes back with no press.
 import assert from "node:assert/strict";
 import { spawn } from "node:child_process";
-import { createHash } from "node:crypto";
 import { once } from "node:events";
 import { mkdtempSync, readFileSync, rmSync } from "node:fs";
 import { createServer } from "node:http";
@@ -11,14 +10,12 @@ import { tmpdir } from "node:os";
 import { extname, join } from "node:path";
 import { setTimeout as sleep } from "node:timers/promises";
 
-const scenes = [
-  {
-    name: "tending a log",
-    moves: [],
-    prepare: () => press("Knock at top 2"),
-    shows: "4 left this month",
-  },
-];
+// Each goes on from the one before, so the page has to recover again and again.
+const tending = { name: "tending a log", presses: ["Knock at top 2"], shows: "4 left this month" };
+const plugging = { name: "adding plugs", presses: ["More plugs", "Hole at top 4"], shows: "7 plugs left" };
+const fruiting = { name: "a crop is standing", presses: ["Cancel", "Thump"], shows: "Pick " };
+const inside = { name: "looking inside", presses: ["Split", "Split it"], moment: 3, shows: "before you came" };
+const drilling = { name: "drilling", presses: ["Back to the stack", "Birch"], shows: "A new log" };
 
 const types = { ".html": "text/html", ".js": "text/javascript", ".css": "text/css" };
 
@@ -65,7 +62,10 @@ async function send(method, params = {}) {
 
 async function inPage(code, ...values) {
   const expression = `(${code})(...${JSON.stringify(values)})`;
-  const { result, exceptionDetails } = await send("Runtime.evaluate", { expression, returnByValue: true });
+  const { result, exceptionDetails } = await send("Runtime.evaluate", {
+    expression, returnByValue: true, awaitPromise: true,
+  });
+
   assert.equal(exceptionDetails, undefined, result.description);
   return result.value;
 }
@@ -87,19 +87,37 @@ function press(label) {
   }, label));
 }
 
-// The weather's canvas is left out, since it never holds still.
-async function picture() {
-  const images = await inPage(() => ["yard", "bench"].map((id) => document.getElementById(id).toDataURL()));
-  return createHash("sha256").update(images.join()).digest("hex");
+function scrubTo(moment) {
+  return until("there's a slider", () => inPage((moment) => {
+    const slider = document.querySelector("[type=range]");
+    if (slider === null) return false;
+    slider.value = moment;
+    return slider.dispatchEvent(new Event("input", { bubbles: true }));
+  }, moment));
 }
 
+// A small copy of the picture's pixels, without the weather, which never holds still.
+async function picture() {
+  return Buffer.from(await inPage(async () => {
+    for (let frame = 0; frame < 2; frame++) await new Promise(requestAnimationFrame);
+    const pen = new OffscreenCanvas(480, 600).getContext("2d", { willReadFrequently: true });
+    pen.fillRect(0, 0, 480, 600);
+    pen.drawImage(document.querySelector("#yard"), 0, 0, 480, 300);
+    pen.drawImage(document.querySelector("#bench"), 0, 300, 480, 300);
+    return btoa(Array.from(pen.getImageData(0, 0, 480, 600).data, (n) => String.fromCharCode(n)).join(""));
+  }), "base64");
+}
+
+// The GPU can round the same stroke's edge differently, by 2 in 255.
+const lookAlike = (a, b) => a.every((level, index) => Math.abs(level - b[index]) <= 4);
+
 async function pictureAtRest() {
-  let last;
+  let last = await picture();
   await until("the picture is at rest", async () => {
     const earlier = last;
-    await sleep(400);
+    await sleep(300);
     last = await picture();
-    return last === earlier;
+    return lookAlike(last, earlier);
   });
 
   return last;
@@ -107,14 +125,17 @@ async function pictureAtRest() {
 
 const wordsAndSave = () => inPage(() => [document.body.innerText, localStorage.game]);
 
-async function open(moves) {
-  await inPage((save) => {
-    localStorage.game = JSON.stringify(save);
-    window.isStale = true;
-  }, { seed: 9, rules: 3, moves });
-
+async function reload() {
+  await inPage(() => (window.isStale = true));
   await send("Page.reload");
   await until("the page opens", () => inPage(() => !window.isStale && !!document.querySelector("#bench")));
+}
+
+async function startGame(motion) {
+  console.log(`prefers-reduced-motion: ${motion}`);
+  await send("Emulation.setEmulatedMedia", { features: [{ name: "prefers-reduced-motion", value: motion }] });
+  await inPage(() => (localStorage.game = `{"seed":9,"rules":3,"moves":[]}`));
+  await reload();
 }
 
 async function resetGraphics() {
@@ -127,16 +148,28 @@ async function resetGraphics() {
   await until("the browser gives the canvas back", () => inPage(() => window.wasRestored));
 }
 
-async function check({ name, moves, prepare, shows }, motion) {
-  await send("Emulation.setEmulatedMedia", { features: [{ name: "prefers-reduced-motion", value: motion }] });
-  await open(moves);
-  await prepare();
+async function check({ name, presses, moment, shows }) {
+  for (const label of presses) await press(label);
+  if (moment !== undefined) await scrubTo(moment);
+  await until(`the page says "${shows}"`, async () => (await wordsAndSave())[0].includes(shows));
   const [before, state] = [await pictureAtRest(), await wordsAndSave()];
-  assert.ok(state[0].includes(shows), `${name}: the page doesn't say "${shows}"`);
 
   await resetGraphics();
-  await until(`the picture is back, while ${name} (${motion})`, async () => (await picture()) === before);
+  await until(`the picture is back while ${name}`, async () => lookAlike(await picture(), before));
   assert.deepEqual(await wordsAndSave(), state);
+}
+
+// The new log's bark is first painted while there's nothing to paint it on.
+async function checkMoveInTheDark() {
+  await inPage(() => {
+    document.querySelector("#bench").oncontextlost = () => document.querySelector("aside .primary").click();
+  });
+
+  await resetGraphics();
+  assert.ok((await wordsAndSave())[0].includes("Plugged and waxed"));
+  const recovered = await pictureAtRest();
+  await reload();
+  assert.ok(lookAlike(recovered, await pictureAtRest()), "a log that was drilled during a reset looks wrong");
 }
 
 try {
@@ -144,9 +177,11 @@ try {
   const { targetId } = await send("Target.createTarget", { url: `http://127.0.0.1:${process.env.PORT}/` });
   session = (await send("Target.attachToTarget", { targetId, flatten: true })).sessionId;
   await until("the page opens", () => inPage(() => !!document.querySelector("#bench")));
-  for (const motion of ["no-preference", "reduce"]) {
-    for (const scene of scenes) await check(scene, motion);
-  }
+  await startGame("no-preference");
+  for (const scene of [tending, inside]) await check(scene);
+  await startGame("reduce");
+  for (const scene of [tending, plugging, fruiting, inside, drilling]) await check(scene);
+  await checkMoveInTheDark();
 } finally {
   server.close().closeAllConnections();
   send("Browser.close");
