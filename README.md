@@ -19,10 +19,10 @@ It works with a mouse, a finger or a keyboard, and saves after every move.
 It's written in Stet, whose pages are experimental. It has only been tried in Chromium, and nobody
 has listened to its sounds. Running it needs Node 22.15 or later.
 
-    stet run --watch    # serves it at http://127.0.0.1:8080
-    stet prove          # proves the claims
-    stet test           # runs the tests, of which the page's need Chromium
-    stet release        # writes the site to site/dist
+    stet run --watch      # serves it at http://127.0.0.1:8080
+    stet prove            # proves the claims
+    stet test --scripts   # runs the tests, of which the page's need Chromium
+    stet release          # writes the site to site/dist
 
 ## The rules that it keeps
 
@@ -135,6 +135,9 @@ The rest is only tested:
   could push the buttons off.
 - **A split log on a phone.** At 390 by 800 and 390 by 664, tests open one in each way, and check that
   the picture, the vigor, Replay and the slider are on the screen and clear of each other.
+- **A reset of the browser's graphics.** The picture is painted again as soon as the browser gives
+  its canvases back. test/graphics_reset.mjs crashes Chromium's graphics process while tending,
+  drilling, adding plugs and looking inside, and compares the pixels, apart from the falling weather.
 - **More plugs on the page.** Tests choose, confirm and cancel, read the reasons for a refusal, and
   read the plugs back from the bark and the replay. They check that the log and both buttons are in
   view while you choose, on a phone and in a short window.

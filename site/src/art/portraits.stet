@@ -25,6 +25,9 @@ pub fn draw_log(pen: Pen, log: BedLog) {
   pen.draw_image(@portraits[outside], -margin, 0, width, log_girth)
 }
 
+// A browser that resets its graphics wipes these too.
+pub fn forget_portraits() { @portraits.clear() }
+
 fn portrait_of(outside: Outside) -> HTMLCanvasElement {
   canvas = document.create_element("canvas")
   canvas.width = (width * pixels_per_unit).to_int_clamped()

@@ -6,6 +6,7 @@ import ../art/brush { Pen }
 import ../art/forest { draw_forest }
 import ../art/layout { scene_height, scene_width }
 import ../art/mushrooms { draw_basket }
+import ../art/portraits { forget_portraits }
 import ../art/split_log { draw_split_log }
 import ../art/stack { draw_stack }
 import ../art/workbench { draw_log_on_bench, draw_log_to_drill, draw_log_to_plug }
@@ -18,8 +19,18 @@ import ../state/screen
 import ./hotspots { Crop, DrillSites, KnockSpots, StackedLogs }
 
 pub view Stage() {
+  var restorations = 0
+
+  // When the browser resets its graphics, it gives each canvas back blank, in its own time.
+  fn repaint_when_restored(canvas: HTMLCanvasElement) {
+    canvas.on_contextrestored(_ => {
+      forget_portraits()
+      @restorations += 1
+    })
+  }
+
   task paint_yard {
-    restart on game.revision, bench.place
+    restart on game.revision, bench.place, @restorations
 
     await next_draw()
     pen = blank_pen("canvas#yard") else return
@@ -37,7 +48,8 @@ pub view Stage() {
       motion.current,
       inside.index,
       inside.position,
-      screen.is_phone
+      screen.is_phone,
+      @restorations
 
     await next_draw()
     pen = blank_pen("canvas#bench") else return
@@ -64,7 +76,13 @@ pub view Stage() {
 
   <div class="stage" id="stage">
     <div class="picture">
-      <canvas id="yard" width="1920" height="1200" aria-hidden="true"></canvas>
+      <canvas
+        id="yard"
+        width="1920"
+        height="1200"
+        aria-hidden="true"
+        on.mount={repaint_when_restored(element)}
+      ></canvas>
       <canvas id="air" width="960" height="600" aria-hidden="true"></canvas>
       <canvas
         id="bench"
@@ -74,6 +92,7 @@ pub view Stage() {
         aria-label={
           if inside.index is none { "Log {bench.place + 1}, on the bench" } else { "A split log" }
         }
+        on.mount={repaint_when_restored(element)}
       ></canvas>
       if inside.index is none { <StackedLogs/> }
       match bench.log {
