@@ -200,6 +200,22 @@ test "on a phone, the advice about an order leaves Thump in view under the longe
   expect_play_in_view(tab)
 }
 
+test "a phone shows the age of the log on the bench, and warns when it's too soon to split" {
+  set_time_limit(2m)
+  tab = open_phone(true)
+  tab.store(:local, "game", json.encode(slow_oak_after(5)))
+  expect tab.is_visible("25 months old")
+  go_to_place(tab, 2)
+  expect tab.is_visible("5 months old") and not tab.is_visible("25 months old")
+  expect_play_in_view(tab)
+
+  tab.click("Split")
+  expect tab.has_text(css("dialog"), "too soon to learn its vigor")
+  for button in ["Cancel", "Wait a month", "Split"] { tab.click(button) }
+  expect tab.has_text(css("dialog"), "Split this log?")
+  expect not tab.has_text(css("dialog"), "too soon")
+}
+
 // A woodpile makes the page long enough to stay scrolled when the log's panel goes.
 fn with_a_woodpile() -> Record {
   slow_oak_after(3, more: List.filled(8, 2)
