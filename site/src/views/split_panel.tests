@@ -79,9 +79,9 @@ test "from a split log, pressing any place goes to it, even the one that it came
   }
 }
 
-test "splitting names a log's vigor at six months, but not at five or under rules 1" {
+test "splitting names a log's vigor at six months, warns at five, and does neither under rules 1" {
   set_time_limit(2m)
-  (rules, months, is_named) = each((2, 6, true), (2, 5, false), (1, 6, false))
+  (rules, months, is_named) = each((2, 6, true), (2, 5, false), (1, 6, false), (1, 5, false))
   drillings = [1, 2, 3].map(place => Move.drill(place, :oak, Pattern.diamond.holes()))
   saved = Record { seed: 9, rules, moves: drillings + List.filled(months, Move.wait) }
   (hidden, tab) = (saved.replay().yard.all_logs()[1..], open_still(saved))
@@ -91,6 +91,8 @@ test "splitting names a log's vigor at six months, but not at five or under rule
     go_to_place(tab, index + 2)
     expect not tab.screen().contains(log.vigor.name)
     tab.click("Split")
+    expect tab.has_text(css("dialog"), "too soon to learn its vigor")
+      == (rules > 1 and not is_named)
     tab.click("Split it")
     expect tab.screen().contains(log.vigor.name) == is_named
     expect text_of(tab, "#vigor").starts_with("A {log.vigor.name} log.") == is_named

@@ -225,3 +225,40 @@ test "a wide window shows all of the picture, in its own shape" {
   expect picture == tab.bounding_box(css(".stage"))
   expect picture.height.is_near(picture.width * 600.0 / 960.0, 0.1)
 }
+
+// It's whole, it's clear of the message and the log, and a screen reader isn't told to skip it.
+fn expect_age_in_view(tab: BrowserTab, age: Str) {
+  expect text_of(tab, "#age") == age and not tab.overflows_horizontally(css("#age"))
+  expect tab.count(css(":is([aria-hidden=true], [role=img]) #age, #age[aria-hidden=true]")) == 0
+  (box, frame) = (tab.bounding_box(css("#age")), tab.bounding_box(css(".stage")))
+  expect frame.x <= box.x and box.x + box.width <= frame.x + frame.width
+  expect frame.y <= box.y and box.y + box.height <= frame.y + frame.height
+  for other in tab.bounding_boxes(css(".scene [role=status], .stage button")) {
+    expect not box.overlaps(other)
+  }
+}
+
+test "at every width, the log on the bench has its age, and nothing else does" {
+  set_time_limit(2m)
+  tab = open_still(Record { seed: 10, rules: 3 })
+  for width in [320, 390, 540, 541, 640, 641, 900, 901, 1360] {
+    tab.resize(width, 800)
+    expect_age_in_view(tab, "20 months old")
+  }
+
+  tab.resize(each(390, 1360), 800)
+  tab.click("More plugs")
+  expect_age_in_view(tab, "20 months old")
+  go_to_place(tab, 2)
+  expect tab.count(css("#age")) == 0
+  tab.click("Drill and plug")
+  expect_age_in_view(tab, "Just drilled")
+  tab.click("Wait a month")
+  expect_age_in_view(tab, "1 month old")
+
+  // Grandmother's oak is back on the bench, but it's the split log that shows.
+  for button in ["Split", "Split it"] { tab.click(button) }
+  go_to_place(tab, 1)
+  tab.click("Look inside")
+  expect tab.count(css("#age")) == 0
+}
