@@ -79,8 +79,9 @@ per full 100 g. Nothing but a missed order ever lowers the purse.
 **Logs differ.** A log's vigor is slow, steady or lively. It's proved that your first three
 drillings have one of each, as do the next three and so on, that Grandmother's oak is steady, and
 that a log's vigor never changes. The rules name a vigor just for a log that was split at six months
-or older. It's only tested that the page names no other, that the three are shuffled evenly, and
-that the shiitake's pace is halved or doubled.
+or older, and call it too soon just for a younger one under rules 2 or 3. It's only tested that the
+page names no other, that the question before a split gives that warning, that the three are
+shuffled evenly, and that the shiitake's pace is halved or doubled.
 
 **Forecasts, tabs and advice tell nothing about a log's inside that you haven't heard, weighed or
 seen.** It's proved that a log's forecast and its tab depend only on its timber, dates, chalk,
@@ -133,6 +134,8 @@ The rest is only tested:
   the chalk's type at least 11, and that the purse, the order, the log, the message, the knocks
   left, Thump and Soak are all in view. The longest message leaves little room, so a wider font
   could push the buttons off.
+- **A log's age.** From 320 to 1360 pixels wide, tests check that the age of the log on the bench is
+  in a corner of the picture, as text that isn't hidden from a screen reader.
 - **A split log on a phone.** At 390 by 800 and 390 by 664, tests open one in each way, and check that
   the picture, the vigor, Replay and the slider are on the screen and clear of each other.
 - **A reset of the browser's graphics.** The picture is painted again as soon as the browser gives
@@ -195,7 +198,8 @@ notice most changes outside the calendar, but not all.
 
 ## Choices where the brief is silent
 
-- Any log can be split, since telling when one is spent is part of the game. The page asks first.
+- Any log can be split, since telling when one is spent is part of the game. The page asks first,
+  and says if it's too soon to learn the log's vigor. Once the game is over, it doesn't ask.
 - A log can be forced once a month, and not in winter. Waiting picks any mushrooms that are left.
 - Every colony spends food when it's startled, ready or not, and a little food is lost each month.
 - A tie between kinds of wood gives the knock with the worse news. From worst to best, that's rattle

@@ -179,6 +179,14 @@ pub fn Yard.named_vigor(self, index: Int) -> Vigor? {
   if @rules == 1 or log.age() < months_to_tell { none } else { log.vigor }
 }
 
+// Whether the log in this place has a vigor to learn, which splitting it now wouldn't name.
+pub fn Yard.is_too_soon_for_vigor(self, place: Place) -> Bool {
+  claim result == (@rules != 1 and @places[place] is some(log) and @month - log.drilled_in < 6)
+
+  log = @places[place] else return false
+  @rules != 1 and log.age() < months_to_tell
+}
+
 pub fn Yard.play(edit self, move: Move) {
   claim terminates
   claim total_picked(self)

@@ -8,6 +8,7 @@ import ../rules/forcing { Force }
 import ../rules/fruiting { weight_of }
 import ../rules/knock { Spot }
 import ../rules/orders { order_in }
+import ../rules/vigor { months_to_tell }
 import ../rules/yard { Move, Place }
 import ../sound
 import ../words
@@ -146,7 +147,11 @@ pub fn pick() {
 pub action split() {
   skip if running
 
-  cost = "You’ll see everything inside it, but it will never fruit again."
+  var cost = "You’ll see everything inside it, but it will never fruit again."
+  if game.current.is_too_soon_for_vigor(@place) {
+    cost += " It’s too soon to learn its vigor, which only shows from {months_to_tell} months old."
+  }
+
   if not await is_sure("Split this log?", cost, "Split it") { return }
   if not attempt(:split(@place)) { return }
   inside.open(game.current.split_logs.size - 1)

@@ -2,6 +2,23 @@
 
 .picture, canvas { position: absolute; inset: 0; width: 100%; height: 100% }
 
+/* This lies on the picture, since a phone has no line to spare. It keeps clear of the message. */
+#age {
+  position: absolute;
+  bottom: 4px;
+  left: 8px;
+  padding: 0 8px;
+  border-radius: 8px;
+  background: #171511d9;
+  font-size: 13px;
+  line-height: 20px;
+  pointer-events: none;
+}
+
+@media (max-width: 640px) {
+  #age { inset: 6px auto auto 6px; padding: 0 6px }
+}
+
 /* A phone shows just the log and the stack, from edge to edge. That's 846 by 470 of the picture's
    960 by 600 units, from (58, 126). Eight spots only fit across a phone at 44 pixels, so the picture
    is also drawn a fifth taller, which makes them square. */

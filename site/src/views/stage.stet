@@ -16,6 +16,7 @@ import ../state/game
 import ../state/inside
 import ../state/motion
 import ../state/screen
+import ../words
 import ./hotspots { Crop, DrillSites, KnockSpots, StackedLogs }
 
 pub view Stage() {
@@ -105,6 +106,7 @@ pub view Stage() {
         some(log) => <Crop count={log.mushrooms.size}/>
       }
     </div>
+    if inside.index is none and bench.log is some(log) { <p id="age">{words.age(log)}</p> }
   </div>
 }
 
