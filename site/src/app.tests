@@ -3,6 +3,7 @@ import test_tabs { BrowserTab, becomes_true, css, open_blank_tab, open_tab }
 import ./players {
   go_to_place, new_game, open_still, six_holes, slow_oak_after, take_order, text_of,
 }
+import ./rules/drilling { Pattern }
 import ./rules/record { Record }
 import ./rules/yard { Move }
 
@@ -299,6 +300,36 @@ test "the picture never hides the control that has the keyboard's focus" {
     tab.press_in(button, "enter")
     expect_focus_in_view(tab, F64(height))
   }
+}
+
+// All that the page says of a log, without the number of its place.
+fn words_about(tab: BrowserTab, number: Int, is_over: Bool) -> List<Text> {
+  go_to_place(tab, number)
+  if not is_over { tab.click("Split") }
+  said = tab.texts(css("[aria-selected=true] .place-name, #age, .advice, aside, dialog"))
+  if not is_over { tab.click("Cancel") }
+  said
+}
+
+test "a slow, a lively and a steady log that are left alone read the same in every month" {
+  set_time_limit(10m)
+  drillings = [1, 2, 3].map(place => Move.drill(place, :oak, Pattern.diamond.holes()))
+  saved = Record { seed: 10, rules: 3, moves: drillings }
+  expect saved.replay().yard.all_logs()[1..].map(log => log.vigor.name).join(" ")
+    == "slow lively steady"
+
+  tab = open_still(saved)
+  tab.resize(each(390, 1360), 800)
+  for months in 0..=32 {
+    is_over = months == 32
+    slow = words_about(tab, 2, is_over)
+    expect slow.any(words => words.contains("Split this log?")) == not is_over
+    expect slow.any(words => words.contains("too soon")) == (months < 6)
+    for number in [3, 4] { expect words_about(tab, number, is_over) == slow }
+    if not is_over { tab.click("Wait a month") }
+  }
+
+  expect tab.is_disabled("Wait a month")
 }
 
 test "pressing things at random never breaks the page" {
