@@ -24,6 +24,14 @@ has listened to its sounds. Running it needs Node 22.15 or later.
     stet test --scripts   # runs the tests, of which the page's need Chromium
     stet release          # writes the site to site/dist
 
+## Limits
+
+- **A phone held sideways** can't show the picture and the controls together. At 844 by 390, a
+  thump plays out off the screen.
+- **High contrast mode** hides the gauge of food, and the colors in the key to a split log.
+- **The holes for plugs are small on a phone,** at 22 pixels wide. A slip can be undone before you
+  confirm.
+
 ## The rules that it keeps
 
 A log is modeled as the slice that the axe opens, 64 bits of wood long and 16 deep. A dot is five
@@ -89,13 +97,13 @@ weighings and standing mushrooms, and on when it was last forced. The advice dep
 the orders, the ledger and the grams to sell. A forecast is proved to have figures just when the log
 has been weighed this month, has an estimate of at least 30 dots, and isn't frozen or resting. That
 it needs a knock from this month, the figures themselves, and how the page shows all this, are only
-tested.
+tested. So is that a slow, a steady and a lively log read the same on the page if they're left alone.
 
 **The advice never tells you to thump for an order.** It's proved that, in a game with orders, it
 never names a thump without naming a soak, and that while an order is due and unmet it says that a
-soak gives more. It's also proved that the first lesson says that a forecast is only a guess and a
-soak is surer, once you've taken an order, knocked three spots on Grandmother's oak and weighed it,
-for as long as that log is on the bench and unforced. The rest of the wording is only tested.
+soak gives more. It's also proved that in the first month it says that a forecast is only a guess
+and a soak is surer, once you've taken an order, knocked three spots on Grandmother's oak and
+weighed it, whenever that log is on the bench and unforced. The rest of the wording is only tested.
 
 **No log is given more plugs twice, or has two plugs in one hole.** It's proved that a log can have
 one to eight more plugs just when the game has rules 3 and isn't over, the log is at least three

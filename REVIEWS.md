@@ -1,5 +1,8 @@
 # Reviews
 
+Both bugs below have since been mended, and so have the first month's advice, a log's age on a phone
+and the hidden Replay button. The other points stand.
+
 ## 2027-01-09, a second look, at 428ecb1
 
 The bug in the review below is still there.
