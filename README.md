@@ -97,7 +97,7 @@ weighings and standing mushrooms, and on when it was last forced. The advice dep
 the orders, the ledger and the grams to sell. A forecast is proved to have figures just when the log
 has been weighed this month, has an estimate of at least 30 dots, and isn't frozen or resting. That
 it needs a knock from this month, the figures themselves, and how the page shows all this, are only
-tested. So is that a slow, a steady and a lively log read the same on the page if they're left alone.
+tested. So is that slow, steady and lively logs read the same on the page if they're left alone.
 
 **The advice never tells you to thump for an order.** It's proved that, in a game with orders, it
 never names a thump without naming a soak, and that while an order is due and unmet it says that a
@@ -144,11 +144,12 @@ The rest is only tested:
   could push the buttons off.
 - **A log's age.** From 320 to 1360 pixels wide, tests check that the age of the log on the bench is
   in a corner of the picture, as text that isn't hidden from a screen reader.
-- **A split log on a phone.** At 390 by 800 and 390 by 664, tests open one in each way, and check that
-  the picture, the vigor, Replay and the slider are on the screen and clear of each other.
+- **A split log on a phone.** At 390 by 800 and 390 by 664, tests open one in each way, and check
+  that the picture, the vigor, Replay and the slider are on the screen and clear of each other.
 - **A reset of the browser's graphics.** The picture is painted again as soon as the browser gives
-  its canvases back. test/graphics_reset.mjs crashes Chromium's graphics process while tending,
-  drilling, adding plugs and looking inside, and compares the pixels, apart from the falling weather.
+  its canvases back. test/graphics_reset.mjs crashes Chromium's graphics process while tending and
+  looking inside, and compares the pixels, apart from the falling weather. slow/graphics_reset.sh,
+  which is run by hand, adds drilling, adding plugs and a standing crop, with and without motion.
 - **More plugs on the page.** Tests choose, confirm and cancel, read the reasons for a refusal, and
   read the plugs back from the bark and the replay. They check that the log and both buttons are in
   view while you choose, on a phone and in a short window.

@@ -1,6 +1,6 @@
 #!/usr/bin/env node
 // Crashes Chromium's graphics process under the built page, which a page test can't do, and checks
-// that the same picture comes back with no press.
+// that the same picture comes back with no press. slow/graphics_reset.sh runs it with --all.
 import assert from "node:assert/strict";
 import { spawn } from "node:child_process";
 import { once } from "node:events";
@@ -39,8 +39,12 @@ const profile = mkdtempSync(join(tmpdir(), "graphics-reset-"));
 const chromium = spawn(
   process.env.CHROME_PATH ?? process.env.CHROME ?? "chromium",
   ["--headless", "--no-sandbox", "--remote-debugging-pipe", `--user-data-dir=${profile}`, ...gpuFlags],
-  { stdio: ["ignore", "ignore", "ignore", "pipe", "pipe"], timeout: 300_000 },
+  { stdio: ["ignore", "ignore", "pipe", "pipe", "pipe"], timeout: 500_000 },
 );
+
+let complaints = "";
+chromium.stderr.on("data", (text) => (complaints += text));
+const ending = once(chromium, "exit").then(() => ({ error: { message: `Chromium ended.\n${complaints}` } }));
 
 const waiting = new Map();
 let lastId = 0, unread = "", session;
@@ -55,7 +59,7 @@ async function send(method, params = {}) {
   const id = ++lastId;
   const sessionId = /^(Browser|Target)\./.test(method) ? undefined : session;
   chromium.stdio[3].write(JSON.stringify({ id, method, params, sessionId }) + "\0");
-  const { result, error } = await new Promise((resolve) => waiting.set(id, resolve));
+  const { result, error } = await Promise.race([new Promise((resolve) => waiting.set(id, resolve)), ending]);
   assert.equal(error, undefined, `${method}: ${error?.message}`);
   return result;
 }
@@ -173,18 +177,23 @@ async function checkMoveInTheDark() {
 }
 
 try {
-  await once(server.listen(process.env.PORT, "127.0.0.1"), "listening");
-  const { targetId } = await send("Target.createTarget", { url: `http://127.0.0.1:${process.env.PORT}/` });
+  await once(server.listen(0, "127.0.0.1"), "listening");
+  const { targetId } = await send("Target.createTarget", { url: `http://127.0.0.1:${server.address().port}/` });
   session = (await send("Target.attachToTarget", { targetId, flatten: true })).sessionId;
   await until("the page opens", () => inPage(() => !!document.querySelector("#bench")));
-  await startGame("no-preference");
-  for (const scene of [tending, inside]) await check(scene);
-  await startGame("reduce");
-  for (const scene of [tending, plugging, fruiting, inside, drilling]) await check(scene);
-  await checkMoveInTheDark();
+  if (process.argv.includes("--all")) {
+    for (const motion of ["no-preference", "reduce"]) {
+      await startGame(motion);
+      for (const scene of [tending, plugging, fruiting, inside, drilling]) await check(scene);
+      await checkMoveInTheDark();
+    }
+  } else {
+    await startGame("reduce");
+    for (const scene of [tending, inside]) await check(scene);
+  }
 } finally {
   server.close().closeAllConnections();
-  send("Browser.close");
-  await once(chromium, "close");
+  chromium.kill();
+  await ending;
   rmSync(profile, { recursive: true, force: true, maxRetries: 5 });
 }
