@@ -5,6 +5,7 @@ import ../players {
   text_of,
 }
 import ../rules/record { Record }
+import ../rules/wood { Bit, Wood }
 import ../rules/yard { Move }
 
 with test_tabs
@@ -160,4 +161,36 @@ test "only rules 3 offer more plugs, and they sell a crop just as rules 2 do" {
   tab.click("Wait a month")
   expect text_of(tab, "#purse") == "70"
   expect (tab.stored(:local, "game") else "").starts_with("\{\"seed\":9,\"rules\":{rules},")
+}
+
+// The wood that a plug in one of the top holes would go into.
+fn bits_under(wood: Wood, number: Int) -> List<Bit> {
+  List.filled_by(6, n => wood.bits[n / 2 * 64 + number * 4 - 3 + n % 2])
+}
+
+test "the page's words are the same whatever wood an added plug goes into" {
+  set_time_limit(3m)
+  saved = slow_oak_after(12, more: [Move.force(1, :soak)])
+  wood = saved.replay().yard.places[1]?.wood else panic("there's no log")
+  expect bits_under(wood, 8).all(bit => bit == :sound)
+  expect bits_under(wood, 3).all(bit => bit is :held(:shiitake, :threaded | :stocked))
+  expect bits_under(wood, 16).all(bit => bit != :sound and not bit.is_shiitake())
+  expect bits_under(wood, 1).any(bit => bit == :held(:shiitake, :spent))
+
+  var games = List<List<Text>>()
+  for number in [8, 3, 16, 1] {
+    tab = open_still(saved)
+    go_to_place(tab, 2)
+    choose_holes(tab, ["top {number}"])
+    choosing = text_of(tab, "body")
+    tab.click("Add plugs")
+    expect text_of(tab, ".notice") == "You put in 1 more plug."
+    plugged = text_of(tab, "body")
+    tab.click("Wait a month")
+    games.push([choosing, plugged, text_of(tab, "body")])
+    tab.close()
+  }
+
+  expect Set.of(games[0]).size == 3
+  for said in games { expect said == games[0] }
 }

@@ -185,3 +185,27 @@ test "one damaged save after another gets a notice of its own, even once the fir
   tab.store(:local, "game", other_rules.replace("4", "5"))
   expect notice_of(tab) == other_version
 }
+
+test "a save that isn't a game is unreadable, unless it has another version's number" {
+  set_time_limit(3m)
+  for (saved, notice) in [
+    (`[]`, unreadable),
+    (`null`, unreadable),
+    (`9`, unreadable),
+    (`{"rules":3}`, unreadable),
+    (`{"seed":9,"rules":3,"note":1}`, unreadable),
+    (`{"rules":4}`, other_version),
+    (`{"seed":9,"rules":4,"note":1}`, other_version),
+  ] {
+    tab = open_text(saved)
+    expect (saved, notice_of(tab)) == (saved, notice)
+    tab.close()
+  }
+}
+
+test "a save whose number is written as 2.0 opens quietly, under rules 2" {
+  tab = open_text(`{"seed":9,"rules":2.0,"moves":["wait"]}`)
+  expect text_of(tab, "#date") == "May, year 1" and notice_of(tab) == ""
+  expect text_of(tab, "#purse") == "0" and tab.is_visible("Split")
+  expect not tab.is_visible("More plugs")
+}
