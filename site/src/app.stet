@@ -3,9 +3,7 @@ import widgets/tabs
 import widgets/tooltips
 import ./sound { Speaker, WebAudio }
 import ./state/bench
-import ./state/draft
 import ./state/game
-import ./state/inside
 import ./views/drill_panel { DrillPanel }
 import ./views/ending { EndPanel }
 import ./views/ledger { Ledger }
@@ -47,15 +45,15 @@ view Page() {
 }
 
 view Panels() {
-  if inside.log is some(log) {
-    <SplitPanel log={log}/>
-  } else if draft.extra_holes is some(holes) {
-    <PlugPanel holes={holes}/>
-  } else if game.current.is_over() {
-    <EndPanel/>
-    if bench.log is some(log) { <LogPanel log={log}/> }
-  } else {
-    if bench.log is some(log) { <LogPanel log={log}/> } else { <DrillPanel/> }
-    <StackingPanel/>
+  match bench.work {
+    :tending(log) => <LogPanel log={log}/>
+    :drilling => <DrillPanel/>
+    :choosing_plugs(_, holes) => <PlugPanel holes={holes}/>
+    :looking_inside(log, frame, vigor) => <SplitPanel log={log} frame={frame} vigor={vigor}/>
+    :finished(left) => {
+      <EndPanel/>
+      if left is some(log) { <LogPanel log={log}/> }
+    }
   }
+  if bench.work is :tending(_) | :drilling { <StackingPanel/> }
 }

@@ -2,7 +2,7 @@
 import ./rules/bed_log { BedLog, Refusal, months_before_more_plugs }
 import ./rules/calendar { Month, Weather, first_month, month_of_year, year_of }
 import ./rules/climate { Stacking }
-import ./rules/drilling { Pattern }
+import ./rules/drilling { Hole, Pattern, plugs_per_log }
 import ./rules/film { Frame }
 import ./rules/forcing { Forcing }
 import ./rules/forecast { Forecast, Glance }
@@ -231,6 +231,10 @@ pub table about_vigor(vigor: Vigor) -> Str {
   :slow   => "A slow log. Its shiitake grew at half the usual pace."
   :steady => "A steady log. Its shiitake grew at the usual pace."
   :lively => "A lively log. Its shiitake grew at twice the usual pace."
+}
+
+pub fn plugs_left(chosen: [Hole]) -> Text {
+  (plugs_per_log - chosen.size).with_noun("plug left", "plugs left")
 }
 
 pub table about_pattern(pattern: Pattern?) -> Str {

@@ -1,35 +1,78 @@
-// Which log the player is working on, and what they do to it.
+// What's on the bench, and what the player does to it.
 import widgets/dialog
 import ../rules/bed_log { BedLog }
 import ../rules/calendar { Month }
 import ../rules/climate { Stacking }
 import ../rules/drilling { Hole, Holes }
+import ../rules/film { Frame }
 import ../rules/forcing { Force }
 import ../rules/fruiting { weight_of }
 import ../rules/knock { Spot }
 import ../rules/orders { order_in }
-import ../rules/vigor { months_to_tell }
+import ../rules/vigor { Vigor, months_to_tell }
 import ../rules/yard { Move, Place }
 import ../sound
 import ../words
 import ./draft
 import ./game
-import ./inside
 import ./motion
+import ./replay
+
+// The panels, the message, the picture and its buttons all go by this.
+pub type Work =
+  | tending(BedLog)
+  | drilling
+  | choosing_plugs(log: BedLog, holes: List<Hole>)
+  | looking_inside(log: BedLog, frame: Frame, vigor: Vigor?)
+  // The game is over, but a log that's left can still be knocked on and split.
+  | finished(BedLog?)
+
+// What the player has turned aside to, until they go back to the chosen place.
+type Detour = more_plugs(List<Hole>) | split_log(index: Int)
 
 pub var place: Place = 0
+var detour: Detour? = none
+
+// This goes up even when the split log that's opened was open already.
+pub var times_looked_inside = 0
 
 // A sentence or two about what has just happened.
 pub var notice = ""
 
+// The log in the chosen place, which isn't the one that shows while a split log is open.
 pub live log: BedLog? = game.current.places[@place]
+
+pub live work: Work = match (@detour, @log) {
+  (some(:split_log(index)), _) if game.current.split_logs.get(index) is some(split_log) =>
+    :looking_inside(split_log, split_log.frame_at(replay.position), game.current.named_vigor(index))
+  (some(:more_plugs(holes)), some(log)) => :choosing_plugs(log, holes)
+  _ if game.current.is_over() => :finished(@log)
+  (_, some(log)) => :tending(log)
+  (_, none) => :drilling
+}
+
+// Whatever the player turns to, nothing is left over from what they were doing.
+fn turn_to(next: Detour?) {
+  @detour = next
+  @notice = ""
+  motion.stop()
+  replay.stop()
+}
+
+// Cancels a choice of plugs, or closes a split log.
+pub fn go_back() { turn_to(none) }
 
 pub fn choose(chosen: Place) {
   @place = chosen
-  @notice = ""
-  motion.stop()
-  inside.close()
-  draft.drop_extra()
+  go_back()
+}
+
+pub fn choose_more_plugs() { turn_to(:more_plugs([])) }
+
+pub fn look_inside(index: Int) {
+  turn_to(:split_log(index))
+  replay.go_to_end(game.current.split_logs[index])
+  @times_looked_inside += 1
 }
 
 // The game has been replaced, so nothing that was under way still makes sense.
@@ -59,7 +102,7 @@ pub action wait(months: Int) {
     if not await is_sure("Miss the {order.buyer}’s order?", cost, "Wait anyway") { return }
   }
 
-  choose(@place)
+  go_back()
   (start, picked_before) = (game.current.month, game.current.grams_picked())
   for _ in 0..min(months, game.current.months_left()) {
     if not attempt(:wait) { return }
@@ -80,7 +123,7 @@ pub action wait(months: Int) {
 // Returns false if the order couldn't be taken.
 pub fn take_order(due: Month) -> Bool {
   // A split log's caption would hide the message.
-  inside.close()
+  if @work is :looking_inside(..) { go_back() }
   if not attempt(:take_order(due)) { return false }
   @notice = words.promise(order_in(due) else panic("only a real order can be taken"))
   true
@@ -91,7 +134,13 @@ pub fn restack(stacking: Stacking) {
 }
 
 pub fn toggle_hole(hole: Hole) {
-  @notice = if draft.toggle(hole) { "" } else { "All eight plugs are in. Take one out to move it." }
+  is_done = if edit @detour is some(:more_plugs(holes)) {
+    draft.toggle_in(edit holes, hole)
+  } else {
+    draft.toggle(hole)
+  }
+
+  @notice = if is_done { "" } else { "All eight plugs are in. Take one out to move it." }
 }
 
 pub fn drill() {
@@ -101,15 +150,11 @@ pub fn drill() {
   }
 }
 
-pub fn choose_more_plugs() {
-  choose(@place)
-  draft.begin_extra()
-}
-
 pub fn add_plugs() {
-  holes = Holes.of(copy (draft.extra_holes else return)) else return
+  some(:more_plugs(chosen)) = @detour else return
+  holes = Holes.of(copy chosen) else return
   if not attempt(:add_plugs(@place, holes)) { return }
-  draft.drop_extra()
+  go_back()
   @notice = "You put in {holes.size.with_noun("more plug", "more plugs")}."
 }
 
@@ -154,15 +199,9 @@ pub action split() {
 
   if not await is_sure("Split this log?", cost, "Split it") { return }
   if not attempt(:split(@place)) { return }
-  inside.open(game.current.split_logs.size - 1)
+  look_inside(game.current.split_logs.size - 1)
   sound.split()
   motion.perform(:split)
-}
-
-pub fn look_inside(index: Int) {
-  motion.stop()
-  draft.drop_extra()
-  inside.open(index)
 }
 
 pub action start_over() {

@@ -23,7 +23,7 @@ pub view DrillPanel() {
     <div class="step">
       <div class="heading">
         <h3>"Drilling"</h3>
-        <span class="hint" id="plugs">{draft.plugs_left.with_noun("plug left", "plugs left")}</span>
+        <span class="hint" id="plugs">{words.plugs_left(draft.holes)}</span>
       </div>
       <div class="segmented" role="group" aria-label="Drilling pattern">
         for pattern in Pattern.all {

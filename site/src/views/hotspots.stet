@@ -10,25 +10,35 @@ import ../rules/drilling { Hole, hole_count, holes_in_a_row }
 import ../rules/knock { Spot, spot_count, spots_in_a_row }
 import ../rules/yard { place_count }
 import ../state/bench
-import ../state/draft
 import ../state/game
+import ../state/motion
 import ../words
 
-pub view DrillSites(plugged: [Hole] = []) {
+pub view DrillSites(chosen: [Hole], plugged: [Hole] = []) {
   for hole in 0..hole_count {
     (x, y) = plug_area(hole).center()
     <Hotspot
       area={Area { x: x - 24.0, y: y - 36.0, width: 48.0, height: 72.0 }}
       class="site"
       aria-label="Hole at {words.position(hole, holes_in_a_row)}"
-      aria-pressed={draft.chosen_holes.has(Hole(hole))}
+      aria-pressed={chosen.has(Hole(hole))}
       disabled={plugged.has(Hole(hole))}
       on.click={bench.toggle_hole(hole)}
     />
   }
 }
 
-pub view KnockSpots(log: BedLog) {
+// The bark takes no presses while a crop is on its way up, or on its way to the basket.
+pub view Bark(log: BedLog) {
+  if motion.is_suspenseful or motion.is_picking { return }
+  if log.mushrooms.is_empty() {
+    <KnockSpots log={log}/>
+  } else {
+    <Crop count={log.mushrooms.size}/>
+  }
+}
+
+view KnockSpots(log: BedLog) {
   for spot in 0..spot_count {
     <Hotspot
       area={spot_area(spot)}
@@ -47,7 +57,7 @@ fn reminder(log: BedLog, spot: Spot) -> Text? {
 }
 
 // While a log has mushrooms, pressing anywhere on it picks them.
-pub view Crop(count: Int) {
+view Crop(count: Int) {
   <Hotspot
     area={Area { x: -20.0, y: -60.0, width: 808.0, height: 272.0 }}
     class="pick"

@@ -1,12 +1,10 @@
 // The four places in the stack, and the way that they're stacked.
 import widgets/tabs
 import ../rules/climate { Stacking }
-import ../rules/forecast { Glance, glance_at }
 import ../rules/yard { Place }
 import ../state/bench
+import ../state/crops
 import ../state/game
-import ../state/inside
-import ../state/motion
 import ../words
 
 const places: List<Int> = [0, 1, 2, 3]
@@ -20,7 +18,7 @@ pub view PlaceTabs() {
     class="places"
     aria-label="Logs"
     items={places}
-    selected={if inside.index is none { Int(bench.place) } else { no_place }}
+    selected={if bench.work is :looking_inside(..) { no_place } else { Int(bench.place) }}
     on.select={bench.choose(value)}
   >
     view label(place) {
@@ -30,13 +28,7 @@ pub view PlaceTabs() {
           <span class="wide-only">{words.log_name(log)}</span>
           <span class="narrow-only">{log.timber.label}</span>
           <small>{words.age(log)}</small>
-          if glance_at(log) is some(glance) {
-            // A crop isn't given away before it has come up.
-            seen: Glance = if motion.is_suspenseful and place == bench.place {
-              :resting
-            } else {
-              glance
-            }
+          if crops.glance(place) is some(seen) {
             <span class="glance" class.crop={seen is :crop(_)}>{words.glance(seen)}</span>
           }
         </span>

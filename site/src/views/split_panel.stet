@@ -7,16 +7,17 @@ import ../art/split_face { spent_color }
 import ../rules/bed_log { BedLog }
 import ../rules/film { Frame }
 import ../rules/survey { most_dots, percent_held }
+import ../rules/vigor { Vigor }
 import ../rules/wood { Fungus, Wood }
 import ../state/bench
-import ../state/inside
+import ../state/replay
 import ../words
 
-pub view SplitPanel(log: BedLog) {
+pub view SplitPanel(log: BedLog, frame: Frame, vigor: Vigor?) {
   // Split and the woodpile can be far below the log. This goes to the top, and then down as far as
   // the slider, unless that would lose some of the picture.
   task show_the_log {
-    restart on inside.times_opened
+    restart on bench.times_looked_inside
 
     for id in ["top-bar", "projector", "stage"] { Window.scroll_into_view(id) }
   }
@@ -25,22 +26,22 @@ pub view SplitPanel(log: BedLog) {
     <div>
       <h2>"{words.log_name(log)}, split"</h2>
       <p class="hint" id="life">{words.life(log)}</p>
-      if inside.vigor is some(vigor) { <p id="vigor">{words.about_vigor(vigor)}</p> }
+      if vigor is some(named) { <p id="vigor">{words.about_vigor(named)}</p> }
     </div>
-    if inside.frame is some(frame) {
-      <Projector frame={frame}/>
-      <Territory log={log} wood={frame.wood}/>
-    }
-    <button class="primary" on.click={bench.choose(bench.place)}>"Back to the stack"</button>
+    <Projector log={log} frame={frame}/>
+    <Territory log={log} wood={frame.wood}/>
+    <button class="primary" on.click={bench.go_back()}>"Back to the stack"</button>
   </section>
 }
 
-view Projector(frame: Frame) {
+view Projector(log: BedLog, frame: Frame) {
+  live last_position = replay.last_position(log)
+
   <div class="step" id="projector">
     <div class="heading">
       <h3 id="frame-date">{words.date(frame.month)}</h3>
-      <button class="small" disabled={inside.last_position == 0} on.click={inside.play_or_pause()}>
-        if inside.is_playing {
+      <button class="small" disabled={@last_position == 0} on.click={replay.play_or_pause(log)}>
+        if replay.is_playing {
           <Icon name={icons.pause}/>"Pause"
         } else {
           <Icon name={icons.play}/>"Replay"
@@ -52,9 +53,9 @@ view Projector(frame: Frame) {
       aria-label="Moment in the log’s life"
       aria-valuetext={words.date(frame.month)}
       min="0"
-      max={inside.last_position}
-      value={inside.position}
-      on.input={inside.scrub_to(value)}
+      max={@last_position}
+      value={replay.position}
+      on.input={replay.scrub_to(log, value)}
     />
   </div>
 }

@@ -13,14 +13,14 @@ import ../art/workbench { draw_log_on_bench, draw_log_to_drill, draw_log_to_plug
 import ../state/bench
 import ../state/draft
 import ../state/game
-import ../state/inside
 import ../state/motion
 import ../state/screen
 import ../words
-import ./hotspots { Crop, DrillSites, KnockSpots, StackedLogs }
+import ./hotspots { Bark, DrillSites, StackedLogs }
 
 pub view Stage() {
   var restorations = 0
+  live is_split = bench.work is :looking_inside(..)
 
   // When the browser resets its graphics, it gives each canvas back blank, in its own time.
   fn repaint_when_restored(canvas: HTMLCanvasElement) {
@@ -41,28 +41,16 @@ pub view Stage() {
   }
 
   task paint_bench {
-    restart on game.revision,
-      bench.place,
-      draft.timber,
-      draft.holes,
-      draft.extra_holes,
-      motion.current,
-      inside.index,
-      inside.position,
-      screen.is_phone,
-      @restorations
+    restart on bench.work, draft.timber, draft.holes, motion.current, screen.is_phone, @restorations
 
     await next_draw()
     pen = blank_pen("canvas#bench") else return
-    if inside.log is some(log) and inside.frame is some(frame) {
-      return draw_split_log(pen, log, frame, motion.current)
-    }
-
-    match bench.log {
-      some(log) if draft.extra_holes is some(holes) => draw_log_to_plug(pen, log, holes)
-      some(log) => draw_log_on_bench(pen, log, motion.current)
-      none if game.current.is_over() => {}
-      none => draw_log_to_drill(pen, draft.timber, draft.holes)
+    match bench.work {
+      :tending(log) | :finished(some(log)) => draw_log_on_bench(pen, log, motion.current)
+      :drilling => draw_log_to_drill(pen, draft.timber, draft.holes)
+      :choosing_plugs(log, holes) => draw_log_to_plug(pen, log, holes)
+      :looking_inside(log, frame, _) => draw_split_log(pen, log, frame, motion.current)
+      :finished(none) => {}
     }
   }
 
@@ -90,23 +78,18 @@ pub view Stage() {
         width="1920"
         height="1200"
         role="img"
-        aria-label={
-          if inside.index is none { "Log {bench.place + 1}, on the bench" } else { "A split log" }
-        }
+        aria-label={if @is_split { "A split log" } else { "Log {bench.place + 1}, on the bench" }}
         on.mount={repaint_when_restored(element)}
       ></canvas>
-      if inside.index is none { <StackedLogs/> }
-      match bench.log {
-        _ if inside.index is not none => {}
-        none if game.current.is_over() => {}
-        none => <DrillSites/>
-        some(log) if draft.extra_holes is not none => <DrillSites plugged={log.plugs()}/>
-        some(_) if motion.is_suspenseful or motion.is_picking => {}
-        some(log) if log.mushrooms.is_empty() => <KnockSpots log={log}/>
-        some(log) => <Crop count={log.mushrooms.size}/>
+      if not @is_split { <StackedLogs/> }
+      match bench.work {
+        :tending(log) | :finished(some(log)) => <Bark log={log}/>
+        :drilling => <DrillSites chosen={draft.holes}/>
+        :choosing_plugs(log, holes) => <DrillSites chosen={holes} plugged={log.plugs()}/>
+        :looking_inside(..) | :finished(none) => {}
       }
     </div>
-    if inside.index is none and bench.log is some(log) { <p id="age">{words.age(log)}</p> }
+    if not @is_split and bench.log is some(log) { <p id="age">{words.age(log)}</p> }
   </div>
 }
 
