@@ -1,9 +1,7 @@
 import json
 import test_tabs { BrowserTab, becomes_true, css, open_blank_tab, open_tab }
-import ./players {
-  go_to_place, new_game, open_still, six_holes, slow_oak_after, take_order, text_of,
-}
-import ./rules/drilling { Pattern }
+import ./helpers/games { game_under, six_holes, slow_oak_after, three_oaks }
+import ./helpers/presses { go_to_place, hole_name, open_on_phone, open_still, take_order, text_of }
 import ./rules/record { Record }
 import ./rules/yard { Move }
 
@@ -50,14 +48,14 @@ test "the first screen says what to do, and the help opens and closes" {
 }
 
 test "the help for a game under rules 1 leaves out orders and vigor" {
-  tab = open_still(Record { seed: 9 })
+  tab = open_still(game_under(1))
   tab.click("How to play")
   expect tab.has_text(css("dialog"), "Grow as much as you can.")
   for lesson in ["lively", "fined half"] { expect not tab.has_text(css("dialog"), lesson) }
 }
 
 test "the help for a game under rules 1 or 2 leaves out more plugs" {
-  tab = open_still(Record { seed: 9, rules: each(1, 2) })
+  tab = open_still(game_under(each(1, 2)))
   tab.click("How to play")
   expect tab.has_text(css("dialog"), "Split") and not tab.has_text(css("dialog"), "More plugs")
 }
@@ -84,15 +82,6 @@ test "the page fits a phone" {
   expect not tab.overflows_horizontally(css("html"))
 }
 
-fn open_phone(is_touch: Bool) -> BrowserTab {
-  tab = open_blank_tab()
-  if is_touch { tab.add_touch_screen() }
-  tab.resize(390, 800)
-  tab.set_reduced_motion(true)
-  tab.visit("/")
-  tab
-}
-
 // Each of these is whole on an unscrolled screen, and below the one before it.
 fn expect_play_in_view(tab: BrowserTab, rules: Int = 3) {
   var bottom = tab.bounding_box(css("h1")).y
@@ -115,12 +104,12 @@ fn expect_play_in_view(tab: BrowserTab, rules: Int = 3) {
 
 test "a phone shows the log, the message, the knocks left, Thump and Soak without scrolling" {
   set_time_limit(2m)
-  tab = open_phone(each(false, true))
+  tab = open_on_phone(none, is_touch: each(false, true))
   expect_play_in_view(tab)
 
   // This brings the longest message, which has the longest advice under it.
   rules = each(1, 2, 3)
-  tab.store(:local, "game", json.encode(Record { seed: 9, rules }), is_heard: false)
+  tab.store(:local, "game", json.encode(game_under(rules)), is_heard: false)
   tab.click("Knock at top 2")
   expect text_of(tab, ".notice").starts_with("The game had moved on")
   expect text_of(tab, ".advice").starts_with("Your grandmother")
@@ -137,8 +126,7 @@ test "a phone shows the log, the message, the knocks left, Thump and Soak withou
 
 test "a phone also shows the purse and the order, from the promise to the sale" {
   set_time_limit(2m)
-  tab = open_phone(each(false, true))
-  tab.store(:local, "game", json.encode(new_game))
+  tab = open_on_phone(game_under(2), is_touch: each(false, true))
   for month in ["May", "June"] { take_order(tab, month) }
   expect_play_in_view(tab)
   for button in ["Wait a month", "Knock at top 2"] { tab.click(button) }
@@ -161,8 +149,7 @@ test "a phone also shows the purse and the order, from the promise to the sale" 
 
 test "on a phone, neither the first month's lessons nor a fine push Thump out of view" {
   set_time_limit(2m)
-  tab = open_phone(true)
-  tab.store(:local, "game", json.encode(new_game))
+  tab = open_on_phone(game_under(2))
   for button in ["Knock at top 2", "Knock at top 3", "Knock at top 4", "Weigh"] {
     tab.click(button)
   }
@@ -193,7 +180,7 @@ test "on a phone, the advice about an order leaves Thump in view under the longe
 
   promising = [Move.knock(0, 1), :knock(0, 11), :knock(0, 5), :weigh(0), :take_order(28)]
   saved = Record { seed: 0, rules: 3, moves: promising + more }
-  tab = open_phone(true)
+  tab = open_on_phone(none)
   tab.store(:local, "game", json.encode(saved), is_heard: false)
   tab.click("Knock at top 2")
   expect text_of(tab, ".notice").starts_with("The game had moved on")
@@ -203,8 +190,7 @@ test "on a phone, the advice about an order leaves Thump in view under the longe
 
 test "a phone shows the age of the log on the bench, and warns when it's too soon to split" {
   set_time_limit(2m)
-  tab = open_phone(true)
-  tab.store(:local, "game", json.encode(slow_oak_after(5)))
+  tab = open_on_phone(slow_oak_after(5))
   expect tab.is_visible("25 months old")
   go_to_place(tab, 2)
   expect tab.is_visible("5 months old") and not tab.is_visible("25 months old")
@@ -218,20 +204,19 @@ test "a phone shows the age of the log on the bench, and warns when it's too soo
 }
 
 // A woodpile makes the page long enough to stay scrolled when the log's panel goes.
-fn with_a_woodpile() -> Record {
+fn with_a_long_woodpile() -> Record {
   slow_oak_after(3, more: List.filled(8, 2)
     .flat_map(place => [Move.drill(place, :oak, [0]), :split(place)]))
 }
 
 test "on a phone, more plugs can be chosen and confirmed with the log in view" {
   set_time_limit(2m)
-  tab = open_phone(true)
-  tab.store(:local, "game", json.encode(each(slow_oak_after(3), with_a_woodpile())))
+  tab = open_on_phone(each(slow_oak_after(3), with_a_long_woodpile()))
   go_to_place(tab, 2)
   expect_play_in_view(tab)
   tab.tap("More plugs")
   expect becomes_true(2s, () => tab.bounding_box(css("h1")).y >= 0.0)
-  for hole in six_holes { tab.tap("Hole at {hole}") }
+  for hole in six_holes { tab.tap("Hole at {hole_name(hole)}") }
   scene = tab.bounding_box(css(".scene"))
   for button in ["Cancel", "Add plugs"] {
     box = tab.bounding_box(button)
@@ -247,7 +232,7 @@ test "on a phone, more plugs can be chosen and confirmed with the log in view" {
 test "where the picture scrolls away, More plugs brings the log back" {
   set_time_limit(2m)
   (width, height) = each((360, 640), (800, 800), (800, 390), (1280, 500))
-  tab = open_still(with_a_woodpile())
+  tab = open_still(with_a_long_woodpile())
   tab.resize(width, height)
   tab.click("More plugs")
   for hole in ["top 1", "bottom 16"] {
@@ -313,8 +298,7 @@ fn words_about(tab: BrowserTab, number: Int, is_over: Bool) -> List<Text> {
 
 test "a slow, a lively and a steady log that are left alone read the same in every month" {
   set_time_limit(10m)
-  drillings = [1, 2, 3].map(place => Move.drill(place, :oak, Pattern.diamond.holes()))
-  saved = Record { seed: 10, rules: 3, moves: drillings }
+  saved = Record { seed: 10, rules: 3, moves: three_oaks }
   expect saved.replay().yard.all_logs()[1..].map(log => log.vigor.name).join(" ")
     == "slow lively steady"
 

@@ -1,5 +1,6 @@
 import test_tabs { BrowserTab }
-import ./players { motley, motley_spots, open_game }
+import ./helpers/games { motley, motley_spots }
+import ./helpers/presses { open_game }
 import ./rules/knock { Voice }
 
 data Earpiece {}

@@ -1,6 +1,8 @@
 // These read the chalk back from the canvas, as a player would.
 import test_tabs { BrowserTab, css, wait }
-import ../players { color_at, colors_along, is_amber, motley, motley_spots, open_still, text_of }
+import ../helpers/games { motley, motley_spots }
+import ../helpers/pixels { color_at, colors_along, is_amber }
+import ../helpers/presses { open_still, text_of }
 import ../rules/knock { Voice }
 import ../rules/record { Record }
 import ../rules/yard { Move }

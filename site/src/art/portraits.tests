@@ -1,6 +1,7 @@
 import json
 import test_tabs
-import ../players { brightness_at, open_still }
+import ../helpers/pixels { brightness_at }
+import ../helpers/presses { open_still }
 import ../rules/drilling { Holes }
 import ../rules/record { Record }
 import ../rules/yard { Move }

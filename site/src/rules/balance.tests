@@ -1,4 +1,5 @@
 // Simulated players, who force and promise in the same way and differ only in how they judge a log.
+import ../helpers/games { three_oaks }
 import ./bed_log { BedLog }
 import ./calendar { Month }
 import ./climate { Dampness }
@@ -101,7 +102,7 @@ fn Player.take_turn(edit self) {
 
 fn purse_of(habits: Habits, seed: u32) -> Int {
   var player = Player { habits, yard: Yard(seed, 2), usual: Yard(seed + 1000, 1) }
-  for place in 1..place_count { player.play(:drill(place, :oak, Pattern.diamond.holes())) }
+  for drilling in three_oaks { player.play(drilling) }
   while not player.yard.is_over() { player.take_turn() }
   player.yard.market?.purse() else panic("rules 2 have a market")
 }

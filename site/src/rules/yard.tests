@@ -1,3 +1,4 @@
+import ../helpers/games { game_under, six_holes, slow_oak_after, three_oaks, yard_of }
 import ./fruiting { weight_of }
 import ./survey { most_dots }
 
@@ -40,11 +41,8 @@ test "after 32 months the game is over, though logs can still be split" {
 }
 
 fn with_three_oaks_split(rules: Rules, months: Int) -> Yard {
-  var yard = Yard(9, rules)
-  for place in 1..4 { yard.play(:drill(place, :oak, Pattern.diamond.holes())) }
-  for _ in 0..months { yard.play(:wait) }
-  for place in 1..4 { yard.play(:split(place)) }
-  yard
+  splits = [Move.split(1), :split(2), :split(3)]
+  yard_of(game_under(rules, moves: three_oaks + List.filled(months, Move.wait) + splits))
 }
 
 test "of three oaks, one is slow, one is lively, and one grows just as it would under rules 1" {
@@ -149,20 +147,9 @@ test "listening to the logs pays far better than thumping them blindly" {
   expect harvest_of(:never_startles, seed) == 0
 }
 
-// Top 4, 8 and 12, and bottom 5, 9 and 13.
-const six_holes: Holes = [3, 7, 11, 20, 24, 28]
-
-// The second log is a slow oak, which was drilled in April.
-fn with_a_slow_oak(months: Int, rules: Rules = 3) -> Yard {
-  var yard = Yard(10, rules)
-  yard.play(:drill(1, :oak, Pattern.diamond.holes()))
-  for _ in 0..months { yard.play(:wait) }
-  yard
-}
-
 test "six more plugs in July bring a slow oak to fruit by the next year's October" {
   (is_plugged, plugs, dots, grams) = each((true, 14, 43, 917), (false, 8, 20, 0))
-  var yard = with_a_slow_oak(3)
+  var yard = yard_of(slow_oak_after(3))
   if is_plugged { yard.play(:add_plugs(1, six_holes)) }
   expect yard.log_at(1).plugs().size == plugs
   for _ in 0..15 { yard.play(:wait) }
@@ -173,7 +160,7 @@ test "six more plugs in July bring a slow oak to fruit by the next year's Octobe
 
 test "a log can have more plugs once, from three months old until the game ends" {
   for months in 0..=32 {
-    var yard = with_a_slow_oak(months)
+    var yard = yard_of(slow_oak_after(months))
     if months < 3 {
       expect yard.play(:add_plugs(1, [7])) fails Refusal.too_young
     } else if months == 32 {
@@ -188,12 +175,12 @@ test "a log can have more plugs once, from three months old until the game ends"
 }
 
 test "more plugs are refused under older rules, in an empty place, and in a hole that has one" {
-  var older = with_a_slow_oak(3, rules: each(1, 2)), yard = with_a_slow_oak(3)
+  var older = yard_of(slow_oak_after(3, rules: each(1, 2))), yard = yard_of(slow_oak_after(3))
   expect older.play(:add_plugs(1, [7])) fails Refusal.older_rules
   expect yard.play(:add_plugs(2, [7])) fails Refusal.no_log
   expect yard.play(:add_plugs(1, [7, 1])) fails Refusal.hole_taken
   expect yard.play(:add_plugs(1, [7, 8, 7])) fails Refusal.hole_taken
-  expect yard == with_a_slow_oak(3)
+  expect yard == yard_of(slow_oak_after(3))
 }
 
 test "a drilling that names a hole twice is still allowed, and puts one plug there" (rules: Rules) {
@@ -216,7 +203,7 @@ test "Grandmother's oak keeps its mushrooms, and plugs in wood that's held chang
 }
 
 test "chalk stays true over new plugs, whose shiitake is there after a wait, even in a frost" {
-  var yard = with_a_slow_oak(9)
+  var yard = yard_of(slow_oak_after(9))
   for spot in [1, 3, 5] { yard.play(:knock(1, spot)) }
   before = copy yard.log_at(1)
   yard.play(:add_plugs(1, [2, 3, 6, 7, 10, 11]))
@@ -234,9 +221,9 @@ test "chalk stays true over new plugs, whose shiitake is there after a wait, eve
 }
 
 test "more plugs aren't a drilling in a run of three" {
-  var yard = with_a_slow_oak(3)
+  var yard = yard_of(slow_oak_after(3))
   yard.play(:add_plugs(1, six_holes))
-  for place in [2, 3] { yard.play(:drill(place, :oak, Pattern.diamond.holes())) }
+  for drilling in three_oaks[1..] { yard.play(drilling) }
   for _ in 0..6 { yard.play(:wait) }
   for place in 1..4 { yard.play(:split(place)) }
   for index, vigor in [Vigor.slow, :lively, :steady] { expect yard.named_vigor(index) == vigor }

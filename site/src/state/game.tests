@@ -1,6 +1,6 @@
 import json
 import test_tabs { BrowserTab, css, open_tab }
-import ../players { go_to_place, open_game, open_still, text_of }
+import ../helpers/presses { go_to_place, open_game, open_still, text_of }
 
 with test_tabs
 

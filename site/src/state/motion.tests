@@ -1,5 +1,6 @@
 import test_tabs { BrowserTab, css, wait }
-import ../players { colors_along, open_game, text_of }
+import ../helpers/pixels { colors_along }
+import ../helpers/presses { open_game, text_of }
 import ../rules/luck { Luck }
 import ../rules/record { Record }
 import ../rules/yard { Move }

@@ -1,5 +1,6 @@
 import test_tabs { css, open_tab }
-import ../players { brightness_at, go_to_place, text_of }
+import ../helpers/pixels { brightness_at }
+import ../helpers/presses { go_to_place, text_of }
 
 with test_tabs
 

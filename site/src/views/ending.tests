@@ -1,5 +1,6 @@
 import test_tabs { css }
-import ../players { go_to_place, new_game, open_game, open_still, take_order, text_of }
+import ../helpers/games { game_under }
+import ../helpers/presses { go_to_place, open_game, open_still, take_order, text_of }
 import ../rules/record { Record }
 import ../rules/yard { Move }
 import ../words
@@ -25,7 +26,7 @@ test "the end gives the harvest and a rank, and the best harvest outlasts a new 
 
 test "the end gives the purse, the harvest, the orders and the forcings that gave nothing" {
   set_time_limit(2m)
-  tab = open_still(new_game)
+  tab = open_still(game_under(2))
   tab.click("Soak")
   take_order(tab, "June")
   for button in ["Wait a month", "Thump", "Wait three", "Wait three", "Wait anyway"] {
@@ -52,7 +53,7 @@ test "the tally takes in filled orders, and logs that have been split" {
     :force(1, :soak),
     :split(1),
   ]
-  tab = open_still(Record { ..new_game, moves: moves + List.filled(31, Move.wait) })
+  tab = open_still(game_under(2, moves: moves + List.filled(31, Move.wait)))
   expect text_of(tab, "#total") == "70 coins" and text_of(tab, "#tally b") == "2,002 g|1|0|2"
 }
 

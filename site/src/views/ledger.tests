@@ -1,6 +1,7 @@
 import json
 import test_tabs { BrowserTab, css }
-import ../players { new_game, open_still, take_order, text_of }
+import ../helpers/games { game_under }
+import ../helpers/presses { open_still, take_order, text_of }
 import ../rules/record { Record }
 import ../rules/yard { Move }
 
@@ -19,7 +20,7 @@ fn expect_same_after_reload(tab: BrowserTab) {
 
 test "mushrooms that are left standing fill an order, and waiting doesn't ask" {
   set_time_limit(2m)
-  tab = open_still(new_game)
+  tab = open_still(game_under(2))
   take_order(tab, "May")
   tab.click("Wait a month")
   expect tab.count(css(".ledger")) == 0
@@ -41,7 +42,7 @@ test "mushrooms that are left standing fill an order, and waiting doesn't ask" {
 test "either wait asks before it misses an order, which is then fined" {
   set_time_limit(2m)
   (button, date) = each(("Wait a month", "June, year 1"), ("Wait three", "August, year 1"))
-  tab = open_still(new_game)
+  tab = open_still(game_under(2))
   tab.click("Thump")
   take_order(tab, "May")
   tab.click(button)
@@ -69,7 +70,7 @@ test "either wait asks before it misses an order, which is then fined" {
 
 test "waiting three stops at a taken order, which a split log's crop can fill" {
   set_time_limit(2m)
-  tab = open_still(new_game)
+  tab = open_still(game_under(2))
   take_order(tab, "July")
   for button in ["Wait a month", "Wait three"] { tab.click(button) }
   expect text_of(tab, "#date") == "July, year 1"
@@ -85,9 +86,9 @@ test "waiting three stops at a taken order, which a split log's crop can fill" {
 test "a yes to missing an order doesn't move a game that another tab has changed" {
   set_time_limit(2m)
   is_heard = each(true, false)
-  tab = open_still(Record { ..new_game, moves: [Move.take_order(28), :wait] })
+  tab = open_still(game_under(2, moves: [Move.take_order(28), :wait]))
   tab.click("Wait a month")
-  theirs = json.encode(Record { ..new_game, moves: [Move.take_order(29), :wait, :wait] })
+  theirs = json.encode(game_under(2, moves: [Move.take_order(29), :wait, :wait]))
   tab.store(:local, "game", theirs, is_heard: is_heard)
   expect tab.is_visible("Wait anyway") == not is_heard
   if not is_heard { tab.click("Wait anyway") }
@@ -97,10 +98,7 @@ test "a yes to missing an order doesn't move a game that another tab has changed
 // It sells in the first month, and then takes and misses every order.
 fn longest_ledger() -> Record {
   months = List.filled_by(32, index => [Move.take_order(28 + index), :wait])
-  Record {
-    ..new_game,
-    moves: [Move.force(0, :soak)] + months.flat_map(moves => moves),
-  }.replay().record
+  game_under(2, moves: [Move.force(0, :soak)] + months.flat_map(moves => moves)).replay().record
 }
 
 test "the longest ledger has all its rows, and fits a phone" {

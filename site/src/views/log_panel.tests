@@ -1,5 +1,6 @@
 import test_tabs { css, open_tab, wait }
-import ../players { go_to_place, motley, motley_spots, open_game, open_still, text_of }
+import ../helpers/games { game_under, motley, motley_spots }
+import ../helpers/presses { go_to_place, open_game, open_still, text_of }
 import ../rules/record { Record }
 import ../rules/yard { Move }
 
@@ -77,7 +78,7 @@ test "waiting in the middle of a soak loses nothing" {
     (1, "You picked the 2.63 kg that was still on the logs."),
     (2, "The gate paid 26 coins for 2,635 g."),
   )
-  tab = open_game(Record { seed: 9, rules })
+  tab = open_game(game_under(rules))
   tab.click("Soak")
   tab.click("Wait a month")
   expect text_of(tab, "#harvest") == "2.63 kg" and text_of(tab, ".notice") == notice
@@ -103,7 +104,7 @@ test "a log that fruited last month isn't said to fruit again" {
 }
 
 test "March is too cold for a full crop" {
-  tab = open_still(Record { seed: 9, moves: List.filled(11, Move.wait) })
+  tab = open_still(game_under(1, moves: List.filled(11, Move.wait)))
   expect text_of(tab, "#date") == "March, year 2"
   expect text_of(tab, "#fruiting") == "Too cold: 80% of a crop"
   tab.click("Thump")
@@ -139,7 +140,7 @@ test "a log can be knocked on from the keyboard" {
 
 test "a log's tab and its forecast follow a knock, a weighing, a thump and a picking" {
   set_time_limit(2m)
-  tab = open_still(Record { seed: 9, rules: 2 })
+  tab = open_still(game_under(2))
   expect text_of(tab, ".glance") == ""
   for (button, glance, forecast) in [
     ("Knock at top 2", "96 dots", "Knock and weigh it this month for a forecast."),
@@ -165,7 +166,7 @@ test "a log's tab and its forecast follow a knock, a weighing, a thump and a pic
 
 test "in winter a log has an estimate, and the reason that there's no forecast" {
   moves = List.filled(8, Move.wait) + [Move.knock(0, 1), :weigh(0)]
-  tab = open_still(Record { seed: 9, rules: 2, moves })
+  tab = open_still(game_under(2, moves: moves))
   expect text_of(tab, "#estimate strong") == "about {text_of(tab, ".glance")}"
   expect text_of(tab, "#forecast") == "No forecast, since a frozen log can’t fruit."
 }

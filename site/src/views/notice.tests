@@ -1,5 +1,6 @@
 import test_tabs { css }
-import ../players { go_to_place, open_still, take_order, text_of }
+import ../helpers/games { game_under }
+import ../helpers/presses { go_to_place, open_still, take_order, text_of }
 import ../rules/record { Record }
 
 with test_tabs
@@ -33,7 +34,7 @@ test "a new player is warned that a soak is surer, in time to fill May's order" 
 
 test "the advice follows a game from its first frost to its last crop, and stops at the end" {
   set_time_limit(3m)
-  tab = open_still(Record { seed: 9, rules: 3 })
+  tab = open_still(game_under(3))
   go_to_place(tab, 2)
   for button in ["Oak", "Drill and plug", "Wait three", "Wait three"] { tab.click(button) }
   for _ in 0..2 { tab.click("Wait a month") }

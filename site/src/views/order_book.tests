@@ -1,12 +1,12 @@
 import test_tabs { css, open_tab }
-import ../players { new_game, open_still, take_order, text_of }
-import ../rules/record { Record }
+import ../helpers/games { game_under }
+import ../helpers/presses { open_still, take_order, text_of }
 import ../rules/yard { Move }
 
 with test_tabs
 
 test "in April the whole list shows, and only May's, June's and July's orders can be taken" {
-  tab = open_still(new_game)
+  tab = open_still(game_under(2))
   tab.click("Orders")
   expect tab.texts(css(".order-book tbody td")).chunks(4).map(row => row.join("|")) == [
     "April The school|1,500|50|Too late",
@@ -33,14 +33,14 @@ test "March's order can be taken in December, and none in the last November" {
   set_time_limit(2m)
   (waits, offers) =
     each((8, "Take" + "|Not yet".repeat(8)), (31, "Too late" + "|After the end".repeat(8)))
-  tab = open_still(Record { ..new_game, moves: List.filled(waits, Move.wait) })
+  tab = open_still(game_under(2, moves: List.filled(waits, Move.wait)))
   tab.click("Orders")
   expect text_of(tab, ".order-book tbody td:last-child") == offers
 }
 
 test "the soonest taken order is the one in view, in every tab" {
   set_time_limit(2m)
-  (first, second) = (open_still(new_game), open_tab("/"))
+  (first, second) = (open_still(game_under(2)), open_tab("/"))
   expect text_of(first, "#purse") == "0" and text_of(first, "#next-order") == "No order to fill"
   take_order(first, "July")
   take_order(second, "June")
@@ -48,7 +48,7 @@ test "the soonest taken order is the one in view, in every tab" {
 }
 
 test "the list fits the narrowest phone" {
-  tab = open_still(new_game)
+  tab = open_still(game_under(2))
   tab.resize(320, 568)
   tab.click("Orders")
   button = tab.bounding_box("Take May’s order")

@@ -1,10 +1,8 @@
 import json
 import test_tabs { BrowserTab, css }
-import ../players {
-  choose_holes, go_to_place, open_still, plugs_on_bark, six_holes, slow_oak_after, take_order,
-  text_of,
-}
-import ../rules/record { Record }
+import ../helpers/games { game_under, six_holes, slow_oak_after }
+import ../helpers/pixels { plugs_on_bark }
+import ../helpers/presses { choose_holes, go_to_place, hole_name, open_still, take_order, text_of }
 import ../rules/wood { Bit, Wood }
 import ../rules/yard { Move }
 
@@ -31,10 +29,10 @@ fn add(tab: BrowserTab, holes: [Text]) {
 test "six more plugs show on the bark, and bring a slow oak to fruit" {
   set_time_limit(3m)
   tab = open_slow_oak(3)
-  add(tab, six_holes)
+  add(tab, six_holes.map(hole => hole_name(hole)))
   expect text_of(tab, ".notice") == "You put in 6 more plugs."
   expect tab.stored(:local, "game")
-    == json.encode(slow_oak_after(3, more: [Move.add_plugs(1, [3, 7, 11, 20, 24, 28])]))
+    == json.encode(slow_oak_after(3, more: [Move.add_plugs(1, six_holes)]))
   for _ in 0..2 {
     expect plugs_on_bark(tab) == [1, 3, 5, 7, 9, 11, 13, 18, 20, 22, 24, 26, 28, 30]
     reload(tab)
@@ -152,7 +150,7 @@ test "another log, a split one, a wait or another tab's move cancels the choice"
 test "only rules 3 offer more plugs, and they sell a crop just as rules 2 do" {
   set_time_limit(2m)
   rules = each(2, 3)
-  tab = open_still(Record { seed: 9, rules })
+  tab = open_still(game_under(rules))
   expect tab.count(css(".toast")) == 0 and tab.screen().contains("plugs") == (rules == 3)
   expect tab.is_visible("More plugs") == (rules == 3)
   take_order(tab, "May")

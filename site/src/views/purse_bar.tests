@@ -1,11 +1,11 @@
 import test_tabs { css, wait }
-import ../players { new_game, open_game, open_still, text_of }
-import ../rules/record { Record }
+import ../helpers/games { game_under }
+import ../helpers/presses { open_game, open_still, text_of }
 import ../rules/yard { Move }
 
 with test_tabs
 
-const in_may = Record { ..new_game, moves: [Move.take_order(28), :wait] }
+const in_may = game_under(2, moves: [Move.take_order(28), :wait])
 
 test "a crop counts toward the order once it has come up, and only once when it's picked" {
   set_time_limit(2m)

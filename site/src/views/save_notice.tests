@@ -1,5 +1,5 @@
 import test_tabs { BrowserTab, css, open_tab, wait }
-import ../players { go_to_place, text_of }
+import ../helpers/presses { go_to_place, take_order, text_of }
 
 with test_tabs
 

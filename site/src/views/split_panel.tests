@@ -1,6 +1,6 @@
-import json
-import test_tabs { BoundingBox, BrowserTab, css, open_blank_tab, open_tab, wait }
-import ../players { go_to_place, open_still, slow_oak_after, text_of }
+import test_tabs { BoundingBox, BrowserTab, css, open_tab, wait }
+import ../helpers/games { game_under, slow_oak_after, three_oaks }
+import ../helpers/presses { go_to_place, open_on_phone, open_still, text_of }
 import ../rules/drilling { Pattern }
 import ../rules/record { Record }
 import ../rules/yard { Move }
@@ -82,8 +82,7 @@ test "from a split log, pressing any place goes to it, even the one that it came
 test "splitting names a log's vigor at six months, warns at five, and does neither under rules 1" {
   set_time_limit(2m)
   (rules, months, is_named) = each((2, 6, true), (2, 5, false), (1, 6, false), (1, 5, false))
-  drillings = [1, 2, 3].map(place => Move.drill(place, :oak, Pattern.diamond.holes()))
-  saved = Record { seed: 9, rules, moves: drillings + List.filled(months, Move.wait) }
+  saved = game_under(rules, moves: three_oaks + List.filled(months, Move.wait))
   (hidden, tab) = (saved.replay().yard.all_logs()[1..], open_still(saved))
   expect Set.of(hidden.map(log => log.vigor)).size == if rules == 1 { 1 } else { 3 }
   var told = List<Text>()
@@ -104,16 +103,6 @@ test "splitting names a log's vigor at six months, warns at five, and does neith
     tab.click(css(".woodpile tr[aria-rowindex='{index + 2}'] button"))
     expect text_of(tab, "#vigor") == sentence
   }
-}
-
-fn open_on_phone(saved: Record, height: Int, is_touch: Bool = true) -> BrowserTab {
-  tab = open_blank_tab()
-  if is_touch { tab.add_touch_screen() }
-  tab.resize(390, height)
-  tab.set_frame_rate(5)
-  tab.visit("/")
-  tab.store(:local, "game", json.encode(saved))
-  tab
 }
 
 fn press_from_the_foot(tab: BrowserTab, button: Str) {
@@ -144,7 +133,12 @@ fn expect_replay_in_view(tab: BrowserTab, height: Int) {
 test "on a phone, a split log is in view with its vigor, Replay and the slider" {
   set_time_limit(2m)
   height = each(800, 664)
-  tab = open_on_phone(slow_oak_after(6), height, is_touch: each(true, false))
+  tab = open_on_phone(
+    slow_oak_after(6),
+    height: height,
+    is_touch: each(true, false),
+    is_still: false,
+  )
   go_to_place(tab, 2)
   press_from_the_foot(tab, "Split")
   tab.click("Split it")
@@ -161,21 +155,22 @@ fn look_inside(tab: BrowserTab, index: Int) {
   press_from_the_foot(tab, css(".woodpile tr[aria-rowindex='{index + 2}'] button"))
 }
 
-// The first log has the longest name and life story, and the woodpile keeps the page long.
-fn with_a_woodpile(rules: Int, months: Int) -> Record {
-  holes = Pattern.diamond.holes()
-  drillings = [1, 2, 3].map(place => Move.drill(place, :oak, holes))
+// Six soaks give Grandmother's oak the longest life story, and three split logs keep the page long.
+fn with_a_storied_oak(rules: Int, months: Int) -> Record {
   soaks = List.filled(6, 0).flat_map(place => [Move.force(place, :soak), :wait])
-  splits = [Move.split(2), :split(3), :drill(3, :birch, holes), :split(3)]
-  Record { seed: 10, rules, moves: drillings + soaks + splits + List.filled(months - 6, Move.wait) }
+  splits = [Move.split(2), :split(3), :drill(3, :birch, Pattern.diamond.holes()), :split(3)]
+  Record {
+    seed: 10,
+    rules,
+    moves: three_oaks + soaks + splits + List.filled(months - 6, Move.wait),
+  }
 }
 
 test "however a split log is opened on a phone, it's in view with Replay" {
   set_time_limit(5m)
   (rules, months) = each((3, 6), (1, 6), (2, 32))
   height = each(800, 664)
-  tab = open_on_phone(with_a_woodpile(rules, months), height)
-  tab.set_reduced_motion(true)
+  tab = open_on_phone(with_a_storied_oak(rules, months), height: height)
 
   // Once the game is over, there's no question.
   tab.press_in("Split", "enter")
@@ -198,7 +193,7 @@ test "however a split log is opened on a phone, it's in view with Replay" {
 test "in any other window, opening a split log brings the whole picture into view" {
   set_time_limit(2m)
   (width, height) = each((360, 560), (640, 700), (800, 600), (1280, 700))
-  tab = open_still(with_a_woodpile(3, 6))
+  tab = open_still(with_a_storied_oak(3, 6))
   tab.resize(width, height)
   press_from_the_foot(tab, "Split")
   tab.click("Split it")

@@ -1,9 +1,8 @@
 // These read the canvas back, and compare it with what's hidden in the log.
 import test_tabs { BrowserTab, css }
-import ../players {
-  brightness_at, color_at, colors_along, go_to_place, is_amber, open_still, plugs_on_bark,
-  slow_oak_after, text_of,
-}
+import ../helpers/games { game_under, slow_oak_after }
+import ../helpers/pixels { brightness_at, color_at, colors_along, is_amber, plugs_on_bark }
+import ../helpers/presses { go_to_place, open_still, text_of }
 import ../rules/bed_log { BedLog }
 import ../rules/record { Record }
 import ../rules/wood { Bit, Wood }
@@ -204,7 +203,7 @@ test "a split log shows each fungus and the food where they really are" {
 }
 
 test "on a phone, the whole log shows, and each spot is at least 40 pixels each way" {
-  tab = open_still(Record { seed: 9 })
+  tab = open_still(game_under(1))
   width = each(390, 360)
   tab.resize(width, 800)
   spots = tab.bounding_boxes(css("[aria-label^=Knock]"))
@@ -219,7 +218,7 @@ test "on a phone, the whole log shows, and each spot is at least 40 pixels each 
 }
 
 test "a wide window shows all of the picture, in its own shape" {
-  tab = open_still(Record { seed: 9 })
+  tab = open_still(game_under(1))
   tab.resize(each(1280, 600), 800)
   picture = tab.bounding_box(css("#bench"))
   expect picture == tab.bounding_box(css(".stage"))

@@ -1,5 +1,6 @@
 import test_tabs { BrowserTab, css, open_tab }
-import ../players { go_to_place, open_game, open_still, text_of }
+import ../helpers/games { game_under }
+import ../helpers/presses { go_to_place, open_game, open_still, text_of }
 import ../rules/record { Record }
 import ../rules/yard { Move }
 
@@ -111,7 +112,7 @@ fn weighed_monthly(months: Int) -> List<Move> {
 }
 
 test "a summer's weights can be read from the scale, or heard" {
-  tab = open_game(Record { seed: 9, moves: weighed_monthly(5) })
+  tab = open_game(game_under(1, moves: weighed_monthly(5)))
   tab.resize(each(1280, 320), 800)
   expect text_of(tab, ".kilos") == "0 kg|4 kg|8 kg|12 kg"
   expect_bars_at(tab, bars_called(tab, "damp"), [8340, 8570, 8490, 7600, 7380])
@@ -125,7 +126,7 @@ test "a summer's weights can be read from the scale, or heard" {
 }
 
 test "each year is marked where it begins, which after the first is in January" {
-  tab = open_game(Record { seed: 9, moves: List.filled(9, Move.wait) + [Move.weigh(0)] })
+  tab = open_game(game_under(1, moves: List.filled(9, Move.wait) + [Move.weigh(0)]))
   expect text_of(tab, "#date") == "January, year 2" and months_with_bars(tab) == [9]
   expect text_of(tab, ".year") == "Year 1|Year 2|Year 3"
   (lines, labels) = (tab.bounding_boxes(css(".new-year")), tab.bounding_boxes(css(".year")))
@@ -138,7 +139,7 @@ test "each year is marked where it begins, which after the first is in January" 
 test "the key has each bar's dampness beside its color, and the heaviest log fits the chart" {
   set_time_limit(2m)
   moves = [Move.restack(:crib), :force(0, :soak)] + weighed_monthly(18)
-  tab = open_game(Record { seed: 9, moves })
+  tab = open_game(game_under(1, moves: moves))
   expect text_of(tab, ".key li")
     == "parched|dry|damp|sodden|dotted outline: weight that fungi have eaten"
   told = tab.texts(css("[aria-label=Weighings] li"))

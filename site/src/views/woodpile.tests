@@ -1,5 +1,5 @@
 import test_tabs { css, in_row }
-import ../players { open_game, text_of }
+import ../helpers/presses { open_game, text_of }
 import ../rules/record { Record }
 import ../rules/yard { Move }
 
