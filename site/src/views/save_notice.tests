@@ -1,4 +1,5 @@
 import test_tabs { BrowserTab, css, open_tab, wait }
+import ../helpers/boxes { is_within, screen_of }
 import ../helpers/presses { go_to_place, take_order, text_of }
 
 with test_tabs
@@ -153,9 +154,7 @@ test "the notice is in view, and stays until it's dismissed" {
   tab = open_text(two_refused)
   tab.set_reduced_motion(true)
   tab.resize(width, height)
-  box = tab.bounding_box(css("[role=alert] .toast"))
-  expect 0.0 <= box.x and box.x + box.width <= F64(width)
-  expect 0.0 <= box.y and box.y + box.height <= F64(height)
+  expect is_within(tab.bounding_box(css("[role=alert] .toast")), screen_of(width, height))
 
   go_to_place(tab, 2)
   wait(10m)

@@ -1,4 +1,5 @@
 import test_tabs { BoundingBox, BrowserTab, css, open_tab, wait }
+import ../helpers/boxes { below, is_within, screen_of }
 import ../helpers/games { game_under, slow_oak_after, three_oaks }
 import ../helpers/presses { go_to_place, open_on_phone, open_still, text_of }
 import ../rules/drilling { Pattern }
@@ -123,7 +124,7 @@ fn expect_replay_in_view(tab: BrowserTab, height: Int) {
   controls = ["Replay", "Moment in the log’s life"].map(name => tab.bounding_box(name))
   panel = box_if_shown(tab, "#vigor") + controls
   for box in [stage] + panel {
-    expect 0.0 <= box.y and box.y + box.height <= F64(height)
+    expect is_within(box, screen_of(390, height))
     expect not purse_bar.any(bar => bar.overlaps(box))
   }
 
@@ -201,6 +202,6 @@ test "in any other window, opening a split log brings the whole picture into vie
     if is_reopened { look_inside(tab, 0) }
     wait(1s)
     (purse_bar, stage) = (tab.bounding_box(css(".purse-bar")), tab.bounding_box(css(".stage")))
-    expect purse_bar.y + purse_bar.height - 1.0 <= stage.y <= F64(height) - stage.height + 1.0
+    expect is_within(stage, below(purse_bar, screen_of(width, height)), slack: 1.0)
   }
 }

@@ -1,5 +1,6 @@
 // These read the canvas back, and compare it with what's hidden in the log.
 import test_tabs { BrowserTab, css }
+import ../helpers/boxes { is_within }
 import ../helpers/games { game_under, slow_oak_after }
 import ../helpers/pixels { brightness_at, color_at, colors_along, is_amber, plugs_on_bark }
 import ../helpers/presses { go_to_place, open_still, text_of }
@@ -214,7 +215,7 @@ test "on a phone, the whole log shows, and each spot is at least 40 pixels each 
   expect frame.x == 0.0 and frame.width == F64(width)
   expect picture.x + picture.width * 64.0 / 960.0 >= 0.0
   expect picture.x + picture.width * 897.0 / 960.0 <= frame.width
-  expect spots.all(spot => frame.y <= spot.y and spot.y + spot.height <= frame.y + frame.height)
+  expect spots.all(spot => is_within(spot, frame))
 }
 
 test "a wide window shows all of the picture, in its own shape" {
@@ -229,9 +230,8 @@ test "a wide window shows all of the picture, in its own shape" {
 fn expect_age_in_view(tab: BrowserTab, age: Str) {
   expect text_of(tab, "#age") == age and not tab.overflows_horizontally(css("#age"))
   expect tab.count(css(":is([aria-hidden=true], [role=img]) #age, #age[aria-hidden=true]")) == 0
-  (box, frame) = (tab.bounding_box(css("#age")), tab.bounding_box(css(".stage")))
-  expect frame.x <= box.x and box.x + box.width <= frame.x + frame.width
-  expect frame.y <= box.y and box.y + box.height <= frame.y + frame.height
+  box = tab.bounding_box(css("#age"))
+  expect is_within(box, tab.bounding_box(css(".stage")))
   for other in tab.bounding_boxes(css(".scene [role=status], .stage button")) {
     expect not box.overlaps(other)
   }
