@@ -1,7 +1,9 @@
 // These pin the rules. If a change breaks one, it also changes games that people have saved, so it
 // belongs under a new number.
+import ../helpers/games { game_under }
 import ./calendar { MonthOfYear, Season }
 import ./climate { Stacking }
+import ./drilling { Pattern }
 import ./forcing { Force }
 import ./luck { Luck }
 import ./timber { Timber }
@@ -27,7 +29,7 @@ test "each month has the weather that saved games were played in" {
 
 fn first_crop(waits: Int, how: Force) -> Int {
   moves = List.filled(waits, Move.wait) + [Move.force(0, how), :pick(0)]
-  Record { seed: 9, moves }.replay().yard.grams_picked()
+  game_under(1, moves: moves).replay().yard.grams_picked()
 }
 
 test "a thump in the first March gives what it did" { expect first_crop(11, :thump) == 1724 }
@@ -39,6 +41,36 @@ test "a saved game has the crop that it had, in whichever month it was forced" {
     (Force.soak, [2635, 2832, 2370, 1834, 1867, 3171, 3171, 2499, 0, 0, 0, 2441]),
   )
   expect List.filled_by(12, waits => first_crop(waits, how)) == crops
+}
+
+test "a saved game still comes out as it did when it was played" {
+  planting = [Move.drill(1, :birch, [2, 9, 22, 28]), :restack(:low)] + List.filled(6, Move.wait)
+  saved = game_under(1, moves: planting + [Move.force(0, :soak), :force(1, :thump), :wait])
+  expect saved.replay().yard.all_logs().map(log => log.grams_picked) == [3153, 525]
+}
+
+// This takes in every timber and stacking, with a thump or a soak of one log each month.
+test "a whole saved game comes out as it did, however its logs were stacked" {
+  (stacking, harvests) = each(
+    (Move.restack(:crib), [2703, 1803, 1703, 628]),
+    (Move.restack(:lean_to), [3241, 3263, 1648, 951]),
+    (Move.restack(:low), [3234, 2674, 1978, 705]),
+  )
+
+  holes = Pattern.diamond.holes()
+  var moves: List<Move> = [
+    stacking,
+    :drill(1, :oak, holes),
+    :drill(2, :beech, holes),
+    :drill(3, :birch, holes),
+  ]
+  for month in 0..32 {
+    moves.push(:force((month + month / 12 + 3) % 4, if month % 7 == 0 { :soak } else { :thump }))
+    moves.push(:wait)
+  }
+
+  yard = game_under(1, moves: moves).replay().yard
+  expect yard.all_logs().map(log => log.grams_picked) == harvests
 }
 
 fn move_by(luck: Luck) -> Move {
@@ -80,9 +112,20 @@ fn fingerprint(yard: Yard) -> u32 {
   hash.seed
 }
 
-// How many of 160 random moves are allowed, the harvest, and the fingerprint.
-fn random_game(seed: u32, rules: Int) -> (Int, Int, u32) {
-  moves = List.filled_by(160, turn => move_by(Luck { seed }.about(turn)))
+fn two_plugs_by(luck: Luck) -> Move {
+  :add_plugs(luck.about(2).below(4), [luck.about(3).below(32), luck.about(4).below(32)])
+}
+
+// Tries 160 random moves, and can try two more plugs after each. Returns how many moves were
+// allowed, the harvest and the fingerprint.
+fn random_game(seed: u32, rules: Int, adds_plugs: Bool = false) -> (Int, Int, u32) {
+  var moves = List<Move>()
+  for turn in 0..160 {
+    luck = Luck { seed }.about(turn)
+    moves.push(move_by(luck))
+    if adds_plugs { moves.push(two_plugs_by(luck)) }
+  }
+
   game = Record { seed, rules, moves }.replay()
   (game.record.moves.size, game.yard.grams_picked(), fingerprint(game.yard))
 }
@@ -116,22 +159,6 @@ test "random games under rules 2 come out as they did too, and no differently un
   expect random_game(u32(seed), each(2, 3)) == outcome
 }
 
-// After each random move, this tries two more plugs in one of the logs.
-fn random_game_with_plugs(seed: u32) -> (Int, Int, u32) {
-  var moves = List<Move>()
-  for turn in 0..160 {
-    luck = Luck { seed }.about(turn)
-    moves.push(move_by(luck))
-    moves.push(:add_plugs(luck.about(2).below(4), [
-      luck.about(3).below(32),
-      luck.about(4).below(32),
-    ]))
-  }
-
-  game = Record { seed, rules: 3, moves }.replay()
-  (game.record.moves.size, game.yard.grams_picked(), fingerprint(game.yard))
-}
-
 test "random games under rules 3, with more plugs, come out as they did" {
   (seed, outcome) = each(
     (1, (104, 2320, u32(4150954397))),
@@ -139,7 +166,7 @@ test "random games under rules 3, with more plugs, come out as they did" {
     (3, (95, 6069, u32(2307968905))),
     (4, (100, 4233, u32(696258465))),
   )
-  expect random_game_with_plugs(u32(seed)) == outcome
+  expect random_game(u32(seed), 3, adds_plugs: true) == outcome
 }
 
 const model_grams = [0, 0, 1000, 1500, 2000, 1000, 600, 600, 1500, 2500, 1000, 0]
