@@ -194,7 +194,7 @@ digit in the seed, can't be noticed.
 that a new game has the newest. It's only tested that a damaged word "rules" is noticed. No proof
 makes the number go up when it should.
 
-**Raise `newest_rules` in rules/yard.stet** whenever the same seed and moves could come out
+**Raise `newest_rules` in rules/versions.stet** whenever the same seed and moves could come out
 differently: other wood, knocks, weights, crops or coins, or a move that's newly allowed or refused.
 Nearly any change to a number, a table or the use of luck in rules/ does that. Raise it for a new
 kind of move too. Words, pictures and sounds don't count. Never use a number twice, and leave the

@@ -64,7 +64,7 @@ fn first_lesson(yard: Yard, log: BedLog) -> Str {
     return match log.chalk.size {
       0 => "Your grandmother left you this log, with shiitake hidden inside. Is it ready to fruit? Press the bark to knock on it."
       1 | 2 => "One spot can mislead you. Try a few more."
-      _ if yard.market is none =>
+      _ if not yard.offers(:orders) =>
         "If the gauge of food is well past its notch, give the log a thump."
       _ if log.weighings.is_empty() =>
         "Now weigh it, for a forecast of what a thump or a soak would give."
@@ -78,7 +78,7 @@ fn first_lesson(yard: Yard, log: BedLog) -> Str {
 
   if has_room {
     "There’s room for more logs. Choose an empty place above, and drill one."
-  } else if yard.market is none {
+  } else if not yard.offers(:orders) {
     "The stack is full. Wait until autumn, and then knock to hear how it’s coming on."
   } else if lacks_orders {
     "Each month’s crop is sold when you wait. An order pays far more than the gate, so press Orders."

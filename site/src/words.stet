@@ -1,5 +1,5 @@
 // How the page puts the game's facts into words.
-import ./rules/bed_log { BedLog, Refusal, months_before_more_plugs }
+import ./rules/bed_log { BedLog, months_before_more_plugs }
 import ./rules/calendar { Month, Weather, first_month, month_of_year, year_of }
 import ./rules/climate { Stacking }
 import ./rules/drilling { Hole, Pattern, plugs_per_log }
@@ -11,6 +11,7 @@ import ./rules/knock { Knock, food_per_dot }
 import ./rules/market { Sale }
 import ./rules/opening { Loss }
 import ./rules/orders { Order }
+import ./rules/refusal { Refusal }
 import ./rules/survey { most_dots }
 import ./rules/timber { Timber }
 import ./rules/vigor { Vigor }

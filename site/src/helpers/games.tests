@@ -2,7 +2,8 @@
 import ../rules/drilling { Holes, Pattern }
 import ../rules/knock { Voice }
 import ../rules/record { Record }
-import ../rules/yard { Move, Rules, Yard }
+import ../rules/versions { Rules }
+import ../rules/yard { Move, Yard }
 
 // Most of the figures in the tests come from this seed.
 pub fn game_under(rules: Rules, moves: [Move] = []) -> Record { Record { seed: 9, rules, moves } }

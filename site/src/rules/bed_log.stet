@@ -13,6 +13,7 @@ import ./grid { Cell }
 import ./growth { grow_for_a_month }
 import ./knock { Knock, Spot, is_honest, knock_on, spot_count }
 import ./luck { Luck }
+import ./refusal { Refusal }
 import ./timber { Timber }
 import ./vigor { Vigor }
 import ./weighing { Weighing, weigh_wood }
@@ -25,19 +26,6 @@ const moisture_when_soaked = 100
 
 // A knock, chalked on the bark.
 pub data Mark { spot: Spot, month: Month, knock: Knock }
-
-pub type Refusal =
-  | no_knocks_left
-  | frozen
-  | resting
-  | no_log
-  | place_taken
-  | game_over
-  | not_on_offer
-  | older_rules
-  | too_young
-  | had_more_plugs
-  | hole_taken
 
 pub type BedLog {
   pub readonly timber: Timber,

@@ -1,7 +1,7 @@
 // Which game a saved text opens as, and what's lost of it on the way.
 import json { Json }
 import ./record { Game, Record }
-import ./yard { Rules, newest_rules }
+import ./versions { Rules, newest_rules }
 
 pub type Loss = unreadable | other_version | left_out(moves: Int)
 

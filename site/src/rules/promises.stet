@@ -7,6 +7,7 @@ import ./calendar { is_frozen, last_month }
 import ./drilling { is_just_plugged }
 import ./fruiting { total_grams }
 import ./market { is_on_offer, was_closed }
+import ./vigor { Vigor, vigor_for }
 import ./yard { Move, Yard }
 
 // Waiting concerns every place, restacking and taking an order none, and any other move just the
@@ -51,6 +52,13 @@ pub spec fn has_its_effect(move: Move, was: BedLog?, now: BedLog?) -> Bool {
     (:wait, none, none) => true
     else => false
   }
+}
+
+// The vigor of the next log to be drilled. The claims have their own key for the luck that shuffles
+// it, so that a slip in the code's can't move both.
+pub spec fn vigor_due(yard: Yard) -> Vigor {
+  vigor_key = -2
+  if yard.rules == 1 { :steady } else { vigor_for(yard.drillings, yard.luck.about(vigor_key)) }
 }
 
 // What a move adds to the harvest, which is all the mushrooms that were on the logs it clears.

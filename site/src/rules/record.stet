@@ -1,7 +1,8 @@
 // A game is saved as its seed and its moves, so even a save that was edited by hand can only hold
 // a yard that the rules allow.
 import json { Json }
-import ./yard { Move, Yard, newest_rules }
+import ./versions { newest_rules }
+import ./yard { Move, Yard }
 
 // Saves from before the rules were numbered are 1, so that default stays when the number goes up.
 pub data Record { seed: u32, rules: Int = 1, moves: List<Move> = [] }

@@ -1,6 +1,6 @@
 // A whole game: a stack of logs, the calendar, and the moves that the player can make.
 import json { Json }
-import ./bed_log { BedLog, Refusal, was_picked }
+import ./bed_log { BedLog, was_picked }
 import ./calendar { Month, Weather, first_month, last_month, weather_in }
 import ./climate { Stacking }
 import ./drilling { Holes, Pattern }
@@ -12,18 +12,15 @@ import ./market { Market }
 import ./orders { Order, terms_in }
 import ./promises {
   bears_only_if_forced, concerns, has_its_effect, is_allowed, picked_by, total_picked,
-  trades_as_promised,
+  trades_as_promised, vigor_due,
 }
+import ./refusal { Refusal }
 import ./timber { Timber }
+import ./versions { Feature, Rules }
 import ./vigor { Vigor, months_to_tell, vigor_for }
 import ./wood { only_ages }
 
 pub const place_count = 4
-
-// New games have these rules, and older ones keep theirs. README.md says when this has to go up.
-pub const newest_rules = 3
-
-pub type Rules = Int where 1 <= it <= newest_rules
 
 // The player inherits a log that was drilled in this month, so there's one to thump at once.
 const heirloom_month = 7
@@ -106,7 +103,7 @@ pub fn Yard.new(seed: u32, rules: Rules) -> Yard {
     if place is some(log) { is_unused(log) and log.vigor == :steady }
   }
 
-  market: Market? = if rules == 1 { none } else { Market(heirloom_month) }
+  market: Market? = if Feature.orders.is_in(rules) { Market(heirloom_month) } else { none }
   var yard = Yard { rules, luck: Luck { seed }, month: heirloom_month, market }
   yard.plant(0, :oak, Pattern.diamond.holes(), :steady)
   while yard.month < first_month {
@@ -123,13 +120,24 @@ pub fn Yard.new(seed: u32, rules: Rules) -> Yard {
   yard
 }
 
-pub fn Yard.weather(self) -> Weather { weather_in(@month, @luck.about(-1)) }
+// Each part of a game draws on its own luck. Saved games depend on these keys.
+type Topic = weather | vigor | logs_in(Place)
+
+table key_of(topic: Topic) -> Int {
+  :weather        => -1
+  :vigor          => -2
+  :logs_in(place) => place
+}
+
+fn Yard.luck_for(self, topic: Topic) -> Luck { @luck.about(key_of(topic)) }
+
+pub fn Yard.weather(self) -> Weather { weather_in(@month, @luck_for(:weather)) }
 
 pub fn Yard.months_left(self) -> Int { last_month - @month }
 
 pub fn Yard.is_over(self) -> Bool { @month == last_month }
 
-pub fn Yard.offers_more_plugs(self) -> Bool { @rules >= 3 }
+pub fn Yard.offers(self, feature: Feature) -> Bool { feature.is_in(@rules) }
 
 // The logs that are in the stack, and then those that have been split.
 pub fn Yard.all_logs(self) -> List<BedLog> { @places.filter_map(place => place) + @split_logs }
@@ -167,6 +175,14 @@ pub fn Yard.unmet_order(self) -> Order? {
   order
 }
 
+// What splitting a log tells of its vigor.
+type Finding = no_such_thing | too_soon | found(Vigor)
+
+fn Yard.finding_in(self, log: BedLog) -> Finding {
+  if not @offers(:vigor) { return :no_such_thing }
+  if log.age() < months_to_tell { :too_soon } else { :found(log.vigor) }
+}
+
 // What the player is told of the vigor of a log on the woodpile.
 pub fn Yard.named_vigor(self, index: Int) -> Vigor? {
   claim if @rules != 1 and @split_logs.get(index) is some(log) and log.month - log.drilled_in >= 6 {
@@ -175,16 +191,14 @@ pub fn Yard.named_vigor(self, index: Int) -> Vigor? {
     result is none
   }
 
-  log = try @split_logs.get(index)
-  if @rules == 1 or log.age() < months_to_tell { none } else { log.vigor }
+  if @finding_in(try @split_logs.get(index)) is :found(vigor) { vigor } else { none }
 }
 
 // Whether the log in this place has a vigor to learn, which splitting it now wouldn't name.
 pub fn Yard.is_too_soon_for_vigor(self, place: Place) -> Bool {
   claim result == (@rules != 1 and @places[place] is some(log) and @month - log.drilled_in < 6)
 
-  log = @places[place] else return false
-  @rules != 1 and log.age() < months_to_tell
+  @places[place] is some(log) and @finding_in(log) == :too_soon
 }
 
 pub fn Yard.play(edit self, move: Move) {
@@ -225,9 +239,7 @@ pub fn Yard.play(edit self, move: Move) {
 
   // Each drilling gets the next vigor in its run, except under rules 1.
   claim if succeeds and move is :drill(place, _, _) {
-    @drillings == old @drillings + 1
-      and @places[place]?.vigor
-        == if @rules == 1 { Vigor.steady } else { vigor_for(old @drillings, @luck.about(-2)) }
+    @drillings == old @drillings + 1 and @places[place]?.vigor == vigor_due(old self)
   } else {
     @drillings == old @drillings
   }
@@ -251,7 +263,7 @@ pub fn Yard.play(edit self, move: Move) {
     }
     :take_order(due) => @take_order(due)
     :add_plugs(place, holes) => {
-      if not @offers_more_plugs() { fail Refusal.older_rules }
+      if not @offers(:more_plugs) { fail Refusal.older_rules }
       @log_at(place).add_plugs(holes)
     }
   }
@@ -262,12 +274,12 @@ fn Yard.log_at(self, place: Place) -> edit BedLog fails Refusal {
 }
 
 fn Yard.next_vigor(self) -> Vigor {
-  if @rules == 1 { :steady } else { vigor_for(@drillings, @luck.about(-2)) }
+  if @offers(:vigor) { vigor_for(@drillings, @luck_for(:vigor)) } else { :steady }
 }
 
 fn Yard.plant(edit self, place: Place, timber: Timber, holes: Holes, vigor: Vigor) {
   // No two logs share their luck, even if one replaces another in the same month.
-  luck = @luck.about(place).about(@split_logs.size)
+  luck = @luck_for(:logs_in(place)).about(@split_logs.size)
   @places[place] = BedLog(timber, holes, @month, luck, vigor)
 }
 

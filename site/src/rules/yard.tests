@@ -1,6 +1,7 @@
 import ../helpers/games { game_under, six_holes, slow_oak_after, three_oaks, yard_of }
 import ./fruiting { weight_of }
 import ./survey { most_dots }
+import ./versions { newest_rules }
 
 fn heirloom(yard: Yard) -> BedLog { yard.places[0] else panic("the first place is empty") }
 

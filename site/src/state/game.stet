@@ -1,8 +1,8 @@
 // The game that's being played, which is saved after every move.
 import storage
-import ../rules/bed_log { Refusal }
 import ../rules/opening { open, read_record }
 import ../rules/record { Record }
+import ../rules/refusal { Refusal }
 import ../rules/yard { Move }
 import ./bench
 

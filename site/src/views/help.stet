@@ -9,7 +9,7 @@ import ../state/game
 
 pub view HelpButton() {
   var is_open = false
-  live has_orders = game.current.market is not none
+  live has_orders = game.current.offers(:orders)
 
   <button
     class="ghost icon"
@@ -43,7 +43,7 @@ pub view HelpButton() {
           <b>"Startle. "</b>
           "A thump or a soak makes every colony spend food. One that has {enough_dots} dots and reaches the bark turns it into mushrooms, and any other wastes it. Spring and autumn give the best crops."
         </li>
-        if game.current.offers_more_plugs() {
+        if game.current.offers(:more_plugs) {
           <li>
             <b>"More plugs. "</b>
             "If a log is lagging, you can give it up to {plugs_per_log} more for nothing, just once, when it’s at least {months_before_more_plugs} months old. They grow from your next wait, but only take in untouched wood, so knock first."
@@ -53,6 +53,7 @@ pub view HelpButton() {
           <b>"Split. "</b>
           "When a log is spent, open it to see the borders, and replay its life beside your knocks."
         </li>
+        if game.current.offers(:vigor) { <AboutVigor/> }
         if @has_orders { <Trading/> }
       </ol>
       <button class="primary" on.click={@is_open = false}>"Got it"</button>
@@ -60,11 +61,14 @@ pub view HelpButton() {
   }
 }
 
-view Trading() {
+view AboutVigor() {
   <li>
     <b>"Get to know each log. "</b>
     "Of each three that you drill, one is slow, one steady and one lively, with shiitake that grows at half, the same or twice the usual pace. You’re only told which if you split it at six months or older."
   </li>
+}
+
+view Trading() {
   <li>
     <b>"Promise. "</b>
     "Press Orders to take any that’s due in the next three months. It can’t be given back. “Wait three” stops when one is due."

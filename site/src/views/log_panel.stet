@@ -26,8 +26,8 @@ pub view LogPanel(log: BedLog) {
     }
     if screen.is_phone { <div class="step"><Voices/></div> }
     <div class="step">
-      <div class={if game.current.offers_more_plugs() { "remedies" } else { "heading" }}>
-        if game.current.offers_more_plugs() { <MorePlugs log={log}/> }
+      <div class={if game.current.offers(:more_plugs) { "remedies" } else { "heading" }}>
+        if game.current.offers(:more_plugs) { <MorePlugs log={log}/> }
         <p class="hint">"Spent? See what went on inside."</p>
         <button class="small" on.click={bench.split()}><Icon name={icons.axe}/>"Split"</button>
       </div>
