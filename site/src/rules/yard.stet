@@ -1,5 +1,6 @@
 // A whole game: a stack of logs, the calendar, and the moves that the player can make.
 import json { Json }
+import ./agreement { passes_as_under_any_rules }
 import ./bed_log { BedLog, was_picked }
 import ./calendar { Month, Weather, first_month, last_month, weather_in }
 import ./climate { Stacking }
@@ -311,16 +312,8 @@ fn Yard.pass_month(edit self) {
     }
   }
 
-  // What becomes of each log and of the market doesn't depend on the number of the rules.
-  claim every place in 0..place_count {
-    if (old @places[place]) is some(before) and @places[place] is some(after) {
-      identical(after, a_month_later(before, (old self).weather(), @stacking))
-    }
-  }
-
-  claim if (old @market) is some(before) and @market is some(after) {
-    identical(after, closed(before, (old self).grams_to_sell()))
-  }
+  // `rules_2_and_3_agree` needs this.
+  claim passes_as_under_any_rules(old self, self)
 
   (weather, stacking, crop) = (@weather(), @stacking, @grams_to_sell())
   for edit place in @places {
@@ -331,34 +324,9 @@ fn Yard.pass_month(edit self) {
   @month += 1
 }
 
-// These two are only for claims, which can't make a call that edits.
-fn a_month_later(take log: BedLog, weather: Weather, stacking: Stacking) -> BedLog {
-  require log.month < last_month
+// No game ever changes its rules. This is for agreement.stet, which can't build a Yard itself.
+pub fn as_if_under_rules_3(take yard: Yard) -> Yard {
+  require yard.rules == 2
 
-  log.pass_month(weather, stacking)
-  log
-}
-
-fn closed(take market: Market, crop: Int) -> Market {
-  market.close_month(crop)
-  market
-}
-
-// Any move but adding plugs is allowed under rules 3 just when it is under rules 2, and does the
-// same.
-pub fn rules_2_and_3_agree(take older: Yard, move: Move) -> ProofOnly<Bool> {
-  require older.rules == 2, move is not :add_plugs(_, _)
-  claim result
-
-  var newer = Yard { ..copy older, rules: 3 }
-  var refusals: [Refusal?; 2] = [none, none]
-  older.play(move) catch refusal { refusals[0] = refusal }
-  newer.play(move) catch refusal { refusals[1] = refusal }
-  if move == :wait {
-    prove identical(newer.market, older.market)
-    prove every place in 0..place_count { identical(newer.places[place], older.places[place]) }
-    prove identical(newer.places, older.places)
-  }
-
-  proof_only(refusals[0] == refusals[1] and identical(newer, Yard { ..older, rules: 3 }))
+  Yard { ..yard, rules: 3 }
 }
