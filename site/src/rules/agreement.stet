@@ -22,6 +22,7 @@ pub fn rules_2_and_3_agree(take older: Yard, move: Move) -> ProofOnly<Bool> {
     prove identical(newer.places, older.places)
   }
 
+  prove every place in 0..place_count { identical(newer.places[place], older.places[place]) }
   proof_only(refusals[0] == refusals[1] and identical(newer, as_if_under_rules_3(older)))
 }
 

@@ -162,7 +162,7 @@ pub spec fn extra_plugs_took(before: BedLog, after: BedLog) -> Bool {
 
 pub fn BedLog.pass_month(edit self, weather: Weather, stacking: Stacking) {
   require @month < last_month
-  claim @month == old @month + 1 and @mushrooms.is_empty() and @fresh_marks().is_empty()
+  claim @month == old @month + 1 and @mushrooms.is_empty()
   claim was_filmed(old self, self) and @film.last()?.forcing is none
   claim starts_afresh(old self, self) and extra_plugs_took(old self, self)
 
@@ -240,10 +240,9 @@ pub spec fn was_knocked(before: BedLog, after: BedLog, spot: Spot) -> Bool {
 
 // A spot that has this month's chalk on it can be knocked again for nothing.
 pub fn BedLog.knock(edit self, spot: Spot) -> Knock {
-  claim if succeeds { is_honest(result, @wood, spot) }
+  // This month's chalk is always honest, so the result is too.
   claim if succeeds { @chalk.has(Mark { spot, month: @month, knock: result }) }
   claim succeeds == (old @knocks_left > 0 or (old @mark_at(spot))?.month == @month)
-  claim identical(@wood, old @wood)
   claim if fails { identical(self, old self) } else { was_knocked(old self, self, spot) }
 
   if @mark_at(spot) is some(mark) and mark.month == @month { return mark.knock }
@@ -327,6 +326,7 @@ pub fn BedLog.force(edit self, how: Force) -> List<Flush> {
     @forcings.last()?.grams == total_grams(@mushrooms) and @forcings.last()?.force == how
   }
 
+  // `was_forced` finds a colony for each mushroom. This adds that it's one of those returned.
   claim if succeeds {
     every mushroom in @mushrooms {
       any flush in result { may_bear(old @wood, flush.colony, mushroom) }

@@ -117,7 +117,8 @@ pub fn startle(edit wood: Wood, shock: Shock, luck: Luck) -> List<Flush> {
   claim every flush in result { spends_its_share(old wood, wood, shock.share, flush) }
   claim every flush in result { gets_its_due(old wood, shock.grams_per_hundred, flush) }
 
-  // No colony's mushrooms outweigh the food that has gone from that very colony.
+  // No colony's mushrooms outweigh the food that has gone from that very colony. The last two
+  // claims imply this, but the proof of `BedLog.force` needs it spelled out.
   claim every flush in result {
     total_grams(flush.mushrooms) * 100
       <= (reserves(old wood, flush.colony) - reserves(wood, flush.colony)) * shock.grams_per_hundred

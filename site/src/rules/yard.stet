@@ -229,7 +229,8 @@ pub fn Yard.play(edit self, move: Move) {
     identical(@split_logs, old @split_logs)
   }
 
-  // No mushroom appears on a log unless the player thumped or soaked that very log.
+  // No mushroom appears on a log unless the player thumped or soaked that very log. The promises
+  // imply this, but it's said without them, so that a slip there can't let one through.
   claim every place in 0..place_count {
     if @places[place] is some(after) and not (move is :force(at, _) and at == place) {
       every mushroom in after.mushrooms {
@@ -303,6 +304,8 @@ fn Yard.pass_month(edit self) {
   claim identical(self, Yard { ..old self, month: @month, places: @places, market: @market })
   claim total_picked(self) == total_picked(old self) + picked_by(:wait, old self)
   claim every place in 0..place_count { has_its_effect(:wait, old @places[place], @places[place]) }
+
+  // The next claim implies this one, but only for calls that return, so `Yard.new` needs both.
   claim every place in 0..place_count {
     if (old @places[place]) is some(before) and @places[place] is some(after) {
       only_ages(before.wood, after.wood)
