@@ -7,10 +7,40 @@ import ./rules/yard { Move, Place, Yard, place_count }
 
 const nearly_spent_percent = 85
 
+// On a phone there's only room for two lines of these under a message, which is some 110 letters.
+const order_is_due =
+  "An order is due this month. Every log’s crop counts toward it, and a soak gives more."
+
+const wait_for_spring = "Nothing grows in the frost. Wait for spring."
+const last_crop = "This is the last month for a crop, so hold nothing back."
+
+const nearly_spent =
+  "There’s little left to eat in this log. Once its food is gone, split it and start another."
+
+// These are the first month's lessons.
+const knock_first = "Your grandmother left you this log, with shiitake hidden inside. Is it ready to fruit? Press the bark to knock on it."
+const knock_more = "One spot can mislead you. Try a few more."
+const thump_it = "If the gauge of food is well past its notch, give the log a thump."
+const weigh_it = "Now weigh it, for a forecast of what a thump or a soak would give."
+
+const promise_it =
+  "Is that enough for an order? Press Orders to promise a crop. A missed one is fined."
+
+const startle_it =
+  "Startle this log in the order’s month. A forecast is only a guess, and a soak is surer."
+
+const startle_and_drill = startle_it + " Now fill an empty place."
+const drill_more = "There’s room for more logs. Choose an empty place above, and drill one."
+
+const wait_for_autumn =
+  "The stack is full. Wait until autumn, and then knock to hear how it’s coming on."
+
+const about_orders =
+  "Each month’s crop is sold when you wait. An order pays far more than the gate, so press Orders."
+
 const about_vigor =
   "Your new logs are slow, steady or lively. Wait, and then knock and weigh to tell which is which."
 
-// On a phone there's only room for two lines of this under a message, which is some 110 letters.
 pub fn advice(yard: Yard, place: Place) -> Str {
   // A thump gives the smaller crop, so where there are orders it's never named without the soak.
   claim if yard.market is not none and (result.contains("thump") or result.contains("Thump")) {
@@ -29,24 +59,15 @@ pub fn advice(yard: Yard, place: Place) -> Str {
     result.contains("only a guess") and result.contains("a soak is surer")
   }
 
-  if yard.unmet_order() is not none {
-    return "An order is due this month. Every log’s crop counts toward it, and a soak gives more."
-  }
-
+  if yard.unmet_order() is not none { return order_is_due }
   if yard.is_over() { return "" }
   log = yard.places[place] else return ""
   if not log.mushrooms.is_empty() { return "" }
   if yard.month == first_month { return first_lesson(yard, log) }
-  if is_frozen(yard.month) { return "Nothing grows in the frost. Wait for spring." }
-  if yard.months_left() == 1 {
-    return "This is the last month for a crop, so hold nothing back."
-  }
-
-  if (log.weighings.last()?.percent_eaten else 0) >= nearly_spent_percent {
-    return "There’s little left to eat in this log. Once its food is gone, split it and start another."
-  }
-
-  ""
+  if is_frozen(yard.month) { return wait_for_spring }
+  if yard.months_left() == 1 { return last_crop }
+  percent_eaten = log.weighings.last()?.percent_eaten else 0
+  if percent_eaten >= nearly_spent_percent { nearly_spent } else { "" }
 }
 
 spec fn is_examined_heirloom(log: BedLog) -> Bool {
@@ -57,33 +78,54 @@ spec fn is_examined_heirloom(log: BedLog) -> Bool {
     and log.mushrooms.is_empty()
 }
 
+// How far the player has got with Grandmother's oak. They're done with it once they've startled it,
+// and for as long as another log is on the bench.
+type Progress = untouched | barely_knocked | knocked | weighed | done
+
+fn progress_with(log: BedLog) -> Progress {
+  if not log.is_heirloom() or not log.forcings.is_empty() { return :done }
+  match log.chalk.size {
+    0 => :untouched
+    1 | 2 => :barely_knocked
+    _ if log.weighings.is_empty() => :knocked
+    else => :weighed
+  }
+}
+
 fn first_lesson(yard: Yard, log: BedLog) -> Str {
-  has_room = yard.places.any(place => place is none)
-  lacks_orders = yard.market is some(market) and market.taken.is_empty()
-  if log.drilled_in < first_month and log.forcings.is_empty() {
-    return match log.chalk.size {
-      0 => "Your grandmother left you this log, with shiitake hidden inside. Is it ready to fruit? Press the bark to knock on it."
-      1 | 2 => "One spot can mislead you. Try a few more."
-      _ if not yard.offers(:orders) =>
-        "If the gauge of food is well past its notch, give the log a thump."
-      _ if log.weighings.is_empty() =>
-        "Now weigh it, for a forecast of what a thump or a soak would give."
-      _ if lacks_orders =>
-        "Is that enough for an order? Press Orders to promise a crop. A missed one is fined."
-      _ if has_room => "Startle this log in the order’s month. A forecast is only a guess, and a soak is surer. Now fill an empty place."
-      else =>
-        "Startle this log in the order’s month. A forecast is only a guess, and a soak is surer."
-    }
+  (progress, has_room) = (progress_with(log), yard.places.any(place => place is none))
+  if not yard.offers(:orders) { return lesson_without_orders(progress, has_room) }
+  has_promised = yard.market is some(market) and not market.taken.is_empty()
+  lesson_with_orders(progress, has_room, has_promised)
+}
+
+fn lesson_without_orders(progress: Progress, has_room: Bool) -> Str {
+  match progress {
+    :untouched => knock_first
+    :barely_knocked => knock_more
+    :knocked | :weighed => thump_it
+    :done if has_room => drill_more
+    :done => wait_for_autumn
+  }
+}
+
+fn lesson_with_orders(progress: Progress, has_room: Bool, has_promised: Bool) -> Str {
+  // The claims of `advice` need these.
+  claim if result.contains("thump") or result.contains("Thump") { result.contains("soak") }
+  claim if progress == :weighed and has_promised {
+    result.contains("only a guess") and result.contains("a soak is surer")
   }
 
-  if has_room {
-    "There’s room for more logs. Choose an empty place above, and drill one."
-  } else if not yard.offers(:orders) {
-    "The stack is full. Wait until autumn, and then knock to hear how it’s coming on."
-  } else if lacks_orders {
-    "Each month’s crop is sold when you wait. An order pays far more than the gate, so press Orders."
-  } else {
-    about_vigor
+  match progress {
+    :untouched => knock_first
+    :barely_knocked => knock_more
+    :knocked => weigh_it
+    :weighed if not has_promised => promise_it
+    :weighed if has_room => startle_and_drill
+    :weighed => startle_it
+    :done if has_room => drill_more
+    :done if not has_promised => about_orders
+    :done => about_vigor
   }
 }
 

@@ -1,6 +1,6 @@
 // How the page puts the game's facts into words.
 import ./rules/bed_log { BedLog, months_before_more_plugs }
-import ./rules/calendar { Month, Weather, first_month, month_of_year, year_of }
+import ./rules/calendar { Month, Weather, month_of_year, year_of }
 import ./rules/climate { Stacking }
 import ./rules/drilling { Hole, Pattern, plugs_per_log }
 import ./rules/film { Frame }
@@ -67,7 +67,7 @@ pub fn weather(now: Weather) -> Text {
 }
 
 pub fn log_name(log: BedLog) -> Text {
-  if log.drilled_in < first_month { "Grandmother’s oak" } else { log.timber.label }
+  if log.is_heirloom() { "Grandmother’s oak" } else { log.timber.label }
 }
 
 pub fn age(log: BedLog) -> Text {

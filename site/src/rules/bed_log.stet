@@ -1,5 +1,5 @@
 // One log, from drilling to splitting. Growers call a log that has been plugged a bed log.
-import ./calendar { Month, Percent, Weather, is_frozen, last_month }
+import ./calendar { Month, Percent, Weather, first_month, is_frozen, last_month }
 import ./climate { Climate, Stacking, dampness_of, moisture_after }
 import ./colony { colonies }
 import ./drilling { Hole, Holes, hole_count, inoculate, is_in_plug, plugged_wood }
@@ -94,6 +94,9 @@ pub fn BedLog.new(timber: Timber, holes: Holes, month: Month, luck: Luck, vigor:
 }
 
 pub fn BedLog.age(self) -> Int { @month - @drilled_in }
+
+// Grandmother's oak is the only log that was drilled before the player came.
+pub fn BedLog.is_heirloom(self) -> Bool { @drilled_in < first_month }
 
 // The holes that have a plug. An edited save can drill a hole twice, but that's still one plug.
 pub fn BedLog.plugs(self) -> List<Hole> {
