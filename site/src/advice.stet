@@ -17,6 +17,12 @@ const last_crop = "This is the last month for a crop, so hold nothing back."
 const nearly_spent =
   "There’s little left to eat in this log. Once its food is gone, split it and start another."
 
+// These take the place of the advice while the player is looking inside, or choosing plugs.
+pub const about_borders =
+  "Black lines are the borders where two fungi met. Press Replay to watch the log’s life."
+
+pub const choose_holes = "Press the log to choose the holes for your new plugs."
+
 // These are the first month's lessons.
 const knock_first = "Your grandmother left you this log, with shiitake hidden inside. Is it ready to fruit? Press the bark to knock on it."
 const knock_more = "One spot can mislead you. Try a few more."

@@ -14,8 +14,9 @@ import ./rules/orders { Order }
 import ./rules/refusal { Refusal }
 import ./rules/survey { most_dots }
 import ./rules/timber { Timber }
-import ./rules/vigor { Vigor }
+import ./rules/vigor { Vigor, months_to_tell }
 import ./rules/weighing { Weighing }
+import ./rules/yard { Yard }
 
 pub fn date(month: Month) -> Text {
   name = month_of_year(month).label
@@ -39,11 +40,41 @@ pub fn promise(order: Order) -> Text {
   "You’ve promised the {order.buyer} {in_grams(order.grams)} in {order.due.label}, for {coins(order.coins)}."
 }
 
-pub fn shortfall(order: Order, grams: Int) -> Text {
-  "You have {in_grams(grams)} of the {in_grams(order.grams)}. You’ll be fined {coins(order.fine())}."
+// What's asked before a move that can't be undone.
+pub data Question { title: Text, cost: Text, accept: Text }
+
+pub fn before_missing(order: Order, grams: Int) -> Question {
+  Question {
+    title: "Miss the {order.buyer}’s order?",
+    cost: "You have {in_grams(grams)} of the {in_grams(order.grams)}. You’ll be fined {coins(order.fine())}.",
+    accept: "Wait anyway",
+  }
 }
 
-pub fn sale(sold: Sale) -> Text {
+pub fn before_splitting(is_too_soon_for_vigor: Bool) -> Question {
+  var cost = "You’ll see everything inside it, but it will never fruit again."
+  if is_too_soon_for_vigor {
+    cost += " It’s too soon to learn its vigor, which only shows from {months_to_tell} months old."
+  }
+
+  Question { title: "Split this log?", cost, accept: "Split it" }
+}
+
+pub const before_starting_over = Question {
+  title: "Start a new game?",
+  cost: "These logs and their harvest will be lost.",
+  accept: "Start over",
+}
+
+// What came of a wait that began in this month, and picked these grams.
+pub fn after_waiting(yard: Yard, start: Month, picked: Int) -> Text {
+  // Of the months that have passed, only the first can have had a crop or an order.
+  if yard.market?.ledger.last() is some(sold) and sold.month == start { return sale(sold) }
+  if yard.offers(:orders) or picked == 0 { return "" }
+  "You picked the {weight(picked)} that was still on the logs."
+}
+
+fn sale(sold: Sale) -> Text {
   var sentences: List<Text> = match sold.delivery {
     :no_order => []
     :filled(order) => [
@@ -89,6 +120,17 @@ pub fn life(log: BedLog) -> Text {
   } else {
     "{harvest} You startled it for nothing {failures.with_noun("time", "times")}."
   }
+}
+
+pub const no_plug_left = "All eight plugs are in. Take one out to move it."
+pub const drilled = "Plugged and waxed. Now the fungus needs some warm months to spread."
+
+pub fn plugs_added(count: Int) -> Text {
+  "You put in {count.with_noun("more plug", "more plugs")}."
+}
+
+pub fn plugs_left(chosen: [Hole]) -> Text {
+  (plugs_per_log - chosen.size).with_noun("plug left", "plugs left")
 }
 
 pub fn knock(heard: Knock) -> Text {
@@ -143,6 +185,8 @@ pub fn outcome(forcing: Forcing) -> Text {
   if forcing.grams > 0 { return "A week later, a flush of {weight(forcing.grams)}!" }
   "Nothing comes. No colony was ready, and whatever food they spent is gone."
 }
+
+pub fn picking(grams: Int) -> Text { "That’s {weight(grams)} for the basket." }
 
 // What the film says about a frame, now that nothing is hidden.
 pub fn caption(frame: Frame) -> Text {
@@ -232,10 +276,6 @@ pub table about_vigor(vigor: Vigor) -> Str {
   :slow   => "A slow log. Its shiitake grew at half the usual pace."
   :steady => "A steady log. Its shiitake grew at the usual pace."
   :lively => "A lively log. Its shiitake grew at twice the usual pace."
-}
-
-pub fn plugs_left(chosen: [Hole]) -> Text {
-  (plugs_per_log - chosen.size).with_noun("plug left", "plugs left")
 }
 
 pub table about_pattern(pattern: Pattern?) -> Str {

@@ -9,7 +9,7 @@ import ../rules/forcing { Force }
 import ../rules/fruiting { weight_of }
 import ../rules/knock { Spot }
 import ../rules/orders { order_in }
-import ../rules/vigor { Vigor, months_to_tell }
+import ../rules/vigor { Vigor }
 import ../rules/yard { Move, Place }
 import ../sound
 import ../words
@@ -98,26 +98,25 @@ pub action wait(months: Int) {
   skip if running
 
   if game.current.unmet_order() is some(order) {
-    cost = words.shortfall(order, game.current.grams_to_sell())
-    if not await is_sure("Miss the {order.buyer}’s order?", cost, "Wait anyway") { return }
+    if not await is_sure(words.before_missing(order, game.current.grams_to_sell())) { return }
   }
 
   go_back()
   (start, picked_before) = (game.current.month, game.current.grams_picked())
+  if not pass_months(months) { return }
+  @notice = words.after_waiting(game.current, start, game.current.grams_picked() - picked_before)
+}
+
+// Stops early at an order or the game's end. Returns false if a month couldn't pass.
+fn pass_months(months: Int) -> Bool {
   for _ in 0..min(months, game.current.months_left()) {
-    if not attempt(:wait) { return }
+    if not attempt(:wait) { return false }
 
     // A new month has no crop yet, so this stops at every taken order.
     if game.current.unmet_order() is not none { break }
   }
 
-  picked = game.current.grams_picked() - picked_before
-  if game.current.market is some(market) {
-    // Of the months that have passed, only the first can have had a crop or an order.
-    if market.ledger.last() is some(sale) and sale.month == start { @notice = words.sale(sale) }
-  } else if picked > 0 {
-    @notice = "You picked the {words.weight(picked)} that was still on the logs."
-  }
+  true
 }
 
 // Returns false if the order couldn't be taken.
@@ -140,14 +139,12 @@ pub fn toggle_hole(hole: Hole) {
     draft.toggle(hole)
   }
 
-  @notice = if is_done { "" } else { "All eight plugs are in. Take one out to move it." }
+  @notice = if is_done { "" } else { words.no_plug_left }
 }
 
 pub fn drill() {
   holes = Holes.of(draft.holes) else return
-  if attempt(:drill(@place, draft.timber, holes)) {
-    @notice = "Plugged and waxed. Now the fungus needs some warm months to spread."
-  }
+  if attempt(:drill(@place, draft.timber, holes)) { @notice = words.drilled }
 }
 
 pub fn add_plugs() {
@@ -155,7 +152,7 @@ pub fn add_plugs() {
   holes = Holes.of(copy chosen) else return
   if not attempt(:add_plugs(@place, holes)) { return }
   go_back()
-  @notice = "You put in {holes.size.with_noun("more plug", "more plugs")}."
+  @notice = words.plugs_added(holes.size)
 }
 
 pub fn knock(spot: Spot) {
@@ -184,7 +181,7 @@ pub fn force(how: Force) {
 pub fn pick() {
   mushrooms = copy (@log?.mushrooms else return)
   if not attempt(:pick(@place)) { return }
-  @notice = "That’s {words.weight(weight_of(mushrooms))} for the basket."
+  @notice = words.picking(weight_of(mushrooms))
   sound.pick()
   motion.perform(:pick(mushrooms))
 }
@@ -192,12 +189,10 @@ pub fn pick() {
 pub action split() {
   skip if running
 
-  var cost = "You’ll see everything inside it, but it will never fruit again."
-  if game.current.is_too_soon_for_vigor(@place) {
-    cost += " It’s too soon to learn its vigor, which only shows from {months_to_tell} months old."
+  if not await is_sure(words.before_splitting(game.current.is_too_soon_for_vigor(@place))) {
+    return
   }
 
-  if not await is_sure("Split this log?", cost, "Split it") { return }
   if not attempt(:split(@place)) { return }
   look_inside(game.current.split_logs.size - 1)
   sound.split()
@@ -207,13 +202,12 @@ pub action split() {
 pub action start_over() {
   skip if running
 
-  cost = "These logs and their harvest will be lost."
-  if not await is_sure("Start a new game?", cost, "Start over") { return }
+  if not await is_sure(words.before_starting_over) { return }
   if not game.start_over() { @notice = words.overtaken }
 }
 
 // Once the game is over there's nothing to lose, so there's no need to ask.
-fn is_sure(question: Str, cost: Str, accept: Str) -> Bool {
-  game.current.is_over()
-    or await dialog.confirm(question, cost, accept: accept, is_destructive: true)
+fn is_sure(question: words.Question) -> Bool {
+  words.Question { title, cost, accept } = question
+  game.current.is_over() or await dialog.confirm(title, cost, accept: accept, is_destructive: true)
 }

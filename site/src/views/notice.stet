@@ -1,5 +1,5 @@
 // The card over the picture, which says what has just happened and what to try next.
-import ../advice { advice }
+import ../advice { about_borders, advice, choose_holes }
 import ../state/bench
 import ../state/game
 import ../state/motion
@@ -15,9 +15,8 @@ pub view Notice() {
 
   live nudge = match bench.work {
     :looking_inside(log, _, _) if replay.position < replay.last_position(log) => ""
-    :looking_inside(..) =>
-      "Black lines are the borders where two fungi met. Press Replay to watch the log’s life."
-    :choosing_plugs(..) => "Press the log to choose the holes for your new plugs."
+    :looking_inside(..) => about_borders
+    :choosing_plugs(..) => choose_holes
     _ if motion.is_suspenseful => ""
     else => advice(game.current, bench.place)
   }
