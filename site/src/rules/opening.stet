@@ -11,32 +11,41 @@ pub fn read_record(text: Str) -> Record? {
   record = try json.try_decode<Record>(text)
   if Rules.of(record.rules) is none { return none }
 
-  // A game that seems to have no moves may have them under a name that's damaged.
-  if record.moves.is_empty() {
-    _ = json.decode_strict<Record>(text) catch _ { return none }
-  }
+  // If a save lacks its moves or its number, a stray field may be that one under a damaged name.
+  is_lacking = record.moves.is_empty() or number_of(text) is none
+  if is_lacking and has_stray_field(text) { return none }
 
-  // The same goes for its number, without which it would be replayed by rules 1.
-  if number_of(text) is none {
-    json.parse(text).deny_unknown_names(["seed", "moves"]) catch _ { return none }
-  }
-
+  // Only a strict reading can tell `"moves":null` from a game that hasn't begun.
+  if record.moves.is_empty() and not reads_strictly(text) { return none }
   record
 }
 
+// These come from writing a save, so they can't fall behind Record.
+const field_names: List<Text> = names_in(json.encode(Record { seed: 0 }))
+
+fn names_in(text: Str) -> List<Text> {
+  json.parse(text).root().entries().map(field => Text(field.name))
+}
+
+fn has_stray_field(text: Str) -> Bool {
+  names_in(text).any(name => not field_names.has(name)) catch _ { true }
+}
+
+fn reads_strictly(text: Str) -> Bool {
+  _ = json.decode_strict<Record>(text) catch _ { return false }
+  true
+}
+
 // Another version's save may have moves that this one has never heard of, so only its number is
-// read.
+// read. That's a float, since another version may use one that no Int can hold, such as 1.5.
 data Numbered is Json { rules: F64 }
 
 fn number_of(text: Str) -> F64? { json.try_decode<Numbered>(text)?.rules }
 
 fn why_unread(text: Str) -> Loss {
   number = number_of(text) else return :unreadable
-  for rules in 1..=newest_rules {
-    if number == F64(rules) { return :unreadable }
-  }
-
-  :other_version
+  is_ours = number == number.floor() and 1.0 <= number <= F64(newest_rules)
+  if is_ours { :unreadable } else { :other_version }
 }
 
 // `spare_seed` is for a new game, if there's none to carry on.

@@ -81,6 +81,12 @@ test "a save that's spelled oddly, but has no damaged name, still opens" {
   expect read_record(text) == Record { seed: 9, rules, moves: [:weigh(0)] }
 }
 
+test "a whole number that's written as a fraction is only taken in a save that has moves" {
+  head = each(`{"seed":9.0`, `{"seed":9.0,"rules":3`, `{"seed":9,"rules":2.0`)
+  expect open(head + `,"moves":["wait"]}`, 0).loss is none
+  for tail in [`,"moves":[]}`, `}`] { expect open(head + tail, 0).loss == :unreadable }
+}
+
 test "a save with no number has the first rules" {
   expect open(`{"seed":9,"moves":["wait"]}`, 0) == open(`{"seed":9,"rules":1,"moves":["wait"]}`, 0)
 }
