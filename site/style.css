@@ -6,11 +6,16 @@
   --font-heading: "Iowan Old Style", "Palatino Linotype", Palatino, Georgia, "Liberation Serif", serif;
   --radius: 10px;
   --paper: #f3e8d2;
+  --faded-paper: #bdb29d;
+  --night: #171511;
   --panel: #25211b;
+  --lit-panel: #382d1c;
+  --bark: #5b3f22;
   --gold: #e9b45e;
+  --ink-on-gold: #2a1c0b;
 }
 
-html, body { background: #171511 }
+html, body { background: var(--night) }
 
 .game {
   --purse-bar: 0px;
@@ -55,6 +60,7 @@ html, body { background: #171511 }
 .compact table { min-width: 0 }
 .compact :is(th, td) { padding-inline: 4px }
 .compact td:first-child { white-space: normal }
+.compact small { display: block; font-size: 12px; line-height: 1.1; color: var(--faded-paper) }
 
 .game aside { display: grid; gap: 10px; outline: 0 }
 
@@ -66,7 +72,7 @@ html, body { background: #171511 }
 .panel .step { display: grid; gap: 8px; padding-top: 12px; border-top: 1px solid #ffffff14 }
 .panel .step:first-child { padding-top: 0; border: 0 }
 .panel .step .segmented { display: grid; grid-auto-columns: 1fr; grid-auto-flow: column; width: auto }
-.panel .hint { font-size: 13px; line-height: 1.4; color: #bdb29d }
+.panel .hint { font-size: 13px; line-height: 1.4; color: var(--faded-paper) }
 
 .places[role=tablist] { display: grid; grid-template-columns: repeat(4, minmax(0, 1fr)); gap: 8px; overflow: visible; border: 0; box-shadow: none }
 .places [role=tab] {
@@ -83,10 +89,10 @@ html, body { background: #171511 }
   color: var(--paper);
   text-align: start;
 }
-.places [role=tab][aria-selected=true] { border-color: var(--gold); background: #382d1c }
+.places [role=tab][aria-selected=true] { border-color: var(--gold); background: var(--lit-panel) }
 .place-number { font: 700 24px var(--font-heading); color: var(--gold) }
 .place-name { min-width: 0; overflow: hidden; line-height: 1.25; text-overflow: ellipsis }
-.place-name small { display: block; font-size: 12px; font-weight: 400; color: #bdb29d }
+.place-name small { display: block; font-size: 12px; font-weight: 400; color: var(--faded-paper) }
 
 /* This sits on its tab's edge, so that the log doesn't move under the pointer when it appears. */
 .glance {
@@ -95,12 +101,14 @@ html, body { background: #171511 }
   bottom: -9px;
   padding: 0 7px;
   border-radius: 8px;
-  background: #5b3f22;
+  background: var(--bark);
   font-size: 12px;
   line-height: 16px;
 }
-.glance.crop { background: var(--gold); color: #2a1c0b }
+.glance.crop { background: var(--gold); color: var(--ink-on-gold) }
 
+/* The style sheets change at three widths. A window has one column up to 900 pixels, is narrow up
+   to 640, and is a phone's up to 540. state/screen.stet has that last width too. */
 @media (max-width: 900px) {
   .game { padding: 10px 10px 24px }
   .game > main { grid-template-columns: minmax(0, 1fr) }
@@ -121,10 +129,10 @@ html, body { background: #171511 }
   .panel .step { gap: 5px; padding-top: 8px }
 }
 
-/* On a tall phone the picture stays in view while the controls scroll under it. */
+/* In a tall, narrow window the picture stays in view while the controls scroll under it. */
 @media (max-width: 640px) and (min-height: 700px) {
   .game > main { display: flex; flex-direction: column; align-items: stretch; gap: 4px }
-  .scene { position: sticky; top: var(--purse-bar); z-index: 5; padding: 4px 0 6px; background: #171511 }
+  .scene { position: sticky; top: var(--purse-bar); z-index: 5; padding: 4px 0 6px; background: var(--night) }
   .ledger, .woodpile { margin-top: 6px }
 
   /* The keyboard's focus has to stop below the picture, its tabs and the longest notice. */

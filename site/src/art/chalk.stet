@@ -5,6 +5,7 @@ import ../rules/knock { Voice, spot_count }
 import ./brush { Color, Pen, fill, hex, line, oval, white }
 import ./layout { log_girth, log_length, scene_height, scene_width, spot_area }
 
+// The log's panel has these colors too, in its key to the knocks and its gauge of food.
 pub table voice_color(voice: Voice) -> Color {
   :ring   => hex(0xbfe0f5)
   :thud   => hex(0xfff3d1)

@@ -33,7 +33,7 @@ button { position: absolute; min-height: 0; padding: 0; background: none; cursor
   border-radius: 10px;
   background: var(--gold);
   box-shadow: 0 3px 14px #0008;
-  color: #2a1c0b;
+  color: var(--ink-on-gold);
   white-space: nowrap;
 }
 .pick:hover span { background: #f7cb80 }

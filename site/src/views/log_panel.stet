@@ -1,5 +1,6 @@
 // All that can be learned from a log, and done to it.
 import icons { Icon }
+import ../art/chalk { food_color, voice_color }
 import ../rules/bed_log { BedLog }
 import ../rules/calendar { is_frozen }
 import ../rules/forcing { Force }
@@ -58,7 +59,10 @@ view Knocking(log: BedLog) {
     </div>
     if not screen.is_phone { <Voices/> }
     <div class="gauge" aria-hidden="true">
-      <i style.width="{min(log.estimated_dots() else 0, gauge_dots) * 100 / gauge_dots}%"></i>
+      <i
+        style.width="{min(log.estimated_dots() else 0, gauge_dots) * 100 / gauge_dots}%"
+        style.background-color="rgb({food_color.red} {food_color.green} {food_color.blue})"
+      ></i>
       <b style.left="{enough_dots * 100 / gauge_dots}%"></b>
     </div>
     <p class="hint" id="estimate">
@@ -75,7 +79,11 @@ view Knocking(log: BedLog) {
 view Voices() {
   <dl class="voices">
     for voice in Voice.all {
-      <div><dt class={voice.name}>{voice.name}</dt><dd>{voice.meaning}</dd></div>
+      color = voice_color(voice)
+      <div>
+        <dt style.color="rgb({color.red} {color.green} {color.blue})">{voice.name}</dt>
+        <dd>{voice.meaning}</dd>
+      </div>
     }
   </dl>
 }

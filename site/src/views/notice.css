@@ -18,7 +18,7 @@ div {
 p { text-wrap: balance }
 .advice { font-style: italic; color: #7a4410 }
 
-/* On a small screen the card would hide the picture, so it goes below. */
+/* In a narrow window the card would hide the picture, so it goes below. */
 @media (max-width: 640px) {
   div {
     position: static;

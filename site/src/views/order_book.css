@@ -2,9 +2,8 @@
 
 h2 { outline: 0; font: 700 26px var(--font-heading) }
 .order-book p { margin-block: 6px }
-small { display: block; font-size: 12px; line-height: 1.1; color: #bdb29d }
 
 .primary { margin-top: 12px }
-.small { background: #5b3f22; color: var(--paper) }
+.small { background: var(--bark); color: var(--paper) }
 .small[aria-disabled=true] { background: none; box-shadow: none; color: var(--gold); opacity: 1 }
 .opener { height: 32px; min-height: 0 }

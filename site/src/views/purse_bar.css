@@ -9,11 +9,11 @@
   padding-inline: 14px 4px;
   border-radius: 12px;
   background: var(--panel);
-  box-shadow: 0 0 0 4px #171511;
+  box-shadow: 0 0 0 4px var(--night);
 }
 
 .purse-bar p { display: flex; align-items: baseline; gap: 0 6px; white-space: nowrap }
-span { font-size: 13px; color: #bdb29d }
+span { font-size: 13px; color: var(--faded-paper) }
 strong { font: 700 20px/1 var(--font-heading); color: var(--gold) }
 
 #next-order { flex: 1; min-width: 0 }

@@ -9,7 +9,7 @@
   left: 8px;
   padding: 0 8px;
   border-radius: 8px;
-  background: #171511d9;
+  background: color-mix(in srgb, var(--night) 85%, transparent);
   font-size: 13px;
   line-height: 20px;
   pointer-events: none;
