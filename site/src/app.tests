@@ -1,9 +1,27 @@
-import test_tabs { BrowserTab, css, open_tab }
+import test_tabs { BrowserTab, css, open_tab, wait }
 import ./helpers/games { game_under, three_oaks }
-import ./helpers/presses { go_to_place, open_still }
+import ./helpers/presses { go_to_place, open_still, take_order, text_of }
 import ./rules/record { Record }
 
 with test_tabs
+
+test "README.md's first order goes from promise to payment as it says" {
+  set_time_limit(2m)
+  tab = open_tab("/")
+  tab.set_frame_rate(5)
+  take_order(tab, "July")
+  expect text_of(tab, ".notice") == "You’ve promised the doctor 600 g in July, for 30 coins."
+  tab.click("Wait three")
+  expect text_of(tab, "#date") == "July, year 1"
+  expect text_of(tab, "#next-order b") == "0 g toward 600"
+  tab.click("Soak")
+  wait(3s)
+  grams = text_of(tab, "#next-order b").strip_suffix(" g toward 600")?.replace(",", "").to_int()
+  expect (grams else 0) > 600 and tab.count(css(".pick")) == 1
+  tab.click("Wait a month")
+  expect text_of(tab, ".notice").starts_with("The doctor paid 30 coins for 600 g. The gate paid")
+  expect (text_of(tab, "#purse").to_int() else 0) > 30
+}
 
 test "waiting moves the calendar on" {
   tab = open_tab("/")

@@ -11,6 +11,13 @@ test "the inherited log is ready to fruit, whatever the seed" {
   expect not heirloom(yard).mushrooms.is_empty()
 }
 
+// A new game's seed is random, so README.md's example needs room to spare.
+test "a soak in the first July fills the doctor's order, with some over for the gate" (seed: u32) {
+  var yard = Yard(seed, newest_rules)
+  for move in [Move.take_order(30), :wait, :wait, :wait, :force(0, :soak)] { yard.play(move) }
+  expect yard.unmet_order() is none and yard.grams_to_sell() >= 700
+}
+
 test "a move on an empty place is refused, and so is drilling in a full one" {
   var yard = Yard(1, newest_rules)
   for move in [Move.knock(1, 0), :weigh(1), :force(1, :soak), :pick(1), :split(1)] {
