@@ -22,7 +22,8 @@ pub fn rules_2_and_3_agree(take older: Yard, move: Move) -> ProofOnly<Bool> {
     prove identical(newer.places, older.places)
   }
 
-  prove every place in 0..place_count { identical(newer.places[place], older.places[place]) }
+  // Taking the moves one at a time keeps each search short.
+  prove identical(newer, as_if_under_rules_3(older)) by { cases move }
   proof_only(refusals[0] == refusals[1] and identical(newer, as_if_under_rules_3(older)))
 }
 
